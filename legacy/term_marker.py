@@ -1,0 +1,136 @@
+"""The old term marker.
+
+It expands each term by a table of Welsh initial-letter changes, scans the text once for each form,
+and keeps the leftmost-longest occurrences. It knows nothing of weights. Positions count characters.
+"""
+
+import re
+import unicodedata
+from collections import namedtuple
+
+Mutation = namedtuple("Mutation", "name initial becomes")
+
+# `term` is a position in the list of terms, and `mutation` is a name, or None for the term itself.
+Form = namedtuple("Form", "spelling term mutation is_acronym")
+
+# `form` is a position in the list of forms.
+Occurrence = namedtuple("Occurrence", "start end form")
+
+# Each of these is one letter in Welsh, so a change for c doesn't apply to "chwaraeon".
+DIGRAPHS = ("ch", "dd", "ff", "ng", "ll", "ph", "rh", "th")
+
+# Any other character is part of a word. These are listed, and not looked up in unicodedata, so that
+# the marking doesn't depend on Python's version of Unicode.
+SEPARATOR = re.compile(
+    "[\x00-/:-@\\[-`{-\xa9\xab\xac\xae-\xb4\xb6-\xb9\xbb-\xbf\xd7\xf7"
+    "\u2000-\u200b\u200e-\u205f\u2061-\u2070\u2074-\u207e\u20a0-\u20cf\u2122\u2190-\u2bff"
+    "\u3000-\u3003\ue000-\uf8ff\ufe0e\ufe0f\ufeff\U0001f000-\U0001faff]"
+)
+HYPHENS = "-\u2010\u2011"
+APOSTROPHES = "'\u2018\u2019"
+
+SPACES_OR_CHARACTER = re.compile("([ \t\r\n\xa0\u202f]+)|.", re.DOTALL)
+
+
+def fold_character(character):
+    if character in HYPHENS:
+        return "-"
+    if character in APOSTROPHES:
+        return "'"
+    is_latin = character < "\u0250" or "\u1e00" <= character <= "\u1eff"
+    return character.lower()[0] if is_latin else character
+
+
+def fold(text):
+    """Returns the text as it's compared, and where in `text` each of its characters began.
+
+    A run of white space becomes one space, or a line break if it has a blank line in it.
+    """
+    folded, origins = [], []
+    for match in SPACES_OR_CHARACTER.finditer(text):
+        if match[1]:
+            folded.append("\n" if match[1].count("\n") > 1 else " ")
+        else:
+            folded.append(fold_character(match[0]))
+        origins.append(match.start())
+    return "".join(folded), origins + [len(text)]
+
+
+def decomposed(text):
+    """Folds a term or a letter, with its accents apart, so that a change for a applies to â."""
+    return fold(unicodedata.normalize("NFD", text))[0].strip(" \n")
+
+
+def mutated(spelling, initial, becomes):
+    """Returns the spelling with its initial letter changed, or None if the change doesn't apply."""
+    splits_digraph = len(initial) == 1 and spelling.startswith(DIGRAPHS)
+    if splits_digraph or not spelling.startswith(initial):
+        return None
+    changed = becomes + spelling[len(initial) :]
+
+    # A change that drops a letter can't drop the whole first word.
+    return changed if is_word_character(changed, 0) else None
+
+
+def has_small_letter(text):
+    return re.search("[a-z]", text) is not None
+
+
+def expand(terms, mutations):
+    """Returns every form of every term, in the order of the terms and then of the mutations."""
+    changes = [(name, decomposed(initial), decomposed(becomes)) for name, initial, becomes in mutations]
+    forms = []
+    for index, term in enumerate(terms):
+        plain = decomposed(term)
+        is_acronym = term.isupper() and not has_small_letter(term)
+        variants = [(plain, None)]
+        if not is_acronym:
+            variants += [(mutated(plain, initial, becomes), name) for name, initial, becomes in changes]
+
+        # A text may write an accented letter as one character or as two.
+        spellings = {}
+        for spelling, name in variants:
+            if spelling:
+                spellings.setdefault(unicodedata.normalize("NFC", spelling), name)
+                spellings.setdefault(spelling, name)
+        forms += [Form(spelling, index, name, is_acronym) for spelling, name in spellings.items()]
+    return forms
+
+
+def is_word_character(text, at):
+    return 0 <= at < len(text) and not SEPARATOR.match(text, at)
+
+
+def is_whole_words(text, start, end):
+    if is_word_character(text, start - 1) or is_word_character(text, end):
+        return False
+    if is_word_character(text, start - 2) and text[start - 1] in HYPHENS + APOSTROPHES:
+        return False
+
+    # An apostrophe may follow, as in "Cymru'n".
+    return not (is_word_character(text, end + 1) and text[end] in HYPHENS)
+
+
+def find_occurrences(text, forms):
+    """Scans the text for each form in turn. The result is leftmost first, and then longest first."""
+    folded, origins = fold(text)
+    found = []
+    for index, form in enumerate(forms):
+        at = folded.find(form.spelling)
+        while at >= 0:
+            start, end = origins[at], origins[at + len(form.spelling)]
+            is_wrong_case = form.is_acronym and has_small_letter(text[start:end])
+            if is_whole_words(text, start, end) and not is_wrong_case:
+                found.append(Occurrence(start, end, index))
+            at = folded.find(form.spelling, at + 1)
+    return sorted(found, key=lambda occurrence: (occurrence.start, -occurrence.end, occurrence.form))
+
+
+def leftmost_longest(occurrences):
+    """Returns the positions of the ones to mark, in a list that `find_occurrences` returned."""
+    marked, free_from = [], 0
+    for position, occurrence in enumerate(occurrences):
+        if occurrence.start >= free_from:
+            marked.append(position)
+            free_from = occurrence.end
+    return marked
