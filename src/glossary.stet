@@ -1,0 +1,23 @@
+// The approved terms, and the forms into which the old module expands them.
+import csv
+import ./old_module { Filled, Form, Mutation, OldModule }
+
+pub type Weight = Int where it >= 1, "has to be at least 1"
+pub data Term { term: Filled, weight: Weight }
+
+Term is csv.Csv
+
+pub type Glossary { terms: List<Term>, pub readonly forms: List<Form> }
+
+pub fn Glossary.new(take terms: List<Term>, mutations: [Mutation]) -> Glossary {
+  forms = OldModule.expand(terms.map(each => each.term), mutations)
+  Glossary { terms, forms }
+}
+
+// Takes a position in `forms`.
+pub fn Glossary.term_of(self, form: Size) -> read Term { @terms[@forms[form].term] }
+
+const trimmed = csv.RecordOptions { trim_cells: true }
+
+pub fn parse_terms(text: Str) -> List<Term> { csv.decode<Term>(text, ',', trimmed) }
+pub fn parse_mutations(text: Str) -> List<Mutation> { csv.decode<Mutation>(text, ',', trimmed) }

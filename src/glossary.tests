@@ -1,0 +1,27 @@
+import ./samples
+
+test "Python expands each term, and each form leads back to its term" {
+  welsh = samples.welsh([("Cymru", 3), ("gofal", 5)])
+  expect welsh.forms.map(form => "{form.spelling} {form.mutation else "-"}").join(", ")
+    == "cymru -, gymru soft, nghymru nasal, chymru aspirate, gofal -, ofal soft, ngofal nasal"
+  expect welsh.term_of(3) == Term { term: "Cymru", weight: 3 }
+  expect welsh.term_of(4) == Term { term: "gofal", weight: 5 }
+}
+
+test "a spreadsheet's export is read, whatever other columns it has" {
+  expect parse_terms("\u{feff}english,weight,term\r\ntax, 2, treth \r\n,,\r\nx,1,\"a, b\"\r\n")
+    == [Term { term: "treth", weight: 2 }, Term { term: "a, b", weight: 1 }]
+}
+
+test "a blank term or a weight that isn't a positive whole number is refused" {
+  row = each(",1", "\u{a0},1", "tal,0", "tal,-1", "tal,1.5", "tal,", "tal,9223372036854775808")
+  expect parse_terms("term,weight\ntreth,1\n{row}\n") fails csv.RecordError { line: 3, .. }
+}
+
+test "a change may drop a letter, but has to have a name and an initial" {
+  expect parse_mutations("name,initial,becomes\nsoft,g,\n")
+    == [Mutation { name: "soft", initial: "g", becomes: "" }]
+  expect parse_mutations(
+    "name,initial,becomes\n{each("soft,,h", ",c,g")}\n"
+  ) fails csv.RecordError { line: 2, .. }
+}

@@ -1,0 +1,9 @@
+"""The Python side of old_module.stet, which only converts values for the old module."""
+
+import term_marker
+from stet import Form
+
+
+def expand(terms, mutations):
+    table = [term_marker.Mutation(each.name, each.initial, each.becomes) for each in mutations]
+    return [Form(*form) for form in term_marker.expand(terms, table)]

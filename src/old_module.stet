@@ -1,0 +1,24 @@
+// The old Python module, legacy/term_marker.py. old_module.py answers this port by calling it.
+import csv
+import unicode
+
+pub type Filled = Text where not unicode.trim(it).is_empty(), "can't be blank"
+
+// A change of initial letter, such as the soft one from c to g. `becomes` may be empty.
+pub data Mutation { name: Filled, initial: Filled, becomes: Text }
+
+pub Mutation is csv.Csv
+
+pub type Spelling = Text where not it.is_empty()
+
+// One way in which a term can appear in a text.
+pub data Form {
+  spelling: Spelling,  // as it's compared: in small letters, with single spaces
+  term: Size,          // a position in the list of terms
+  mutation: Text?,     // the name of the change that made it
+  is_acronym: Bool,    // it only matches in capitals
+}
+
+pub port OldModule {
+  expand(terms: [Text], mutations: [Mutation]) readonly -> List<Form>
+}
