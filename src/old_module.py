@@ -1,9 +1,14 @@
 """The Python side of old_module.stet, which only converts values for the old module."""
 
 import term_marker
-from stet import Form
+from stet import Form, Occurrence, OldScan
 
 
 def expand(terms, mutations):
     table = [term_marker.Mutation(each.name, each.initial, each.becomes) for each in mutations]
     return [Form(*form) for form in term_marker.expand(terms, table)]
+
+
+def scan(text, forms):
+    found = term_marker.find_occurrences(text, forms)
+    return OldScan([Occurrence(*each) for each in found], term_marker.leftmost_longest(found))

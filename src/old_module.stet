@@ -19,6 +19,15 @@ pub data Form {
   is_acronym: Bool,    // it only matches in capitals
 }
 
+// Positions count characters, and `form` is a position in the list of forms.
+pub data Occurrence { start: Size, end: Size, form: Size }
+
+pub data OldScan {
+  occurrences: List<Occurrence>,  // leftmost first, then longest first, then in the forms' order
+  marked: List<Size>,             // the positions in that list of those that it marks
+}
+
 pub port OldModule {
   expand(terms: [Text], mutations: [Mutation]) readonly -> List<Form>
+  scan(text: Str, forms: [Form]) readonly -> OldScan
 }

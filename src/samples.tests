@@ -10,3 +10,41 @@ pub fn welsh(terms: [(Str, Int)]) -> Glossary {
     glossary.parse_mutations(mutations_csv),
   )
 }
+
+// Generated terms and texts are made from these few pieces, so that they often overlap.
+pub table Word | text: Str {
+  cwm          | "cwm"
+  gwm          | "Gwm"
+  wm           | "wm"
+  ty           | "tŷ"
+  dy           | "dy\u{302}"
+  acronym      | "CWM"
+}
+
+pub table Gap | text: Str {
+  space       | " "
+  wrap        | "\r\n "
+  no_break    | "\u{a0}"
+  paragraph   | "\n\n"
+  hyphen      | "-"
+  apostrophe  | "’"
+  brace       | " \{"
+  nothing     | ""
+}
+
+pub data Entry { first: Word, second: Word?, third: Word?, weight: SmallWeight }
+pub type SmallWeight = Int where 1 <= it <= 4
+
+pub fn glossary_of(entries: [Entry]) -> Glossary {
+  terms = entries.map(entry => {
+    parts: List<Word?> = [entry.first, entry.second, entry.third]
+    Term { term: parts.filter_map(word => word?.text).join(" "), weight: entry.weight }
+  })
+
+  Glossary(terms, glossary.parse_mutations(mutations_csv))
+}
+
+// A word with no gap of its own is followed by a space.
+pub fn text_of(pieces: [(Word, Gap?)]) -> Text {
+  pieces.map(((word, gap)) => "{word.text}{gap?.text else " "}").join("")
+}

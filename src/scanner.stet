@@ -1,0 +1,60 @@
+// Finds every occurrence of every form in one pass over the text.
+//
+// The spellings are in a trie. A match can only begin where a word does, so the scan carries along
+// one partial match for each recent word, and needs no failure links.
+import ./candidates { Candidate }
+import ./glossary { Glossary }
+import ./words
+
+type Node = Size
+
+const root: Node = 0
+
+type Trie {
+  children: Map<(Node, Char), Node> = Map(),
+  forms: Map<Node, List<Size>> = Map(),  // the forms whose spellings end at a node
+}
+
+fn Trie.new(glossary: Glossary) -> Trie {
+  var trie = Trie {}
+  for index, form in glossary.forms {
+    var node = root
+    for char in form.spelling.chars {
+      unused = trie.children.size + 1
+      node = trie.children.get_or_insert((node, char), unused)
+    }
+
+    trie.forms.get_or_insert(node, []).push(index)
+  }
+
+  trie
+}
+
+type Partial { start: Size, node: Node }
+
+// The result is leftmost first, then longest first, and then in the glossary's order.
+pub fn scan(text: [Char], glossary: Glossary) -> List<Candidate> {
+  trie = Trie(glossary)
+  var found = List<Candidate>(), partials = List<Partial>(), advanced = List<Partial>(), at = 0
+  while at < text.size {
+    if words.may_begin(text, at) { partials.push(Partial { start: at, node: root }) }
+    (char, end) = words.fold_at(text, at)
+    for Partial { start, node } in partials {
+      child = trie.children.get((node, char)) else continue
+      advanced.push(Partial { start, node: child })
+      if not words.may_end(text, end) { continue }
+      forms = trie.forms.get(child) else continue
+      for form in forms {
+        if glossary.forms[form].is_acronym and words.has_small_letter(text[start..end]) { continue }
+        found.push(Candidate { start, end, form, weight: glossary.term_of(form).weight })
+      }
+    }
+
+    swap(edit partials, edit advanced)
+    advanced.clear()
+    at = end
+  }
+
+  found.sort_by(each => (each.start, -each.end))
+  found
+}

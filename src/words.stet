@@ -1,0 +1,61 @@
+// Where words begin and end, and how text is compared with a form's spelling. The old module has
+// the same rules, and scanner.tests holds the two together.
+import unicode
+
+// Separators are listed, and not looked up by category, since Python and Stet have different
+// versions of Unicode. A character that isn't listed is part of a word.
+fn is_separator(char: Char) -> Bool {
+  match char {
+    'a'..='z' | 'A'..='Z' | '0'..='9' => false
+    'ª' | 'µ' | 'º' | '\u{ad}' => false  // The last is a soft hyphen.
+    '\u{0}'..='¿' | '×' | '÷' => true
+    '\u{200c}' | '\u{200d}' | '\u{2060}' => false  // joiners
+    '\u{2000}'..='⁰' | '⁴'..='⁾' | '\u{3000}'..='\u{3003}' => true  // punctuation and footnotes
+    '\u{20a0}'..='\u{20cf}' | '™' | '\u{2190}'..='\u{2bff}' => true  // currencies and symbols
+    '\u{e000}'..='\u{f8ff}' | '\u{feff}' => true  // Word's bullets, and a byte-order mark
+    '\u{1f000}'..='\u{1faff}' | '\u{fe0e}' | '\u{fe0f}' => true  // emoji
+    else => false
+  }
+}
+
+fn is_hyphen(char: Char) -> Bool { char is '-' | '\u{2010}' | '\u{2011}' }
+fn is_apostrophe(char: Char) -> Bool { char is '\'' | '‘' | '’' }
+fn is_space(char: Char) -> Bool { char is ' ' | '\t' | '\r' | '\n' | '\u{a0}' | '\u{202f}' }
+
+fn is_word_char(text: [Char], at: Int) -> Bool {
+  text.get(at) is some(char) and not is_separator(char)
+}
+
+// A hyphen or an apostrophe carries a word on, as in "cyd-bwyllgor".
+pub fn may_begin(text: [Char], at: Size) -> Bool {
+  before = text.get(at - 1) else return true
+  is_joined = (is_hyphen(before) or is_apostrophe(before)) and is_word_char(text, at - 2)
+  is_separator(before) and not is_joined
+}
+
+// An apostrophe may follow a term, as in "Cymru'n".
+pub fn may_end(text: [Char], at: Size) -> Bool {
+  after = text.get(at) else return true
+  is_separator(after) and not (is_hyphen(after) and is_word_char(text, at + 1))
+}
+
+pub fn has_small_letter(text: [Char]) -> Bool { text.any(char => char is 'a'..='z') }
+
+fn fold_char(char: Char) -> Char {
+  if is_hyphen(char) { return '-' }
+  if is_apostrophe(char) { return '\'' }
+  is_latin = char is '\u{0}'..='\u{24f}' | '\u{1e00}'..='\u{1eff}'
+  if is_latin { unicode.lower_char(char) } else { char }
+}
+
+// Returns the character that a spelling has to have to match the text here, and where the next one
+// begins. A run of white space counts as one space, or as a line break if it has a blank line.
+pub fn fold_at(text: [Char], at: Size) -> (Char, Size) {
+  require at < text.size
+  claim at < result.1 <= text.size
+
+  if not is_space(text[at]) { return (fold_char(text[at]), at + 1) }
+  var end = at + 1
+  while end < text.size and is_space(text[end]) { end += 1 }
+  (if text[at..end].count(char => char == '\n') > 1 { '\n' } else { ' ' }, end)
+}
