@@ -3,3 +3,23 @@ import ./glossary { Weight }
 
 // Positions count characters, and `form` is a position in the glossary's forms.
 pub data Candidate { start: Size, end: Size, form: Size, weight: Weight } where start < end
+
+// Each mark is over before the next one begins.
+pub spec fn are_apart(marks: [Candidate]) -> Bool {
+  every j in 0..marks.size {
+    every i in 0..j { marks[i].end <= marks[j].start }
+  }
+}
+
+// A marking is some of the candidates, in the text's order, with no two overlapping.
+pub spec fn is_marking(marks: [Candidate], found: [Candidate]) -> Bool {
+  are_apart(marks) and every mark in marks { found.has(mark) }
+}
+
+pub spec fn is_by_start(found: [Candidate]) -> Bool {
+  every j in 0..found.size {
+    every i in 0..j { found[i].start <= found[j].start }
+  }
+}
+
+pub spec fn weight_of(marks: [Candidate]) -> Int { marks.sum(mark => mark.weight) }
