@@ -1,0 +1,140 @@
+// The annotated text. A mark is written {as in the text|approved term}, and a backslash goes before
+// each {, |, } or \ that's meant as itself.
+
+pub data Annotation { start: Size, end: Size, label: Text }
+
+pub spec fn fit(annotations: [Annotation], size: Int) -> Bool {
+  every j in 0..annotations.size {
+    annotations[j].start <= annotations[j].end <= size
+      and (j == 0 or annotations[j - 1].end <= annotations[j].start)
+  }
+}
+
+fn is_special(char: Char) -> Bool { char is '{' | '|' | '}' | '\\' }
+
+pub fn annotate(text: [Char], annotations: [Annotation]) -> List<Char> {
+  proved require fit(annotations, text.size)
+  claim strips_to(result, text)
+
+  var out = List<Char>(), done = 0
+  for at, annotation in annotations {
+    invariant done == if at == 0 { 0 } else { annotations[at - 1].end }
+    invariant state_after(out) == State { part: :plain } and kept(out) == text[..done]
+
+    add_escaped(edit out, text[done..annotation.start])
+    add(edit out, '{')
+    add_escaped(edit out, text[annotation.start..annotation.end])
+    add(edit out, '|')
+    add_escaped(edit out, annotation.label.char_list())
+    add(edit out, '}')
+    done = annotation.end
+  }
+
+  add_escaped(edit out, text[done..])
+  out
+}
+
+fn add_escaped(edit out: List<Char>, chars: [Char]) {
+  proved require not state_after(out).is_escaped and state_after(out).part != :broken
+  claim state_after(out) == state_after(old out)
+  claim kept(out) == kept(old out) + if state_after(out).part == :label { [] } else { chars }
+
+  for at, char in chars {
+    invariant state_after(out) == state_after(old out)
+    invariant kept(out)
+      == kept(old out) + if state_after(out).part == :label { [] } else { chars[..at] }
+
+    if is_special(char) { add(edit out, '\\') }
+    add(edit out, char)
+  }
+}
+
+fn add(edit out: List<Char>, char: Char) {
+  claim state_after(out) == state_after(old out).next(char)
+  claim kept(out) == kept(old out) + if state_after(old out).keeps(char) { [char] } else { [] }
+
+  out.push(char)
+  prove out[..out.size - 1] == old out
+}
+
+type Part = plain | marked | label | broken
+
+// Where a reader of annotated text has got to.
+type State { part: Part, is_escaped: Bool = false }
+
+fn State.next(self, char: Char) -> State {
+  if @is_escaped {
+    return State { part: if is_special(char) { @part } else { :broken } }
+  }
+
+  if char == '\\' { return State { part: @part, is_escaped: true } }
+  State {
+    part: match (@part, char) {
+      (:plain, '{') => :marked
+      (:marked, '|') => :label
+      (:label, '}') => :plain
+      else => if is_special(char) { :broken } else { @part }
+    },
+  }
+}
+
+// Whether the next character is one of the original text's.
+fn State.keeps(self, char: Char) -> Bool {
+  @part != :label and (@is_escaped or not is_special(char))
+}
+
+// `at` is the first character that's wrong, or the size of a text that ends too soon.
+pub data Malformed { at: Size }
+
+pub fn strip(annotated: [Char]) -> List<Char> {
+  claim succeeds == (state_after(annotated) == State { part: :plain })
+  claim if succeeds { strips_to(annotated, result) }
+
+  var text = List<Char>(), state = State { part: :plain }
+  for at, char in annotated {
+    invariant state == state_after(annotated[..at]) and text == kept(annotated[..at])
+
+    prove annotated[..at + 1][..at] == annotated[..at]
+    if state.keeps(char) { text.push(char) }
+    state = state.next(char)
+    if state.part == :broken {
+      proof stays_broken(annotated, at + 1)
+      fail Malformed { at }
+    }
+  }
+
+  if state != (State { part: :plain }) { fail Malformed { at: annotated.size } }
+  text
+}
+
+// **Removing the annotations gives the text back exactly,** and never fails.
+pub proof fn strip_undoes_annotate(text: [Char], annotations: [Annotation]) {
+  require fit(annotations, text.size)
+  claim strip(annotate(text, annotations)) == text
+}
+
+pub spec fn strips_to(annotated: [Char], text: [Char]) -> Bool {
+  state_after(annotated) == State { part: :plain } and kept(annotated) == text
+}
+
+spec fn state_after(annotated: [Char]) -> State {
+  last = annotated.last() else return State { part: :plain }
+  state_after(annotated[..annotated.size - 1]).next(last)
+}
+
+spec fn kept(annotated: [Char]) -> [Char] {
+  last = annotated.last() else return []
+  before = annotated[..annotated.size - 1]
+  kept(before) + if state_after(before).keeps(last) { [last] } else { [] }
+}
+
+proof fn stays_broken(annotated: [Char], size: Int) {
+  require 0 <= size <= annotated.size and state_after(annotated[..size]).part == :broken
+  decreases annotated.size - size
+  claim state_after(annotated).part == :broken
+
+  if size < annotated.size {
+    prove annotated[..size + 1][..size] == annotated[..size]
+    stays_broken(annotated, size + 1)
+  }
+}
