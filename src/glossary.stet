@@ -8,6 +8,7 @@ pub data Term { term: Filled, weight: Weight }
 Term is csv.Csv
 
 pub type Glossary { terms: List<Term>, pub readonly forms: List<Form> }
+  where every form in forms { form.term < terms.size }
 
 pub fn Glossary.new(take terms: List<Term>, mutations: [Mutation]) -> Glossary {
   forms = OldModule.expand(terms.map(each => each.term), mutations)

@@ -2,7 +2,7 @@
 //
 // The spellings are in a trie. A match can only begin where a word does, so the scan carries along
 // one partial match for each recent word, and needs no failure links.
-import ./candidates { Candidate }
+import ./candidates { Candidate, is_by_start }
 import ./glossary { Glossary }
 import ./words
 
@@ -32,19 +32,35 @@ fn Trie.new(glossary: Glossary) -> Trie {
 
 type Partial { start: Size, node: Node }
 
+spec fn is_whole_words(text: [Char], found: Candidate) -> Bool {
+  found.end <= text.size and words.may_begin(text, found.start) and words.may_end(text, found.end)
+}
+
 // The result is leftmost first, then longest first, and then in the glossary's order.
 pub fn scan(text: [Char], glossary: Glossary) -> List<Candidate> {
+  claim is_by_start(result)
+  claim every each in result { is_whole_words(text, each) }
+
   trie = Trie(glossary)
   var found = List<Candidate>(), partials = List<Partial>(), advanced = List<Partial>(), at = 0
   while at < text.size {
+    invariant every each in found { is_whole_words(text, each) }
+    invariant every each in partials { words.may_begin(text, each.start) }
+    invariant advanced.is_empty()
+
     if words.may_begin(text, at) { partials.push(Partial { start: at, node: root }) }
     (char, end) = words.fold_at(text, at)
     for Partial { start, node } in partials {
+      invariant every each in found { is_whole_words(text, each) }
+      invariant every each in advanced { words.may_begin(text, each.start) }
+
       child = trie.children.get((node, char)) else continue
       advanced.push(Partial { start, node: child })
       if not words.may_end(text, end) { continue }
       forms = trie.forms.get(child) else continue
       for form in forms {
+        invariant every each in found { is_whole_words(text, each) }
+
         if glossary.forms[form].is_acronym and words.has_small_letter(text[start..end]) { continue }
         found.push(Candidate { start, end, form, weight: glossary.term_of(form).weight })
       }

@@ -1,0 +1,2 @@
+Mae'r dreth gyngor yng Nghymru'n talu am ofal iechyd meddwl.
+Daw cynllun datblygu cynaliadwy gan y cyngor sir, heb TAW.

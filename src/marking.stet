@@ -1,0 +1,83 @@
+// A text with its terms chosen. The claims on Marking hold for all that the command prints.
+import unicode
+import ./annotations { Annotation }
+import ./candidates { Candidate, is_marking, weight_of }
+import ./glossary { Glossary }
+import ./scanner
+import ./selection
+import ./words
+
+pub type Marking {
+  pub readonly glossary: Glossary,
+  pub readonly text: List<Char>,
+  pub readonly found: List<Candidate>,
+  pub readonly marks: List<Candidate>,
+}
+  // **No two marks overlap,** and each is an occurrence that the scanner found.
+  claim is_marking(@marks, @found)
+
+  // **No mark begins inside a word,** or ends inside one.
+  claim every mark in @marks {
+    mark.end <= @text.size and words.may_begin(@text, mark.start) and words.may_end(@text, mark.end)
+  }
+
+  // The same from a reader's side, whatever `may_begin` takes a word to be.
+  claim every mark in @marks {
+    mark.start == 0 or not is_in_welsh_word(@text[mark.start - 1])
+  }
+
+  // **No other choice weighs more.**
+  claim every other: List<Candidate> {
+    if is_marking(other, @found) { weight_of(other) <= weight_of(@marks) }
+  }
+
+// A letter, with or without an accent, an accent by itself, or a digit.
+spec fn is_in_welsh_word(char: Char) -> Bool {
+  char is 'a'..='z' | 'A'..='Z' | '0'..='9' | 'À'..='Ö' | 'Ø'..='ö' | 'ø'..='ÿ' | 'Ŵ'..='Ÿ'
+    or char is 'Ẁ'..='ẅ' | 'Ỳ' | 'ỳ' | '\u{300}'..='\u{36f}'
+}
+
+pub fn Marking.new(source: Str, take glossary: Glossary) -> Marking {
+  claim result.text == source.char_list()
+
+  text = source.char_list()
+  found = scanner.scan(text, glossary)
+  marks = selection.heaviest(found)
+  Marking { glossary, text, found, marks }
+}
+
+pub fn Marking.annotated(self) -> Text {
+  claim annotations.strips_to(result.char_list(), @text)
+
+  labeled = @marks.map(mark => {
+    Annotation { start: mark.start, end: mark.end, label: @glossary.term_of(mark.form).term }
+  })
+
+  Text.from_chars(annotations.annotate(@text, labeled))
+}
+
+pub fn unannotated(annotated: Str) -> Text {
+  claim every source: Text {
+    if annotations.strips_to(annotated.char_list(), source.char_list()) {
+      succeeds and result == source
+    }
+  }
+
+  chars = annotations.strip(annotated.char_list())
+  text = Text.from_chars(chars)
+  prove every source: Text {
+    if source.char_list() == chars { text == source }
+  } by {
+    unicode.utf8_round_trips_text(source)
+    unicode.utf8_round_trips_text(text)
+  }
+
+  text
+}
+
+// **Removing the annotations restores the text,** byte for byte.
+pub proof fn text_is_restored(source: Str, glossary: Glossary) {
+  claim if Marking(source, glossary) returns marking {
+    if marking.annotated() returns annotated { unannotated(annotated) == source }
+  }
+}

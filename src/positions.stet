@@ -1,0 +1,21 @@
+// Lines and columns, for messages.
+
+pub type Lines { starts: List<Size> }
+
+pub fn Lines.new(text: [Char]) -> Lines {
+  var starts: List<Size> = [0]
+  for at, char in text {
+    if char == '\n' { starts.push(at + 1) }
+  }
+
+  Lines { starts }
+}
+
+// Returns "line:column" for a position in the text. Both count from 1, and a column is a character.
+pub fn Lines.locate(self, at: Size) -> Text {
+  line = @starts.partition_point(start => start <= at)
+  "{line}:{at - @starts[line - 1] + 1}"
+}
+
+expect [0, 2, 3, 5].map(at => Lines("tŷ\nab".char_list()).locate(at))
+  == ["1:1", "1:3", "2:1", "2:3"]
