@@ -1,11 +1,13 @@
-// termau mark --terms FILE --mutations FILE [TEXT]
+// termau mark --terms FILE --mutations FILE [--no-compare] [TEXT]
 // termau strip [TEXT]
 import cli
 import io
 import system
+import ./comparison
 import ./glossary { Glossary }
 import ./marking { Marking }
 import ./positions { Lines }
+import ./report
 
 // Marks approved terms in Welsh text. Reads standard input if no text is named.
 type Command =
@@ -15,12 +17,14 @@ type Command =
 data MarkOptions {
   terms: cli.File,      // a CSV file with the columns term and weight
   mutations: cli.File,  // a CSV file with the columns name, initial and becomes
+  no_compare: Bool,     // skip the old scan, which is slow, and the report on standard error
 }
 
 Command is cli.Cli
 MarkOptions is cli.Cli { terms as "--terms FILE", mutations as "--mutations FILE" }
 
 table Problem | exit_code: u8 {
+  mismatch    | 1
   bad_input   | 2
   lost_output | 3
 }
@@ -56,10 +60,30 @@ fn print(text: Str) {
   }
 }
 
+fn compare(marked: Marking) -> Text {
+  old_marks = comparison.old_marks(marked) catch e {
+    message = match e {
+      :scanners_differ(at) => "the old and new scanners differ at {Lines(marked.text).locate(at)}"
+      :invalid_marking => "the old module's marks overlap, or aren't among its occurrences"
+    }
+
+    fail Failure { problem: :mismatch, message }
+  }
+
+  report.explain(marked, old_marks)
+}
+
 fn mark(file: cli.File?, options: MarkOptions) {
   approved = read_glossary(options)
   marked = Marking(read_text(file), approved)
+  if options.no_compare { return print(marked.annotated()) }
+
+  // This comes first, so that nothing is printed if the scanners differ.
+  explanation = compare(marked)
   print(marked.annotated())
+  if Stderr.write(explanation) is not :done {
+    fail Failure { problem: :lost_output, message: "the report is incomplete" }
+  }
 }
 
 fn strip(file: cli.File?) {

@@ -1,5 +1,6 @@
 // These tests run the real main, and the real Python, on a simulated machine.
 import server/scenarios { CommandResult, run_command }
+import ./old_module { OldModule, OldScan }
 import ./samples
 
 const terms_csv: Str = embed "../example/terms.csv"
@@ -23,6 +24,30 @@ test "a file or standard input is marked" with scenarios {
     expect run_command("{mark_command} text").stdout == "y \{dreth|treth}\n"
     expect run_command(mark_command, input: "am ofal iechyd meddwl").stdout
       == `am {ofal|gofal} {iechyd meddwl|iechyd meddwl}`
+  })
+}
+
+test "the report goes to standard error, and an empty text has one too" with scenarios {
+  with_tool(() => {
+    expect run_command(mark_command) == CommandResult {
+      stderr: "0 disagreements with the old marking. The total weight was 0, and is now 0.\n",
+    }
+  })
+}
+
+test "--no-compare marks the same, with no old scan and no report" with scenarios {
+  with_tool(() => {
+    expect run_command("{mark_command} --no-compare text")
+      == CommandResult { stdout: "y \{dreth|treth}\n" }
+    expect OldModule.scan never called
+  })
+}
+
+test "no text is printed if the scanners differ" with scenarios {
+  with_tool(() => {
+    OldModule.scan.answer_next(OldScan { occurrences: [], marked: [] })
+    expect run_command("{mark_command} text")
+      == CommandResult { exit_code: 1, stderr: "termau: the old and new scanners differ at 1:3\n" }
   })
 }
 
