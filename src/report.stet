@@ -17,7 +17,8 @@ pub fn explain(marking: Marking, old_marks: [Candidate]) -> Text {
     report.add("  why: {reason(marking, passage)}\n")
   }
 
-  report.add("{passages.size.with_noun("disagreement", "disagreements")} with the old marking. ")
+  noun = if passages.size == 1 { "disagreement" } else { "disagreements" }
+  report.add("{passages.size} {noun} with the old marking. ")
   report.add("The total weight was {total(old_marks)}, and is now {total(marking.marks)}.\n")
   report
 }

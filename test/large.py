@@ -1,0 +1,65 @@
+#!/usr/bin/env python3
+"""Runs the built program on large inputs. It exits with 1 if its two scanners ever differ."""
+
+import os
+import random
+import re
+import subprocess
+import sys
+from pathlib import Path
+
+MUTATIONS = Path(__file__).resolve().parent.parent / "example" / "mutations.csv"
+
+
+def run(*arguments, stdin):
+    done = subprocess.run([os.environ["PROGRAM"], *arguments], input=stdin, capture_output=True)
+    assert done.returncode == 0, done.stderr[-500:]
+    return done
+
+
+def mark(terms, text, *options):
+    """Checks that the marks can be stripped, and returns the marked text and the report."""
+    rows = "".join(f"{term},{weight}\n" for term, weight in terms)
+    Path("terms.csv").write_text("term,weight\n" + rows, encoding="utf-8")
+    done = run("mark", "--terms", "terms.csv", "--mutations", MUTATIONS, *options, stdin=text.encode())
+    assert run("strip", stdin=done.stdout).stdout == text.encode()
+    return done.stdout.decode(), done.stderr.decode()
+
+
+def glossary_and_text(term_count, word_count):
+    rng = random.Random(1)
+    onsets = "p t c b d g m ll rh ch f dd s n h".split() + [""]
+    rimes = "a e i o u w y ŵ â aeth ion ydd or".split()
+    words = ["".join(rng.choice(onsets) + rng.choice(rimes) for _ in range(3)) for _ in range(5000)]
+    terms = [(" ".join(rng.choices(words, k=rng.randint(1, 4))), rng.randint(1, 9)) for _ in range(term_count)]
+    phrases = (rng.choice(terms)[0] + rng.choice([" ", " ", ", ", ".\n"]) for _ in range(word_count * 2 // 5))
+    return terms, "".join(phrases)
+
+
+def a_long_document_is_compared():
+    terms, text = glossary_and_text(5_000, 50_000)
+    marked, report = mark(terms, text)
+    count, before, after = map(int, re.findall(r"\d+", report.splitlines()[-1]))
+    assert count == report.count("  why: ") > 100 and after > before
+    assert mark(terms, text, "--no-compare") == (marked, "")
+
+
+def a_national_glossary_marks_a_million_words():
+    marked, _ = mark(*glossary_and_text(100_000, 1_000_000), "--no-compare")
+    assert marked.count("{") > 400_000
+
+
+def one_disagreement_runs_through_a_whole_text():
+    _, report = mark([("a b", 1), ("b a", 2)], "a b " * 100_000 + "a")
+    assert report.endswith("1 disagreement with the old marking. The total weight was 100000, and is now 200000.\n")
+
+
+def the_scanners_agree_on_every_character():
+    characters = [chr(code) for code in range(sys.maxunicode + 1) if not 0xD800 <= code <= 0xDFFF]
+    mark([("x", 1), ("x y", 1), ("x-y", 1), ("x'y", 1)], "".join(f"x{each}y " for each in characters))
+
+
+a_long_document_is_compared()
+a_national_glossary_marks_a_million_words()
+one_disagreement_runs_through_a_whole_text()
+the_scanners_agree_on_every_character()
