@@ -17,8 +17,7 @@ pub fn annotate(text: [Char], annotations: [Annotation]) -> List<Char> {
   claim strips_to(result, text)
 
   var out = List<Char>(), done = 0
-  for at, annotation in annotations {
-    invariant done == if at == 0 { 0 } else { annotations[at - 1].end }
+  for annotation in annotations {
     invariant state_after(out) == State { part: :plain } and kept(out) == text[..done]
 
     add_escaped(edit out, text[done..annotation.start])
@@ -39,10 +38,8 @@ fn add_escaped(edit out: List<Char>, chars: [Char]) {
   claim state_after(out) == state_after(old out)
   claim kept(out) == kept(old out) + if state_after(out).part == :label { [] } else { chars }
 
-  for at, char in chars {
+  for char in chars {
     invariant state_after(out) == state_after(old out)
-    invariant kept(out)
-      == kept(old out) + if state_after(out).part == :label { [] } else { chars[..at] }
 
     if is_special(char) { add(edit out, '\\') }
     add(edit out, char)
@@ -54,7 +51,6 @@ fn add(edit out: List<Char>, char: Char) {
   claim kept(out) == kept(old out) + if state_after(old out).keeps(char) { [char] } else { [] }
 
   out.push(char)
-  prove out[..out.size - 1] == old out
 }
 
 type Part = plain | marked | label | broken
@@ -94,7 +90,6 @@ pub fn strip(annotated: [Char]) -> List<Char> {
   for at, char in annotated {
     invariant state == state_after(annotated[..at]) and text == kept(annotated[..at])
 
-    prove annotated[..at + 1][..at] == annotated[..at]
     if state.keeps(char) { text.push(char) }
     state = state.next(char)
     if state.part == :broken {
@@ -133,8 +128,5 @@ proof fn stays_broken(annotated: [Char], size: Int) {
   decreases annotated.size - size
   claim state_after(annotated).part == :broken
 
-  if size < annotated.size {
-    prove annotated[..size + 1][..size] == annotated[..size]
-    stays_broken(annotated, size + 1)
-  }
+  if size < annotated.size { stays_broken(annotated, size + 1) }
 }

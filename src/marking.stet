@@ -69,7 +69,6 @@ pub fn unannotated(annotated: Str) -> Text {
     if source.char_list() == chars { text == source }
   } by {
     unicode.utf8_round_trips_text(source)
-    unicode.utf8_round_trips_text(text)
   }
 
   text

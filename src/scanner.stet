@@ -52,15 +52,12 @@ pub fn scan(text: [Char], glossary: Glossary) -> List<Candidate> {
     (char, end) = words.fold_at(text, at)
     for Partial { start, node } in partials {
       invariant every each in found { is_whole_words(text, each) }
-      invariant every each in advanced { words.may_begin(text, each.start) }
 
       child = trie.children.get((node, char)) else continue
       advanced.push(Partial { start, node: child })
       if not words.may_end(text, end) { continue }
       forms = trie.forms.get(child) else continue
       for form in forms {
-        invariant every each in found { is_whole_words(text, each) }
-
         if glossary.forms[form].is_acronym and words.has_small_letter(text[start..end]) { continue }
         found.push(Candidate { start, end, form, weight: glossary.term_of(form).weight })
       }

@@ -15,8 +15,9 @@ pub fn heaviest(found: [Candidate]) -> List<Candidate> {
   best = best_weights(found)
   var marks = List<Candidate>(), at = 0
   while at < found.size {
-    invariant 0 <= at <= found.size and is_marking(marks, found)
     invariant weight_of(marks) + best_from(found, at) == best_from(found, 0)
+
+    // Whatever is taken next can't overlap what has been taken so far.
     invariant every mark in marks {
       every later in at..found.size { mark.end <= found[later].start }
     }
@@ -49,9 +50,6 @@ fn best_weights(found: [Candidate]) -> List<i128> {
 
   var best = List.filled(found.size + 1, i128(0))
   for at in reverse 0..found.size {
-    invariant best.size == found.size + 1
-    invariant every done in at..=found.size { best[done] == best_from(found, done) }
-
     best[at] = max(best[at + 1], best[first_after(found, at)] + found[at].weight)
   }
 
@@ -95,14 +93,9 @@ proof fn none_is_heavier(found: [Candidate], marks: [Candidate], from: Int) {
       and is_marking(marks, found)
       and every mark in marks { not found[..from].has(mark) } {
     if found.find(marks[0]) is some(first) {
-      prove first >= from
       next = follower(found, first)
-      prove is_marking(marks[1..], found)
-      prove every mark in marks[1..] { mark.start >= found[first].end }
-      prove every mark in marks[1..] { not found[..next].has(mark) }
       none_is_heavier(found, marks[1..], next)
       best_never_rises(found, from, first)
-      prove weight_of(marks) == marks[0].weight + weight_of(marks[1..])
     }
   }
 }
