@@ -14,3 +14,22 @@
 4. The marked terms never weigh less in total than those that the old module marks.
 5. Removing the annotations gives my text back exactly.
 6. Wherever the new marking differs from the old one, I'm told where and why.
+
+## Other rules
+- Latin letters match in either case. Accents count, so "tal" doesn't match "tâl".
+- A term's accents may be written in the text all as single characters, or all as combining ones.
+- A term that's all in capitals is an acronym. It doesn't mutate, and only matches in capitals, so
+  "AC" doesn't match "ac".
+- Straight and curly apostrophes match each other, as do the three kinds of hyphen.
+- A space in a term matches any run of spaces, tabs and no-break spaces, with up to one line break.
+- A term can't begin after an apostrophe that follows a word, but can end before one ("Cymru'n").
+- Punctuation, symbols and emoji separate words if they're listed in src/words.stet. Any other
+  character is part of a word. The old module has the same list, and the two must change together.
+- Only a term's first letter mutates, and only once. Ch, dd, ff, ng, ll, ph, rh and th are each one
+  letter, so a change for c leaves "chwaraeon" alone.
+- Terms may share a spelling, or be listed twice. The heavier wins, and then the one listed first.
+- Of equally heavy markings, the leftmost and then the longest wins, as in the old module. So every
+  disagreement gains weight.
+- Marks that differ and overlap in a chain are reported as one disagreement.
+- If the scanners differ, no text is printed.
+- `strip` refuses a damaged mark or an unknown escape, and prints nothing.
