@@ -35,12 +35,13 @@ pub table Gap | text: Str {
 pub data Entry { first: Word, second: Word?, third: Word?, weight: SmallWeight }
 pub type SmallWeight = Int where 1 <= it <= 4
 
-pub fn glossary_of(entries: [Entry]) -> Glossary {
-  terms = entries.map(entry => {
-    parts: List<Word?> = [entry.first, entry.second, entry.third]
-    Term { term: parts.filter_map(word => word?.text).join(" "), weight: entry.weight }
-  })
+pub fn Entry.term(self) -> Text {
+  parts: List<Word?> = [@first, @second, @third]
+  parts.filter_map(word => word?.text).join(" ")
+}
 
+pub fn glossary_of(entries: [Entry]) -> Glossary {
+  terms = entries.map(entry => Term { term: entry.term(), weight: entry.weight })
   Glossary(terms, glossary.parse_mutations(mutations_csv))
 }
 

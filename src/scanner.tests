@@ -1,4 +1,5 @@
 import unicode
+import ./model
 import ./old_module { Occurrence, OldModule }
 import ./samples { Entry, Gap, Word }
 
@@ -53,4 +54,40 @@ test "both scanners agree on each Latin letter and each common symbol, in a term
   latin = chars.filter(char => unicode.script(char) == :latin).map(char => "x{char}x")
   terms = latin + ["x", "x y", "x-y", "x'y"]
   expect_agreement(text, samples.welsh(terms.map(term => (term[..], 1))))
+}
+
+// The scanners could agree and both be wrong, so this holds them and the expansion to NOTES.md.
+fn expect_as_noted(text: Str, terms: [Text]) {
+  welsh = samples.welsh(terms.map(term => (term[..], 1)))
+  chars = text.char_list()
+  actual: List<(Int, Int, Int)> =
+    scan(chars, welsh).map(each => (each.start, each.end, welsh.forms[each.form].term))
+  expected = model.occurrences(text, terms, glossary.parse_mutations(samples.mutations_csv))
+  expect shown(Set.of(expected).difference(Set.of(actual)), chars, terms) == []
+  expect shown(Set.of(actual).difference(Set.of(expected)), chars, terms) == []
+  expect actual.size == expected.size
+  expect_agreement(text, welsh)
+}
+
+fn shown(places: Set<(Int, Int, Int)>, text: [Char], terms: [Text]) -> List<Text> {
+  places.map(((start, end, term)) => "{Text.from_chars(text[start..end])} for {terms[term]}")
+}
+
+test "generated texts are matched as noted" (entries: List<Entry>, pieces: List<(Word, Gap?)>) {
+  expect_as_noted(samples.text_of(pieces), entries.map(entry => entry.term()))
+}
+
+test "each initial letter changes as noted" {
+  letters = "a b c ch d dd e f ff g ng h i j l ll m n o p ph r rh s t th u w y â ŵ Ll RH C Ch Ô"
+  initials =
+    "{letters} mh nh ngh nngh ddd gh bh ha he hi ho hu hw hy hâ hŵ hô ha\u{302} ".split(' ')
+  text = initials.map(initial => "{initial}an tal, {initial}an dal, {initial} net").join(", ")
+  expect_as_noted(text, letters.words().map(letter => "{letter}an tal") + ["g", "g net"])
+}
+
+test "words begin and end as noted" {
+  marks = ["", " ", "-", "\u{2010}", "\u{2011}", "'", "‘", "’", ".", "—", "ŵ", "2", "\u{302}"]
+  first = each(marks)
+  text = marks.map(second => "{first}{second}x{first}{second}z{first}{second}").join(" ")
+  expect_as_noted(text, ["x", "z", "x-z", "x\u{2011}z", "x'z", "x’z", "'z", "-z", "x-", "x'", "x."])
 }

@@ -1,0 +1,90 @@
+// What counts as an occurrence, written from NOTES.md alone. It starts from the terms as they're
+// listed, and shares no code with the expansion or either scanner. Keep it that way, or a mistake
+// that they all make would pass.
+import unicode
+import ./old_module { Mutation }
+
+// Returns each occurrence's start, its end and its term's position, in ascending order.
+pub fn occurrences(source: Str, terms: [Text], mutations: [Mutation]) -> List<(Int, Int, Int)> {
+  text = source.char_list()
+  starts = List.filled_by(text.size, at => at).filter(at => not continues_word(text[..at]))
+  var found = List<(Int, Int, Int)>()
+  for index, term in terms {
+    for spelling in spellings(term, mutations) {
+      for start in starts {
+        end = match_end(text, start, spelling) else continue
+        if is_rest_of_word(text[end..]) { continue }
+        if is_acronym(term) and text[start..end].any(unicode.is_lower) { continue }
+        found.push((start, end, index))
+      }
+    }
+  }
+
+  found.sort()
+  found.dedup()
+  found
+}
+
+const hyphens = ['-', '\u{2010}', '\u{2011}']
+const apostrophes = ['\'', '‘', '’']
+const blanks = [' ', '\t', '\u{a0}', '\u{2007}', '\u{202f}', '\r', '\n']
+const digraphs: List<Text> = ["ch", "dd", "ff", "ng", "ll", "ph", "rh", "th"]
+
+// The program takes a symbol that it doesn't list for part of a word, so give this only usual ones.
+fn is_in_word(char: Char) -> Bool {
+  unicode.is_letter(char) or unicode.is_digit(char) or unicode.category(char) == :nonspacing_mark
+}
+
+fn continues_word(before: [Char]) -> Bool {
+  last = before.last() else return false
+  if not hyphens.has(last) and not apostrophes.has(last) { return is_in_word(last) }
+  before.get(before.size - 2) is some(char) and is_in_word(char)
+}
+
+fn is_rest_of_word(after: [Char]) -> Bool {
+  first = after.first() else return false
+  after.get(if hyphens.has(first) { 1 } else { 0 }) is some(char) and is_in_word(char)
+}
+
+fn is_acronym(term: Str) -> Bool {
+  term.chars.any(unicode.is_upper) and not term.chars.any(unicode.is_lower)
+}
+
+fn spellings(term: Str, mutations: [Mutation]) -> List<List<Char>> {
+  letters = unicode.nfd(term).char_list()
+  is_digraph = digraphs.has(unicode.lower(Text.from_chars(letters.first_items(2))))
+  initial = Text.from_chars(letters[..if is_digraph { 2 } else { 1 }])
+  rest = Text.from_chars(letters[initial.char_count()..])
+  var forms: List<Text> = [term]
+  for mutation in mutations {
+    if is_acronym(term) or not unicode.equals_no_case(mutation.initial, initial) { continue }
+    changed = mutation.becomes + rest
+    if changed.chars.first() is some(first) and is_in_word(first) { forms.push(changed) }
+  }
+
+  forms.flat_map(form => [unicode.nfc(form).char_list(), unicode.nfd(form).char_list()])
+}
+
+fn match_end(text: [Char], start: Int, spelling: [Char]) -> Int? {
+  var at = start
+  for wanted in spelling {
+    if blanks.has(wanted) {
+      size = text[at..].find_where(char => not blanks.has(char)) else (text.size - at)
+      run = Text.from_chars(text[at..at + size]).replace("\r\n", "\n").replace("\r", "\n")
+      if size == 0 or run.count("\n") > 1 { return none }
+      at += size
+    } else {
+      if not are_alike(try text.get(at), wanted) { return none }
+      at += 1
+    }
+  }
+
+  at
+}
+
+fn are_alike(a: Char, b: Char) -> Bool {
+  a == b
+    or (hyphens.has(a) and hyphens.has(b))
+    or (apostrophes.has(a) and apostrophes.has(b))
+    or (unicode.fold_char(a) == unicode.fold_char(b) and unicode.script(a) == :latin)
+}
