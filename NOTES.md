@@ -16,7 +16,8 @@
 6. Wherever the new marking differs from the old one, I'm told where and why.
 
 ## Other rules
-- Latin letters match in either case. Accents count, so "tal" doesn't match "tâl".
+- Latin letters match in either case, as Unicode 14 pairs them. Accents count, so "tal" doesn't
+  match "tâl".
 - A term's accents may be written in the text all as single characters, or all as combining ones.
 - A term that's all in capitals is an acronym. It doesn't mutate, and only matches in capitals, so
   "AC" doesn't match "ac".

@@ -26,6 +26,12 @@ SEPARATOR = re.compile(
     "\u2000-\u200b\u200e-\u205f\u2061-\u2070\u2074-\u207e\u20a0-\u20cf\u2122\u2190-\u2bff"
     "\u3000-\u3003\ue000-\uf8ff\ufe0e\ufe0f\ufeff\U0001f000-\U0001faff]"
 )
+
+# These hold every Latin letter that has two cases in Unicode 14.
+LATIN = re.compile(
+    "[\x00-\u02af\u1d79-\u1d8e\u1e00-\u1eff\u212a\u212b\u2132\u214e\u2183\u2184\u2c60-\u2c7f"
+    "\ua722-\ua7ca\ua7d0\ua7d1\ua7d6-\ua7d9\ua7f5\ua7f6\uab53\uff21-\uff5a]"
+)
 HYPHENS = "-\u2010\u2011"
 APOSTROPHES = "'\u2018\u2019"
 
@@ -37,8 +43,10 @@ def fold_character(character):
         return "-"
     if character in APOSTROPHES:
         return "'"
-    is_latin = character < "\u0250" or "\u1e00" <= character <= "\u1eff"
-    return character.lower()[0] if is_latin else character
+
+    # There's no one small letter for İ, and "i" would lose its accent.
+    has_case = character.isascii() or (LATIN.match(character) and character != "İ")
+    return character.lower() if has_case else character
 
 
 def fold(text):
@@ -61,6 +69,11 @@ def decomposed(text):
     return fold(unicodedata.normalize("NFD", text))[0].strip(" \n")
 
 
+def composed(spelling):
+    """Joins a spelling's accents to their letters, as `fold` leaves them in a text."""
+    return unicodedata.normalize("NFC", spelling).replace("i\u0307", "İ")
+
+
 def mutated(spelling, initial, becomes):
     """Returns the spelling with its initial letter changed, or None if the change doesn't apply."""
     splits_digraph = len(initial) == 1 and spelling.startswith(DIGRAPHS)
@@ -73,7 +86,7 @@ def mutated(spelling, initial, becomes):
 
 
 def has_small_letter(text):
-    return re.search("[a-z]", text) is not None
+    return any(unicodedata.category(each) == "Ll" for each in LATIN.findall(text))
 
 
 def expand(terms, mutations):
@@ -91,7 +104,7 @@ def expand(terms, mutations):
         spellings = {}
         for spelling, name in variants:
             if spelling:
-                spellings.setdefault(unicodedata.normalize("NFC", spelling), name)
+                spellings.setdefault(composed(spelling), name)
                 spellings.setdefault(spelling, name)
         forms += [Form(spelling, index, name, is_acronym) for spelling, name in spellings.items()]
     return forms

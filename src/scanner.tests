@@ -91,3 +91,33 @@ test "words begin and end as noted" {
   text = marks.map(second => "{first}{second}x{first}{second}z{first}{second}").join(" ")
   expect_as_noted(text, ["x", "z", "x-z", "x\u{2011}z", "x'z", "x’z", "'z", "-z", "x-", "x'", "x."])
 }
+
+test "case, accents and acronyms count as noted" {
+  terms = "ac AC Ac S4C s4c tŷ Tŷ TŶ ty TY â Â tal tâl TÂL tàl dŵr-tân İzmir izmir ω Ω 12"
+  expect_as_noted(
+    "{terms} {unicode.nfd(terms)} dŵr-ta\u{302}n DŶ dŷ HAC",
+    terms.words().map(term => copy term),
+  )
+}
+
+test "an accented small letter doesn't match an acronym, and the dot on İ counts" {
+  expect found("TŶ Tŷ Ty\u{302}", [("TŶ", 1)]) == "TŶ"
+  expect found("İzmir Izmir", [("İzmir", 1)]) == "İzmir"
+  expect found("İzmir Izmir", [("Izmir", 1)]) == "Izmir"
+}
+
+test "each Latin letter matches in either case, but in an acronym only as a capital" {
+  for code in u32(0)..=0x10ffff {
+    capital = Char.of(code) else continue
+    if unicode.category(capital) != :uppercase_letter or unicode.script(capital) != :latin {
+      continue
+    }
+
+    small = unicode.lower("{capital}")
+    text = "X{capital} X{small}"
+    is_newer = "\u{a7cb}\u{a7cc}\u{a7ce}\u{a7d2}\u{a7d4}\u{a7da}\u{a7dc}".contains("{capital}")
+    expect found(text, [("x{small}", 1)])
+      == if is_newer { "X{small}" } else { "X{capital}|X{small}" }
+    expect found(text, [("X{capital}", 1)]) == "X{capital}"
+  }
+}

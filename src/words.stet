@@ -39,13 +39,27 @@ pub fn may_end(text: [Char], at: Size) -> Bool {
   is_separator(after) and not (is_hyphen(after) and is_word_char(text, at + 1))
 }
 
-pub fn has_small_letter(text: [Char]) -> Bool { text.any(char => char is 'a'..='z') }
+// These hold every Latin letter that has two cases in Unicode 14, which is Python 3.11's.
+fn is_latin(char: Char) -> Bool {
+  match char {
+    '\u{0}'..='\u{2af}' | '\u{1d79}'..='\u{1d8e}' | '\u{1e00}'..='\u{1eff}' => true
+    '\u{212a}' | '\u{212b}' | '\u{2132}' | '\u{214e}' | '\u{2183}' | '\u{2184}' => true
+    '\u{2c60}'..='\u{2c7f}' | '\u{a722}'..='\u{a7ca}' | '\u{a7d0}' | '\u{a7d1}' => true
+    '\u{a7d6}'..='\u{a7d9}' | '\u{a7f5}' | '\u{a7f6}' | '\u{ab53}' | '\u{ff21}'..='\u{ff5a}' => true
+    else => false
+  }
+}
+
+pub fn has_small_letter(text: [Char]) -> Bool {
+  text.any(char => is_latin(char) and unicode.category(char) == :lowercase_letter)
+}
 
 fn fold_char(char: Char) -> Char {
   if is_hyphen(char) { return '-' }
   if is_apostrophe(char) { return '\'' }
-  is_latin = char is '\u{0}'..='\u{24f}' | '\u{1e00}'..='\u{1eff}'
-  if is_latin { unicode.lower_char(char) } else { char }
+
+  // There's no one small letter for İ, and "i" would lose its accent.
+  if is_latin(char) and char != 'İ' { unicode.lower_char(char) } else { char }
 }
 
 // Returns the character that a spelling has to have to match the text here, and where the next one
