@@ -23,6 +23,7 @@
   "AC" doesn't match "ac".
 - Straight and curly apostrophes match each other, as do the three kinds of hyphen.
 - A space in a term matches any run of spaces, tabs and no-break spaces, with up to one line break.
+- A line ends with LF, CR LF or CR.
 - A term can't begin after an apostrophe that follows a word, but can end before one ("Cymru'n").
 - Punctuation, symbols and emoji separate words if they're listed in src/words.stet. Any other
   character is part of a word. The old module has the same list, and the two must change together.

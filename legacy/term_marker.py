@@ -35,7 +35,7 @@ LATIN = re.compile(
 HYPHENS = "-\u2010\u2011"
 APOSTROPHES = "'\u2018\u2019"
 
-SPACES_OR_CHARACTER = re.compile("([ \t\r\n\xa0\u202f]+)|.", re.DOTALL)
+SPACES_OR_CHARACTER = re.compile("([ \t\r\n\xa0\u2007\u202f]+)|.", re.DOTALL)
 
 
 def fold_character(character):
@@ -56,8 +56,9 @@ def fold(text):
     """
     folded, origins = [], []
     for match in SPACES_OR_CHARACTER.finditer(text):
-        if match[1]:
-            folded.append("\n" if match[1].count("\n") > 1 else " ")
+        if run := match[1]:
+            line_breaks = run.count("\n") + run.count("\r") - run.count("\r\n")
+            folded.append("\n" if line_breaks > 1 else " ")
         else:
             folded.append(fold_character(match[0]))
         origins.append(match.start())

@@ -1,11 +1,12 @@
 // Lines and columns, for messages.
+import ./words
 
 pub type Lines { starts: List<Size> }
 
 pub fn Lines.new(text: [Char]) -> Lines {
   var starts: List<Size> = [0]
-  for at, char in text {
-    if char == '\n' { starts.push(at + 1) }
+  for at in 0..text.size {
+    if words.ends_line(text, at) { starts.push(at + 1) }
   }
 
   Lines { starts }
@@ -19,3 +20,5 @@ pub fn Lines.locate(self, at: Size) -> Text {
 
 expect [0, 2, 3, 5].map(at => Lines("tŷ\nab".char_list()).locate(at))
   == ["1:1", "1:3", "2:1", "2:3"]
+
+expect [2, 5].map(at => Lines("a\rb\r\nc".char_list()).locate(at)) == ["2:1", "3:1"]

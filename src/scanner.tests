@@ -32,6 +32,7 @@ test "part of a word, an acronym in small letters and a phrase across paragraphs
   expect found("metal talaith ad-dal tâl", [("tal", 1)]) == ""
   expect found("ac AC Ac HAC", [("AC", 1)]) == "AC"
   expect found("treth\n\ndir", [("treth dir", 1)]) == ""
+  expect found("treth\r\rdir", [("treth dir", 1)]) == ""
 }
 
 test "a spelling that two terms share is a candidate for each, with its own weight" {
@@ -120,4 +121,10 @@ test "each Latin letter matches in either case, but in an acronym only as a capi
       == if is_newer { "X{small}" } else { "X{capital}|X{small}" }
     expect found(text, [("X{capital}", 1)]) == "X{capital}"
   }
+}
+
+test "each short run of white space is matched as noted" {
+  blanks = ["", " ", "\t", "\r", "\n", "\u{a0}", "\u{2007}", "\u{202f}", "\u{2003}", "\u{c}"]
+  runs = blanks.flat_map(a => blanks.flat_map(b => blanks.map(c => "{a}{b}{c}"))) + ["\r\n\r\n"]
+  expect_as_noted(runs.map(run => "x{run}z").join("."), ["x z", "x\u{a0}z", "x", "z"])
 }

@@ -20,7 +20,15 @@ fn is_separator(char: Char) -> Bool {
 
 fn is_hyphen(char: Char) -> Bool { char is '-' | '\u{2010}' | '\u{2011}' }
 fn is_apostrophe(char: Char) -> Bool { char is '\'' | '‘' | '’' }
-fn is_space(char: Char) -> Bool { char is ' ' | '\t' | '\r' | '\n' | '\u{a0}' | '\u{202f}' }
+
+fn is_space(char: Char) -> Bool {
+  char is ' ' | '\t' | '\r' | '\n' | '\u{a0}' | '\u{2007}' | '\u{202f}'
+}
+
+// A line ends with LF, CR LF or CR.
+pub fn ends_line(text: [Char], at: Int) -> Bool {
+  text.get(at) == '\n' or (text.get(at) == '\r' and text.get(at + 1) != '\n')
+}
 
 fn is_word_char(text: [Char], at: Int) -> Bool {
   text.get(at) is some(char) and not is_separator(char)
@@ -69,7 +77,11 @@ pub fn fold_at(text: [Char], at: Size) -> (Char, Size) {
   claim at < result.1 <= text.size
 
   if not is_space(text[at]) { return (fold_char(text[at]), at + 1) }
-  var end = at + 1
-  while end < text.size and is_space(text[end]) { end += 1 }
-  (if text[at..end].count(char => char == '\n') > 1 { '\n' } else { ' ' }, end)
+  var end = at, breaks = 0
+  while end < text.size and is_space(text[end]) {
+    if ends_line(text, end) { breaks += 1 }
+    end += 1
+  }
+
+  (if breaks > 1 { '\n' } else { ' ' }, end)
 }
