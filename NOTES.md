@@ -19,6 +19,7 @@
 - Latin letters match in either case, as Unicode 14 pairs them. Accents count, so "tal" doesn't
   match "tâl".
 - A term's accents may be written in the text all as single characters, or all as combining ones.
+  An unmutated term also matches just as it's listed.
 - A term that's all in capitals is an acronym. It doesn't mutate, and only matches in capitals, so
   "AC" doesn't match "ac".
 - Straight and curly apostrophes match each other, as do the three kinds of hyphen.

@@ -107,6 +107,10 @@ def expand(terms, mutations):
             if spelling:
                 spellings.setdefault(composed(spelling), name)
                 spellings.setdefault(spelling, name)
+
+        # The term itself may be written in neither way.
+        if not unicodedata.is_normalized("NFC", term):
+            spellings.setdefault(fold(term)[0].strip(" \n"), None)
         forms += [Form(spelling, index, name, is_acronym) for spelling, name in spellings.items()]
     return forms
 

@@ -128,3 +128,17 @@ test "each short run of white space is matched as noted" {
   runs = blanks.flat_map(a => blanks.flat_map(b => blanks.map(c => "{a}{b}{c}"))) + ["\r\n\r\n"]
   expect_as_noted(runs.map(run => "x{run}z").join("."), ["x z", "x\u{a0}z", "x", "z"])
 }
+
+fn expect_finds_itself(term: Str) {
+  expect scan(term.char_list(), samples.welsh([(term, 1)]))
+    .any(each => each.start == 0 and each.end == term.char_count())
+}
+
+test "any term is found in a text that copies it" (term: Text) {
+  trimmed = unicode.trim(term)
+  if not trimmed.is_empty() { expect_finds_itself(trimmed) }
+}
+
+test "so is one that has an ohm sign, or accents of both kinds" {
+  expect_finds_itself(each("10 k\u{2126}", "dŵr ta\u{302}n"))
+}
