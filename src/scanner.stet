@@ -4,31 +4,8 @@
 // one partial match for each recent word, and needs no failure links.
 import ./candidates { Candidate, is_by_start }
 import ./glossary { Glossary }
+import ./trie { Node, Trie, root }
 import ./words
-
-type Node = Size
-
-const root: Node = 0
-
-type Trie {
-  children: Map<(Node, Char), Node> = Map(),
-  forms: Map<Node, List<Size>> = Map(),  // the forms whose spellings end at a node
-}
-
-fn Trie.new(glossary: Glossary) -> Trie {
-  var trie = Trie {}
-  for index, form in glossary.forms {
-    var node = root
-    for char in form.spelling.chars {
-      unused = trie.children.size + 1
-      node = trie.children.get_or_insert((node, char), unused)
-    }
-
-    trie.forms.get_or_insert(node, []).push(index)
-  }
-
-  trie
-}
 
 type Partial { start: Size, node: Node }
 
@@ -41,7 +18,7 @@ pub fn scan(text: [Char], glossary: Glossary) -> List<Candidate> {
   claim is_by_start(result)
   claim every each in result { is_whole_words(text, each) }
 
-  trie = Trie(glossary)
+  spellings = Trie(glossary.forms)
   var found = List<Candidate>(), partials = List<Partial>(), advanced = List<Partial>(), at = 0
   while at < text.size {
     invariant every each in found { is_whole_words(text, each) }
@@ -53,11 +30,10 @@ pub fn scan(text: [Char], glossary: Glossary) -> List<Candidate> {
     for Partial { start, node } in partials {
       invariant every each in found { is_whole_words(text, each) }
 
-      child = trie.children.get((node, char)) else continue
+      child = spellings.child(node, char) else continue
       advanced.push(Partial { start, node: child })
       if not words.may_end(text, end) { continue }
-      forms = trie.forms.get(child) else continue
-      for form in forms {
+      for form in spellings.forms_at(child) {
         if glossary.forms[form].is_acronym and words.has_small_letter(text[start..end]) { continue }
         found.push(Candidate { start, end, form, weight: glossary.term_of(form).weight })
       }
