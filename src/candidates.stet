@@ -16,6 +16,24 @@ pub spec fn is_marking(marks: [Candidate], found: [Candidate]) -> Bool {
   are_apart(marks) and every mark in marks { found.has(mark) }
 }
 
+// Leftmost first, then longest first, and then in the glossary's order.
+pub spec fn precedes(a: Candidate, b: Candidate) -> Bool {
+  if a.start != b.start {
+    a.start < b.start
+  } else if a.end != b.end {
+    a.end > b.end
+  } else {
+    a.form < b.form
+  }
+}
+
+// Nothing precedes itself, so a list that's in order has nothing twice.
+pub spec fn is_in_order(found: [Candidate]) -> Bool {
+  every j in 0..found.size {
+    every i in 0..j { precedes(found[i], found[j]) }
+  }
+}
+
 pub spec fn is_by_start(found: [Candidate]) -> Bool {
   every j in 0..found.size {
     every i in 0..j { found[i].start <= found[j].start }

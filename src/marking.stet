@@ -1,7 +1,7 @@
 // A text with its terms chosen. The claims on Marking hold for all that the command prints.
 import unicode
 import ./annotations { Annotation }
-import ./candidates { Candidate, is_marking, weight_of }
+import ./candidates { Candidate, are_apart, is_in_order, is_marking, weight_of }
 import ./glossary { Glossary }
 import ./scanner
 import ./selection
@@ -13,7 +13,11 @@ pub type Marking {
   pub readonly found: List<Candidate>,
   pub readonly marks: List<Candidate>,
 }
-  // **No two marks overlap,** and each is an occurrence that the scanner found.
+  // **What was found is every occurrence of every form,** and nothing else.
+  claim every each: Candidate { @found.has(each) == scanner.occurs(@text, @glossary, each) }
+  claim is_in_order(@found)
+
+  // **No two marks overlap,** and each is an occurrence.
   claim is_marking(@marks, @found)
 
   // **No mark begins inside a word,** or ends inside one.
@@ -28,7 +32,9 @@ pub type Marking {
 
   // **No other choice weighs more.**
   claim every other: List<Candidate> {
-    if is_marking(other, @found) { weight_of(other) <= weight_of(@marks) }
+    if are_apart(other) and every mark in other { scanner.occurs(@text, @glossary, mark) } {
+      weight_of(other) <= weight_of(@marks)
+    }
   }
 
 // A letter, with or without an accent, an accent by itself, or a digit.
@@ -38,7 +44,7 @@ spec fn is_in_welsh_word(char: Char) -> Bool {
 }
 
 pub fn Marking.new(source: Str, take glossary: Glossary) -> Marking {
-  claim result.text == source.char_list()
+  claim result.text == source.char_list() and result.glossary == glossary
 
   text = source.char_list()
   found = scanner.scan(text, glossary)

@@ -2,43 +2,61 @@
 //
 // The spellings are in a trie. A match can only begin where a word does, so the scan carries along
 // one partial match for each recent word, and needs no failure links.
-import ./candidates { Candidate, is_by_start }
+part proofs/scanner
+
+import ./candidates { Candidate, is_in_order }
 import ./glossary { Glossary }
 import ./trie { Node, Trie, root }
-import ./words
+import ./words { folded, splits_space }
+
+// The text has this form in this place, as whole words, and the weight is its term's.
+pub spec fn occurs(text: [Char], glossary: Glossary, each: Candidate) -> Bool {
+  each.end <= text.size
+    and each.form < glossary.forms.size
+    and is_start(text, each.start)
+    and is_end(text, each.end)
+    and glossary.forms[each.form].spelling.char_list() == folded(text, each.start, each.end)
+    and not (glossary.forms[each.form].is_acronym
+      and words.has_small_letter(text[each.start..each.end]))
+    and each.weight == glossary.term_of(each.form).weight
+}
+
+spec fn is_start(text: [Char], at: Size) -> Bool {
+  opaque
+  words.may_begin(text, at) and not splits_space(text, at)
+}
+
+spec fn is_end(text: [Char], at: Size) -> Bool {
+  opaque
+  words.may_end(text, at) and not splits_space(text, at)
+}
 
 type Partial { start: Size, node: Node }
 
-spec fn is_whole_words(text: [Char], found: Candidate) -> Bool {
-  found.end <= text.size and words.may_begin(text, found.start) and words.may_end(text, found.end)
-}
-
-// The result is leftmost first, then longest first, and then in the glossary's order.
 pub fn scan(text: [Char], glossary: Glossary) -> List<Candidate> {
-  claim is_by_start(result)
-  claim every each in result { is_whole_words(text, each) }
+  // **Every occurrence is found, once, and nothing else is.**
+  claim every each: Candidate { result.has(each) == occurs(text, glossary, each) }
+  claim is_in_order(result)
 
   spellings = Trie(glossary.forms)
   var found = List<Candidate>(), partials = List<Partial>(), advanced = List<Partial>(), at = 0
   while at < text.size {
-    invariant every each in found { is_whole_words(text, each) }
-    invariant every each in partials { words.may_begin(text, each.start) }
-    invariant advanced.is_empty()
+    invariant not splits_space(text, at) and advanced.is_empty()
+    invariant are_partials(partials, spellings, text, at, at)
+    invariant are_found(found, text, glossary, at)
 
     if words.may_begin(text, at) { partials.push(Partial { start: at, node: root }) }
     (char, end) = words.fold_at(text, at)
-    for Partial { start, node } in partials {
-      invariant every each in found { is_whole_words(text, each) }
+    prove are_partials(partials, spellings, text, at + 1, at)
+    advance(partials, spellings, char, edit advanced)
+    proof partials_advance(partials, advanced, spellings, text, at, end, char)
 
-      child = spellings.child(node, char) else continue
-      advanced.push(Partial { start, node: child })
-      if not words.may_end(text, end) { continue }
-      for form in spellings.forms_at(child) {
-        if glossary.forms[form].is_acronym and words.has_small_letter(text[start..end]) { continue }
-        found.push(Candidate { start, end, form, weight: glossary.term_of(form).weight })
-      }
+    spec had = found
+    if not advanced.is_empty() and words.may_end(text, end) {
+      add_complete(edit found, advanced, spellings, text, glossary, end)
     }
 
+    proof found_advance(had, found, advanced, spellings, text, glossary, at, end)
     swap(edit partials, edit advanced)
     advanced.clear()
     at = end
@@ -46,4 +64,89 @@ pub fn scan(text: [Char], glossary: Glossary) -> List<Candidate> {
 
   found.sort_by(each => (each.start, -each.end))
   found
+}
+
+fn advance(partials: [Partial], spellings: Trie, char: Char, edit advanced: List<Partial>) {
+  proved require advanced.is_empty() and are_rising(partials)
+  claim are_advanced(advanced, partials, spellings, char)
+
+  for at, Partial { start, node } in partials {
+    invariant are_advanced(advanced, partials[..at], spellings, char)
+
+    if spellings.child(node, char) is some(child) { advanced.push(Partial { start, node: child }) }
+  }
+}
+
+// Adds a candidate for each form that a partial match has spelled in full.
+fn add_complete(
+  edit found: List<Candidate>,
+  partials: [Partial],
+  spellings: Trie,
+  text: [Char],
+  glossary: Glossary,
+  end: Size,
+) {
+  proved require end <= text.size and spellings.holds(glossary.forms)
+  proved require are_rising(partials) and every each in partials { each.start < end }
+  proved require is_by_end(found) and every each in found { each.end < end }
+  claim is_by_end(found)
+  claim every each: Candidate {
+    found.has(each)
+      == ((old found).has(each)
+        or any partial in partials { completes(each, partial, spellings, text, glossary, end) })
+  }
+
+  for at, partial in partials {
+    invariant is_by_end(found)
+    invariant every each in found {
+      each.end < end or (each.end == end and at > 0 and each.start <= partials[at - 1].start)
+    }
+
+    invariant every each: Candidate {
+      found.has(each)
+        == ((old found).has(each)
+          or any done in partials[..at] { completes(each, done, spellings, text, glossary, end) })
+    }
+
+    add_forms(edit found, spellings.forms_at(partial.node), text, glossary, partial.start, end)
+  }
+}
+
+fn add_forms(
+  edit found: List<Candidate>,
+  forms: [Size],
+  text: [Char],
+  glossary: Glossary,
+  start: Size,
+  end: Size,
+) {
+  proved require start < end <= text.size
+  proved require trie.is_rising(forms) and every form in forms { form < glossary.forms.size }
+  proved require is_by_end(found)
+    and every each in found { each.end < end or (each.end == end and each.start < start) }
+  claim is_by_end(found)
+  claim every each: Candidate {
+    found.has(each)
+      == ((old found).has(each)
+        or (forms.has(each.form) and is_at(each, text, glossary, start, end)))
+  }
+
+  for at, form in forms {
+    invariant is_by_end(found)
+    invariant every each in found {
+      each.end < end
+        or (each.end == end
+          and (each.start < start
+            or (each.start == start and at > 0 and each.form <= forms[at - 1])))
+    }
+
+    invariant every each: Candidate {
+      found.has(each)
+        == ((old found).has(each)
+          or (forms[..at].has(each.form) and is_at(each, text, glossary, start, end)))
+    }
+
+    if glossary.forms[form].is_acronym and words.has_small_letter(text[start..end]) { continue }
+    found.push(Candidate { start, end, form, weight: glossary.term_of(form).weight })
+  }
 }

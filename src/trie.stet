@@ -15,6 +15,7 @@ pub type Trie {
 // Where some characters lead from the root.
 pub spec fn Trie.node_of(self, chars: [Char]) -> Node? { walk(@edges, chars) }
 
+pub spec fn Trie.child_of(self, node: Node, char: Char) -> Node? { @edges.get((node, char)) }
 pub spec fn Trie.forms_of(self, node: Node) -> [Size] { listed(@ends, node) }
 
 // Each spelling leads somewhere, and what's listed there is just the forms that are spelled so.
@@ -49,7 +50,11 @@ pub fn Trie.new(forms: [Form]) -> Trie {
   Trie { edges, ends }
 }
 
-pub fn Trie.child(self, node: Node, char: Char) -> Node? { @edges.get((node, char)) }
+pub fn Trie.child(self, node: Node, char: Char) -> Node? {
+  claim result == @child_of(node, char)
+
+  @edges.get((node, char))
+}
 
 pub fn Trie.forms_at(self, node: Node) -> [Size] {
   claim result == @forms_of(node)

@@ -70,15 +70,66 @@ fn fold_char(char: Char) -> Char {
   if is_latin(char) and char != 'İ' { unicode.lower_char(char) } else { char }
 }
 
+// Part of a text, as it's compared with a spelling. A run of white space counts as one space, or as
+// a line break if it has a blank line.
+pub spec fn folded(text: [Char], start: Int, end: Int) -> [Char] {
+  require 0 <= start <= end <= text.size
+  decreases end - start
+
+  if start == end { return [] }
+  folded(text, start, end - 1)
+    + if splits_space(text, end - 1) { [] } else { [counts_as(text, end - 1)] }
+}
+
+pub spec fn splits_space(text: [Char], at: Int) -> Bool {
+  0 < at < text.size and is_space(text[at - 1]) and is_space(text[at])
+}
+
+spec fn counts_as(text: [Char], at: Int) -> Char {
+  opaque
+
+  require 0 <= at < text.size
+
+  if not is_space(text[at]) {
+    fold_char(text[at])
+  } else if breaks_from(text, at) > 1 {
+    '\n'
+  } else {
+    ' '
+  }
+}
+
+spec fn breaks_from(text: [Char], at: Int) -> Int {
+  require 0 <= at <= text.size
+  decreases text.size - at
+
+  if at == text.size or not is_space(text[at]) { return 0 }
+  breaks_from(text, at + 1) + if ends_line(text, at) { 1 } else { 0 }
+}
+
 // Returns the character that a spelling has to have to match the text here, and where the next one
-// begins. A run of white space counts as one space, or as a line break if it has a blank line.
+// begins.
 pub fn fold_at(text: [Char], at: Size) -> (Char, Size) {
   require at < text.size
-  claim at < result.1 <= text.size
+  claim at < result.1 <= text.size and not splits_space(text, result.1)
+  claim every inside in at + 1..result.1 { splits_space(text, inside) }
+  claim if not splits_space(text, at) {
+    every start in 0..=at {
+      folded(text, start, result.1) == folded(text, start, at) + [result.0]
+    }
+  }
 
   if not is_space(text[at]) { return (fold_char(text[at]), at + 1) }
   var end = at, breaks = 0
   while end < text.size and is_space(text[end]) {
+    invariant breaks + breaks_from(text, end) == breaks_from(text, at)
+    invariant end == at or is_space(text[end - 1])
+    invariant if at < end and not splits_space(text, at) {
+      every start in 0..=at {
+        folded(text, start, end) == folded(text, start, at) + [counts_as(text, at)]
+      }
+    }
+
     if ends_line(text, end) { breaks += 1 }
     end += 1
   }

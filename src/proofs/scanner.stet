@@ -1,0 +1,154 @@
+// What the scan knows partway through a text, and why each character keeps that true.
+part of scanner
+
+// There's one for each start below `limit` from which the text up to `at` is in the trie.
+spec fn are_partials(
+  partials: [Partial],
+  spellings: Trie,
+  text: [Char],
+  limit: Size,
+  at: Size,
+) -> Bool {
+  at <= text.size
+    and limit <= at + 1
+    and are_rising(partials)
+    and (every each in partials {
+      each.start < limit
+        and is_start(text, each.start)
+        and spellings.node_of(folded(text, each.start, at)) == each.node
+    })
+    and every start in 0..limit {
+      if is_start(text, start) and spellings.node_of(folded(text, start, at)) is some(node) {
+        partials.has(Partial { start, node })
+      }
+    }
+}
+
+spec fn are_rising(partials: [Partial]) -> Bool {
+  every j in 0..partials.size {
+    every i in 0..j { partials[i].start < partials[j].start }
+  }
+}
+
+spec fn are_advanced(
+  advanced: [Partial],
+  partials: [Partial],
+  spellings: Trie,
+  char: Char,
+) -> Bool {
+  are_rising(advanced)
+    and (every each in advanced {
+      any was in partials {
+        was.start == each.start and spellings.child_of(was.node, char) == each.node
+      }
+    })
+    and every was in partials {
+      if spellings.child_of(was.node, char) is some(node) {
+        advanced.has(Partial { start: was.start, node })
+      }
+    }
+}
+
+// These are the occurrences that are over by `at`.
+spec fn are_found(found: [Candidate], text: [Char], glossary: Glossary, at: Int) -> Bool {
+  is_by_end(found) and every each: Candidate {
+    found.has(each) == (each.end <= at and occurs(text, glossary, each))
+  }
+}
+
+// The order in which the scan comes upon them.
+spec fn is_by_end(found: [Candidate]) -> Bool {
+  every j in 0..found.size {
+    every i in 0..j { is_met_first(found[i], found[j]) }
+  }
+}
+
+spec fn is_met_first(a: Candidate, b: Candidate) -> Bool {
+  if a.end != b.end {
+    a.end < b.end
+  } else if a.start != b.start {
+    a.start < b.start
+  } else {
+    a.form < b.form
+  }
+}
+
+// All that makes a candidate an occurrence in this place, apart from its spelling.
+spec fn is_at(each: Candidate, text: [Char], glossary: Glossary, start: Size, end: Size) -> Bool {
+  each.start == start
+    and each.end == end
+    and end <= text.size
+    and each.form < glossary.forms.size
+    and not (glossary.forms[each.form].is_acronym and words.has_small_letter(text[start..end]))
+    and each.weight == glossary.term_of(each.form).weight
+}
+
+spec fn completes(
+  each: Candidate,
+  partial: Partial,
+  spellings: Trie,
+  text: [Char],
+  glossary: Glossary,
+  end: Size,
+) -> Bool {
+  spellings.forms_of(partial.node).has(each.form)
+    and is_at(each, text, glossary, partial.start, end)
+}
+
+proof fn partials_advance(
+  partials: [Partial],
+  advanced: [Partial],
+  spellings: Trie,
+  text: [Char],
+  at: Size,
+  end: Size,
+  char: Char,
+) {
+  require at < end <= text.size and every inside in at + 1..end { splits_space(text, inside) }
+  require every start in 0..=at { folded(text, start, end) == folded(text, start, at) + [char] }
+  require are_partials(partials, spellings, text, at + 1, at)
+  require are_advanced(advanced, partials, spellings, char)
+  claim are_partials(advanced, spellings, text, end, end)
+
+  prove every start in 0..=at {
+    spellings.node_of(folded(text, start, end))
+      == if spellings.node_of(folded(text, start, at)) is some(node) {
+        spellings.child_of(node, char)
+      } else {
+        none
+      }
+  }
+}
+
+proof fn found_advance(
+  had: [Candidate],
+  found: [Candidate],
+  partials: [Partial],
+  spellings: Trie,
+  text: [Char],
+  glossary: Glossary,
+  at: Size,
+  end: Size,
+) {
+  require at < end <= text.size and every inside in at + 1..end { splits_space(text, inside) }
+  require spellings.holds(glossary.forms) and are_partials(partials, spellings, text, end, end)
+  require are_found(had, text, glossary, at) and is_by_end(found)
+  require every each: Candidate {
+    found.has(each)
+      == (had.has(each)
+        or (is_end(text, end)
+          and any partial in partials { completes(each, partial, spellings, text, glossary, end) }))
+  }
+
+  claim are_found(found, text, glossary, end)
+
+  prove every each: Candidate {
+    if each.end == end {
+      occurs(text, glossary, each)
+        == (is_end(text, end)
+          and any partial in partials { completes(each, partial, spellings, text, glossary, end) })
+    }
+  } by {
+    trie.lookup_is_exact(spellings, glossary.forms, folded(text, each.start, end))
+  }
+}
