@@ -15,17 +15,15 @@ fn is_special(char: Char) -> Bool { char is '{' | '|' | '}' | '\\' }
 pub fn annotate(text: [Char], annotations: [Annotation]) -> List<Char> {
   proved require fit(annotations, text.size)
   claim strips_to(result, text)
+  claim marks_in(result) == annotations.map(as_read)
 
   var out = List<Char>(), done = 0
-  for annotation in annotations {
+  for at, annotation in annotations {
     invariant state_after(out) == State { part: :plain } and kept(out) == text[..done]
+    invariant marks_in(out) == annotations[..at].map(as_read)
 
     add_escaped(edit out, text[done..annotation.start])
-    add(edit out, '{')
-    add_escaped(edit out, text[annotation.start..annotation.end])
-    add(edit out, '|')
-    add_escaped(edit out, annotation.label.char_list())
-    add(edit out, '}')
+    add_mark(edit out, text[annotation.start..annotation.end], annotation.label.char_list())
     done = annotation.end
   }
 
@@ -33,13 +31,32 @@ pub fn annotate(text: [Char], annotations: [Annotation]) -> List<Char> {
   out
 }
 
+fn add_mark(edit out: List<Char>, marked: [Char], label: [Char]) {
+  proved require state_after(out) == State { part: :plain }
+  claim state_after(out) == State { part: :plain } and kept(out) == kept(old out) + marked
+  claim marks_in(out)
+    == marks_in(old out) + [Mark { start: kept(old out).size, end: kept(out).size, label }]
+
+  add(edit out, '{')
+  add_escaped(edit out, marked)
+  add(edit out, '|')
+  add_escaped(edit out, label)
+  add(edit out, '}')
+}
+
 fn add_escaped(edit out: List<Char>, chars: [Char]) {
   proved require not state_after(out).is_escaped and state_after(out).part != :broken
   claim state_after(out) == state_after(old out)
   claim kept(out) == kept(old out) + if state_after(out).part == :label { [] } else { chars }
+  claim marks_in(out) == marks_in(old out) and opened_at(out) == opened_at(old out)
+  claim if state_after(out).part == :label { label_so_far(out) == label_so_far(old out) + chars }
 
-  for char in chars {
+  for at, char in chars {
     invariant state_after(out) == state_after(old out)
+    invariant marks_in(out) == marks_in(old out) and opened_at(out) == opened_at(old out)
+    invariant if state_after(out).part == :label {
+      label_so_far(out) == label_so_far(old out) + chars[..at]
+    }
 
     if is_special(char) { add(edit out, '\\') }
     add(edit out, char)
@@ -49,6 +66,7 @@ fn add_escaped(edit out: List<Char>, chars: [Char]) {
 fn add(edit out: List<Char>, char: Char) {
   claim state_after(out) == state_after(old out).next(char)
   claim kept(out) == kept(old out) + if state_after(old out).keeps(char) { [char] } else { [] }
+  claim out == old out + [char]
 
   out.push(char)
 }
@@ -121,6 +139,37 @@ spec fn kept(annotated: [Char]) -> [Char] {
   last = annotated.last() else return []
   before = annotated[..annotated.size - 1]
   kept(before) + if state_after(before).keeps(last) { [last] } else { [] }
+}
+
+// A mark as a reader sees it. Its positions are in the text that's left after stripping.
+pub spec data Mark { start: Int, end: Int, label: List<Char> }
+
+pub spec fn as_read(annotation: Annotation) -> Mark {
+  Mark { start: annotation.start, end: annotation.end, label: annotation.label.char_list() }
+}
+
+// Reads the marks back from an annotated text.
+pub spec fn marks_in(annotated: [Char]) -> [Mark] {
+  last = annotated.last() else return []
+  before = annotated[..annotated.size - 1]
+  if last != '}' or state_after(before).is_escaped { return marks_in(before) }
+  mark = Mark { start: opened_at(before), end: kept(before).size, label: label_so_far(before) }
+  marks_in(before) + [mark]
+}
+
+spec fn opened_at(annotated: [Char]) -> Int {
+  last = annotated.last() else return 0
+  before = annotated[..annotated.size - 1]
+  if last == '{' and not state_after(before).is_escaped { return kept(before).size }
+  opened_at(before)
+}
+
+spec fn label_so_far(annotated: [Char]) -> [Char] {
+  last = annotated.last() else return []
+  before = annotated[..annotated.size - 1]
+  state = state_after(before)
+  if state.part != :label { return [] }
+  label_so_far(before) + if state.is_escaped or not is_special(last) { [last] } else { [] }
 }
 
 proof fn stays_broken(annotated: [Char], size: Int) {

@@ -52,8 +52,29 @@ pub fn Marking.new(source: Str, take glossary: Glossary) -> Marking {
   Marking { glossary, text, found, marks }
 }
 
+// The output is the text with braces around just the chosen marks, each labeled with its term.
+pub spec fn Marking.is_shown_by(self, output: [Char]) -> Bool {
+  shown = annotations.marks_in(output)
+  annotations.strips_to(output, @text) and shown.size == @marks.size and every at, mark in @marks {
+    shown[at].start == mark.start
+      and shown[at].end == mark.end
+      and shown[at].label == @glossary.term_of(mark.form).term.char_list()
+  }
+}
+
+// What must never be printed, whatever was chosen: marks that overlap, or begin inside a word.
+pub spec fn is_harmless(output: [Char], text: [Char]) -> Bool {
+  shown = annotations.marks_in(output)
+  annotations.strips_to(output, text) and every j, mark in shown {
+    0 <= mark.start < mark.end <= text.size
+      and (mark.start == 0 or not is_in_welsh_word(text[mark.start - 1]))
+      and every i in 0..j { shown[i].end <= mark.start }
+  }
+}
+
 pub fn Marking.annotated(self) -> Text {
-  claim annotations.strips_to(result.char_list(), @text)
+  claim @is_shown_by(result.char_list())
+  claim is_harmless(result.char_list(), @text)
 
   labeled = @marks.map(mark => {
     Annotation { start: mark.start, end: mark.end, label: @glossary.term_of(mark.form).term }
