@@ -41,3 +41,22 @@ pub spec fn is_by_start(found: [Candidate]) -> Bool {
 }
 
 pub spec fn weight_of(marks: [Candidate]) -> Int { marks.sum(mark => mark.weight) }
+
+// The two begin with the same `common` marks, and then the old rule would take `other`'s next one.
+pub spec fn parts_earlier(other: [Candidate], marks: [Candidate], common: Int) -> Bool {
+  0 <= common < other.size
+    and common <= marks.size
+    and other[..common] == marks[..common]
+    and (common == marks.size or precedes(other[common], marks[common]))
+}
+
+// Any marking that the old rule would prefer to this one is lighter.
+pub spec fn wins_ties(marks: [Candidate], found: [Candidate]) -> Bool {
+  every other: List<Candidate> {
+    every common in 0..other.size {
+      if is_marking(other, found) and parts_earlier(other, marks, common) {
+        weight_of(other) < weight_of(marks)
+      }
+    }
+  }
+}

@@ -16,7 +16,12 @@ pub fn Glossary.new(take terms: List<Term>, mutations: [Mutation]) -> Glossary {
 }
 
 // Takes a position in `forms`.
-pub fn Glossary.term_of(self, form: Size) -> read Term { @terms[@forms[form].term] }
+pub fn Glossary.term_of(self, form: Size) -> read Term {
+  require form < @forms.size
+  claim never panics
+
+  @terms[@forms[form].term]
+}
 
 const trimmed = csv.RecordOptions { trim_cells: true }
 

@@ -1,7 +1,7 @@
 // A text with its terms chosen. The claims on Marking hold for all that the command prints.
 import unicode
 import ./annotations { Annotation }
-import ./candidates { Candidate, are_apart, is_in_order, is_marking, weight_of }
+import ./candidates { Candidate, are_apart, is_in_order, is_marking, weight_of, wins_ties }
 import ./glossary { Glossary }
 import ./scanner
 import ./selection
@@ -36,6 +36,9 @@ pub type Marking {
       weight_of(other) <= weight_of(@marks)
     }
   }
+
+  // Of equally heavy choices, it's the leftmost, then the longest, and then the first listed.
+  claim wins_ties(@marks, @found)
 
 // A letter, with or without an accent, an accent by itself, or a digit.
 spec fn is_in_welsh_word(char: Char) -> Bool {

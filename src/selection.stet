@@ -1,5 +1,7 @@
 // Chooses the heaviest set of candidates that don't overlap (weighted interval scheduling).
-import ./candidates { Candidate, is_by_start, is_marking, weight_of }
+import ./candidates {
+  Candidate, is_by_start, is_in_order, is_marking, parts_earlier, weight_of, wins_ties,
+}
 
 // Of equally heavy markings, this returns the one that takes the earliest candidates. In the
 // scanner's order that's the old rule, so a marking only changes where the change adds weight.
@@ -12,10 +14,13 @@ pub fn heaviest(found: [Candidate]) -> List<Candidate> {
     none_is_heavier(found, other, 0)
   }
 
+  claim if is_in_order(found) { wins_ties(result, found) } by { chosen_wins_ties(found) }
+
   best = best_weights(found)
   var marks = List<Candidate>(), at = 0
   while at < found.size {
     invariant weight_of(marks) + best_from(found, at) == best_from(found, 0)
+    invariant marks + chosen_from(found, at) == chosen_from(found, 0)
 
     // Whatever is taken next can't overlap what has been taken so far.
     invariant every mark in marks {
@@ -97,5 +102,57 @@ proof fn none_is_heavier(found: [Candidate], marks: [Candidate], from: Int) {
       none_is_heavier(found, marks[1..], next)
       best_never_rises(found, from, first)
     }
+  }
+}
+
+spec fn chosen_from(found: [Candidate], at: Int) -> [Candidate] {
+  require 0 <= at <= found.size and is_by_start(found)
+  decreases found.size - at
+  claim weight_of(result) == best_from(found, at)
+
+  if at == found.size { return [] }
+  next = follower(found, at)
+  if best_from(found, next) + found[at].weight < best_from(found, at + 1) {
+    return chosen_from(found, at + 1)
+  }
+
+  [found[at]] + chosen_from(found, next)
+}
+
+proof fn chosen_wins_ties(found: [Candidate]) {
+  require is_in_order(found)
+  claim wins_ties(chosen_from(found, 0), found)
+
+  prove every other: List<Candidate> {
+    every common in 0..other.size {
+      if is_marking(other, found) and parts_earlier(other, chosen_from(found, 0), common) {
+        weight_of(other) < best_from(found, 0)
+      }
+    }
+  } by {
+    earlier_is_lighter(found, other, common, 0)
+  }
+}
+
+// A candidate is only passed over if every marking that takes it is lighter.
+proof fn earlier_is_lighter(found: [Candidate], other: [Candidate], common: Int, from: Int) {
+  require 0 <= from <= found.size and is_in_order(found) and is_by_start(found)
+  require is_marking(other, found) and every mark in other { not found[..from].has(mark) }
+  require parts_earlier(other, chosen_from(found, from), common)
+  decreases found.size - from
+  claim weight_of(other) < best_from(found, from)
+
+  prove found[from..].has(other[0])
+
+  next = follower(found, from)
+  if best_from(found, next) + found[from].weight < best_from(found, from + 1) {
+    if other[0] == found[from] {
+      none_is_heavier(found, other[1..], next)
+    } else {
+      earlier_is_lighter(found, other, common, from + 1)
+    }
+  } else {
+    prove common > 0 and other[0] == found[from]
+    earlier_is_lighter(found, other[1..], common - 1, next)
   }
 }
