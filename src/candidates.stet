@@ -42,6 +42,13 @@ pub spec fn is_by_start(found: [Candidate]) -> Bool {
 
 pub spec fn weight_of(marks: [Candidate]) -> Int { marks.sum(mark => mark.weight) }
 
+// The old rule: a candidate is only left out if an earlier one that's marked is in its way.
+pub spec fn is_leftmost_longest(marks: [Candidate], found: [Candidate]) -> Bool {
+  is_marking(marks, found) and every each in found {
+    marks.has(each) or any mark in marks { precedes(mark, each) and each.start < mark.end }
+  }
+}
+
 // The two begin with the same `common` marks, and then the old rule would take `other`'s next one.
 pub spec fn parts_earlier(other: [Candidate], marks: [Candidate], common: Int) -> Bool {
   0 <= common < other.size

@@ -1,6 +1,6 @@
 // Runs the old module on a text that has been marked, and finds where the two markings differ.
 // Nothing can be proved about Python, so its answer is checked here on every call.
-import ./candidates { Candidate, is_marking, weight_of }
+import ./candidates { Candidate, is_in_order, is_leftmost_longest, is_marking, weight_of }
 import ./marking { Marking }
 import ./old_module { Occurrence, OldModule, OldScan }
 
@@ -13,6 +13,17 @@ pub type Mismatch =
 pub fn old_marks(marking: Marking) -> List<Candidate> {
   // **The total weight is never lower than before.**
   claim if succeeds { weight_of(result) <= weight_of(marking.marks) }
+  claim if succeeds { is_leftmost_longest(result, marking.found) }
+
+  // **Both scanners found the same occurrences,** of the same forms in the same text.
+  claim if succeeds {
+    any OldModule.scan(text, forms) returned scan {
+      text.char_list() == marking.text
+        and forms == marking.glossary.forms
+        and scan.occurrences == marking.found.map(occurrence_of)
+        and result == scan.marked.map(position => marking.found[position])
+    }
+  }
 
   checked(marking.found, OldModule.scan(Text.from_chars(marking.text), marking.glossary.forms))
 }
@@ -22,27 +33,30 @@ fn occurrence_of(candidate: Candidate) -> Occurrence {
 }
 
 fn checked(found: [Candidate], scan: OldScan) -> List<Candidate> {
+  proved require is_in_order(found)
   claim if succeeds { scan.occurrences == found.map(occurrence_of) }
   claim if succeeds { result == scan.marked.map(position => found[position]) }
-  claim if succeeds { is_marking(result, found) }
+  claim if succeeds { is_leftmost_longest(result, found) }
 
   occurrences = found.map(occurrence_of)
   if occurrences != scan.occurrences {
     fail Mismatch.scanners_differ(first_difference(occurrences, scan.occurrences))
   }
 
+  // The report gives the old rule as the reason for each old mark, so they have to follow it.
   var marks = List<Candidate>()
-  for at, position in scan.marked {
-    invariant is_marking(marks, found) and marks.size == at
-    invariant every i in 0..at {
+  for position, each in found {
+    invariant is_leftmost_longest(marks, found[..position]) and marks.size <= scan.marked.size
+    invariant every i in 0..marks.size {
       scan.marked[i] < found.size and marks[i] == found[scan.marked[i]]
     }
 
-    mark = found.get(position) else fail Mismatch.invalid_marking
-    if marks.last() is some(last) and mark.start < last.end { fail Mismatch.invalid_marking }
-    marks.push(mark)
+    if marks.last() is some(last) and each.start < last.end { continue }
+    if scan.marked.get(marks.size) != position { fail Mismatch.invalid_marking }
+    marks.push(each)
   }
 
+  if marks.size != scan.marked.size { fail Mismatch.invalid_marking }
   marks
 }
 

@@ -58,3 +58,14 @@ test "an old marking that overlaps, or that isn't of what was found, is refused"
   OldModule.scan.answer_next(OldScan { occurrences: [longer, shorter], marked })
   expect old_marks(two_terms()) fails :invalid_marking
 }
+
+test "an old marking that isn't the leftmost and longest is refused" {
+  wrong: List<List<Size>> = [[], [1], [0, 0]]
+  OldModule.scan.answer_next(OldScan { occurrences: [longer, shorter], marked: each(wrong) })
+  expect old_marks(two_terms()) fails :invalid_marking
+}
+
+test "the right old marking is accepted" {
+  OldModule.scan.answer_next(OldScan { occurrences: [longer, shorter], marked: [0] })
+  expect old_marks(two_terms()).map(occurrence_of) == [longer]
+}

@@ -64,7 +64,7 @@ fn compare(marked: Marking) -> Text {
   old_marks = comparison.old_marks(marked) catch e {
     message = match e {
       :scanners_differ(at) => "the old and new scanners differ at {Lines(marked.text).locate(at)}"
-      :invalid_marking => "the old module's marks overlap, or aren't among its occurrences"
+      :invalid_marking => "the old module's marks aren't its leftmost and longest occurrences"
     }
 
     fail Failure { problem: :mismatch, message }

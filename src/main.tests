@@ -1,6 +1,6 @@
 // These tests run the real main, and the real Python, on a simulated machine.
 import server/scenarios { CommandResult, run_command }
-import ./old_module { OldModule, OldScan }
+import ./old_module { Occurrence, OldModule, OldScan }
 import ./samples
 
 const terms_csv: Str = embed "../example/terms.csv"
@@ -48,6 +48,19 @@ test "no text is printed if the scanners differ" with scenarios {
     OldModule.scan.answer_next(OldScan { occurrences: [], marked: [] })
     expect run_command("{mark_command} text")
       == CommandResult { exit_code: 1, stderr: "termau: the old and new scanners differ at 1:3\n" }
+  })
+}
+
+test "no text is printed if the old module skips a term that nothing is in the way of"
+    with scenarios {
+  with_tool(() => {
+    scenarios.write_file("terms", "term,weight\ndreth,1\n")
+    found = Occurrence { start: 2, end: 7, form: 0 }
+    OldModule.scan.answer_next(OldScan { occurrences: [found], marked: [] })
+    expect run_command("{mark_command} text") == CommandResult {
+      exit_code: 1,
+      stderr: "termau: the old module's marks aren't its leftmost and longest occurrences\n",
+    }
   })
 }
 
