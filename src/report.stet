@@ -1,12 +1,14 @@
 // Explains each disagreement with the old marking, in words for a terminologist.
 import printf
 import unicode
-import ./candidates { Candidate }
+import ./candidates { Candidate, is_leftmost_longest }
 import ./comparison { Disagreement }
 import ./marking { Marking }
 import ./positions { Lines }
 
 pub fn explain(marking: Marking, old_marks: [Candidate]) -> Text {
+  proved require is_leftmost_longest(old_marks, marking.found)
+
   lines = Lines(marking.text)
   passages = comparison.disagreements(old_marks, marking.marks)
   var report = ""
