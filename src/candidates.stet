@@ -57,12 +57,17 @@ pub spec fn parts_earlier(other: [Candidate], marks: [Candidate], common: Int) -
     and (common == marks.size or precedes(other[common], marks[common]))
 }
 
+// A list that a proof puts together, which may be of any size.
+pub spec data Choice { marks: List<Candidate> }
+
 // Any marking that the old rule would prefer to this one is lighter.
 pub spec fn wins_ties(marks: [Candidate], found: [Candidate]) -> Bool {
-  every other: List<Candidate> {
-    every common in 0..other.size {
-      if is_marking(other, found) and parts_earlier(other, marks, common) {
-        weight_of(other) < weight_of(marks)
+  opaque
+
+  every other: Choice {
+    every common in 0..other.marks.size {
+      if is_marking(other.marks, found) and parts_earlier(other.marks, marks, common) {
+        weight_of(other.marks) < weight_of(marks)
       }
     }
   }

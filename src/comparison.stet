@@ -3,7 +3,8 @@
 part proofs/comparison
 
 import ./candidates {
-  Candidate, are_apart, is_in_order, is_leftmost_longest, is_marking, weight_of,
+  Candidate, Choice, are_apart, is_in_order, is_leftmost_longest, is_marking, parts_earlier,
+  precedes, weight_of, wins_ties,
 }
 import ./marking { Marking }
 import ./old_module { Occurrence, OldModule, OldScan }
@@ -180,4 +181,22 @@ fn add_change(edit passages: List<Disagreement>, mark: Candidate, is_old: Bool) 
   passage.end = max(passage.end, mark.end)
   if is_old { passage.before.push(mark) } else { passage.after.push(mark) }
   proof chain_grows(was, passage, mark, is_old)
+}
+
+// The old rule's first mark hid the new marking's first, and the new marks weigh more.
+pub spec fn is_gain(passage: Disagreement) -> Bool {
+  taken = passage.before.first() else return false
+  hidden = passage.after.first() else return false
+  precedes(taken, hidden)
+    and hidden.start < taken.end
+    and weight_of(passage.before) < weight_of(passage.after)
+}
+
+// **Every disagreement gains weight,** and neither of its sides is empty.
+pub proof fn each_gains(marking: Marking, before: [Candidate], passages: [Disagreement]) {
+  require is_leftmost_longest(before, marking.found) and cover(passages, before, marking.marks)
+  claim every passage in passages { is_gain(passage) } by {
+    others_are_outside(passages, before, marking.marks, passage)
+    swapping_back_loses(marking.found, before, marking.marks, passage)
+  }
 }

@@ -1,7 +1,7 @@
 // Explains each disagreement with the old marking, in words for a terminologist.
 import printf
 import unicode
-import ./candidates { Candidate, is_leftmost_longest }
+import ./candidates { Candidate, is_leftmost_longest, precedes, weight_of }
 import ./comparison { Disagreement }
 import ./marking { Marking }
 import ./positions { Lines }
@@ -9,14 +9,19 @@ import ./positions { Lines }
 pub fn explain(marking: Marking, old_marks: [Candidate]) -> Text {
   proved require is_leftmost_longest(old_marks, marking.found)
 
+  // **Every disagreement has its entry.**
+  claim every passage in comparison.disagreements(old_marks, marking.marks) {
+    result.contains(entry(marking, Lines(marking.text), passage))
+  }
+
   lines = Lines(marking.text)
   passages = comparison.disagreements(old_marks, marking.marks)
+  proof comparison.each_gains(marking, old_marks, passages)
   var report = ""
-  for passage in passages {
-    report.add("{lines.locate(passage.start)}: {excerpt(marking, passage.start, passage.end)}\n")
-    for mark in passage.before { report.add("  old: {describe(marking, mark)}\n") }
-    for mark in passage.after { report.add("  new: {describe(marking, mark)}\n") }
-    report.add("  why: {reason(marking, passage)}\n")
+  for at, passage in passages {
+    invariant every done in passages[..at] { report.contains(entry(marking, lines, done)) }
+
+    report.add(entry(marking, lines, passage))
   }
 
   noun = if passages.size == 1 { "disagreement" } else { "disagreements" }
@@ -25,7 +30,21 @@ pub fn explain(marking: Marking, old_marks: [Candidate]) -> Text {
   report
 }
 
-fn total(marks: [Candidate]) -> i128 { marks.sum(mark => i128(mark.weight)) }
+fn entry(marking: Marking, lines: Lines, passage: Disagreement) -> Text {
+  proved require comparison.is_gain(passage)
+
+  var out = "{lines.locate(passage.start)}: {excerpt(marking, passage.start, passage.end)}\n"
+  for mark in passage.before { out.add("  old: {describe(marking, mark)}\n") }
+  for mark in passage.after { out.add("  new: {describe(marking, mark)}\n") }
+  out.add("  why: {reason(marking, passage)}\n")
+  out
+}
+
+fn total(marks: [Candidate]) -> i128 {
+  claim result == weight_of(marks)
+
+  marks.sum(mark => i128(mark.weight))
+}
 
 // Puts text on one line, and makes it safe to show in a terminal.
 fn one_line(text: Str) -> Text { printf.replace_control_chars(unicode.words(text).join(" ")) }
@@ -44,22 +63,37 @@ fn describe(marking: Marking, mark: Candidate) -> Text {
   "{excerpt(marking, mark.start, mark.end)} ({one_line(source)}, weight {mark.weight})"
 }
 
-// The markings part at a passage's first marks, and the rest follows from that choice. Neither side
-// is empty, since both rules mark a term that nothing is in the way of.
+// The markings part at a passage's first marks, and the rest follows from that choice.
 fn reason(marking: Marking, passage: Disagreement) -> Text {
+  proved require comparison.is_gain(passage)
+
   taken = passage.before[0]
   hidden = passage.after[0]
-  preference = if taken.start < hidden.start {
-    "starts earlier"
-  } else if taken.end > hidden.end {
-    "is longer"
-  } else {
-    "is listed first"
-  }
-
+  preference = preference_for(taken, hidden).wording
   (taken_term, hidden_term) = (term_name(marking, taken), term_name(marking, hidden))
   "The old rule chose {taken_term} over {hidden_term} because it {preference}. "
     + "That gave a weight of {total(passage.before)}, where {total(passage.after)} was possible."
+}
+
+table Preference | wording: Str {
+  earlier        | "starts earlier"
+  longer         | "is longer"
+  listed_first   | "is listed first"
+}
+
+fn preference_for(taken: Candidate, hidden: Candidate) -> Preference {
+  proved require precedes(taken, hidden)
+
+  // The reason that's given is true.
+  claim match result {
+    :earlier => taken.start < hidden.start
+    :longer => taken.start == hidden.start and taken.end > hidden.end
+    :listed_first =>
+      taken.start == hidden.start and taken.end == hidden.end and taken.form < hidden.form
+  }
+
+  if taken.start < hidden.start { return :earlier }
+  if taken.end > hidden.end { :longer } else { :listed_first }
 }
 
 fn term_name(marking: Marking, mark: Candidate) -> Text {

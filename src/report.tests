@@ -1,4 +1,4 @@
-import ./samples
+import ./samples { Entry, Gap, Word }
 
 fn report_on(text: Str, terms: [(Str, Int)]) -> Text {
   marking = Marking(text, samples.welsh(terms))
@@ -39,4 +39,73 @@ test "a total may be larger than any one weight can be" {
 
 test "a term can't send control codes to the terminal" {
   expect not report_on("a\u{1b}c", [("a", 1), ("a\u{1b}c", 1), ("c", 1)]).has(0x1b)
+}
+
+// Joins the changed marks that overlap, without using `disagreements`.
+fn chains(before: [Candidate], after: [Candidate]) -> List<List<Candidate>> {
+  changed = (before + after).filter(mark => before.has(mark) != after.has(mark))
+  var groups = List<List<Candidate>>()
+  for mark in changed.sorted_by(each => each.start) {
+    if not (groups.last() is some(last) and last.any(each => each.end > mark.start)) {
+      groups.push([])
+    }
+
+    groups[groups.size - 1].push(mark)
+  }
+
+  groups
+}
+
+fn expect_reported(marking: Marking) {
+  before = comparison.old_marks(marking)
+  var expected = List<(Text, Text)>()  // how each line begins and ends
+  groups = chains(before, marking.marks)
+  for chain in groups {
+    rows = Text.from_chars(marking.text[..chain[0].start]).split('\n').map(row => row.char_count())
+    end = chain.map(mark => mark.end).max() else panic("a chain has marks")
+    expected.push(
+      ("{rows.size}:{rows[rows.size - 1] + 1}: ", quoted(marking.text[chain[0].start..end]))
+    )
+    lost = chain.filter(mark => before.has(mark))
+    won = chain.filter(mark => not before.has(mark))
+    for mark in lost + won {
+      side = if lost.has(mark) { "old" } else { "new" }
+      term = marking.glossary.term_of(mark.form)
+      expected.push(
+        (
+          "  {side}: {quoted(marking.text[mark.start..mark.end])} (",
+          "{term.term}, weight {term.weight})",
+        )
+      )
+    }
+
+    expected.push(("  why: ", "a weight of {weight(lost)}, where {weight(won)} was possible."))
+  }
+
+  expected.push(
+    ("{groups.size} disagreement", "was {weight(before)}, and is now {weight(marking.marks)}.")
+  )
+  report = explain(marking, before)
+  expect report.lines().size == expected.size
+  for at, line in report.lines() {
+    expect line.starts_with(expected[at].0) and line.ends_with(expected[at].1)
+  }
+}
+
+fn weight(marks: [Candidate]) -> Int { marks.sum(mark => mark.weight) }
+
+fn quoted(chars: [Char]) -> Text {
+  "\"{Text.from_chars(chars).replace("\r\n", "").replace("\u{a0}", " ")}\""
+}
+
+test "the report has each change's place, words and weights" (
+  entries: List<Entry>,
+  pieces: List<(Word, Gap?)>,
+) {
+  expect_reported(Marking(samples.text_of(pieces), samples.glossary_of(entries)))
+}
+
+test "so it has for every small weighting of phrases that overlap in a chain" {
+  terms = ["â", "â b", "b â", "â b c", "c â"].map(term => (term, each(1..=3)))
+  expect_reported(Marking("â b hâ\r\n b c â b.\n\nŵ c â b â, â b", samples.welsh(terms)))
 }

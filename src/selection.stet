@@ -1,6 +1,6 @@
 // Chooses the heaviest set of candidates that don't overlap (weighted interval scheduling).
 import ./candidates {
-  Candidate, is_by_start, is_in_order, is_marking, parts_earlier, weight_of, wins_ties,
+  Candidate, Choice, is_by_start, is_in_order, is_marking, parts_earlier, weight_of, wins_ties,
 }
 
 // Of equally heavy markings, this returns the one that takes the earliest candidates. In the
@@ -123,14 +123,15 @@ proof fn chosen_wins_ties(found: [Candidate]) {
   require is_in_order(found)
   claim wins_ties(chosen_from(found, 0), found)
 
-  prove every other: List<Candidate> {
-    every common in 0..other.size {
-      if is_marking(other, found) and parts_earlier(other, chosen_from(found, 0), common) {
-        weight_of(other) < best_from(found, 0)
+  prove every other: Choice {
+    every common in 0..other.marks.size {
+      if is_marking(other.marks, found)
+          and parts_earlier(other.marks, chosen_from(found, 0), common) {
+        weight_of(other.marks) < best_from(found, 0)
       }
     }
   } by {
-    earlier_is_lighter(found, other, common, 0)
+    earlier_is_lighter(found, other.marks, common, 0)
   }
 }
 

@@ -48,3 +48,112 @@ proof fn chain_grows(was: Disagreement, now: Disagreement, mark: Candidate, is_o
 
   prove every at in mark.start + 1..mark.end { crosses(now.before, at) or crosses(now.after, at) }
 }
+
+// A side has all of its marking's marks that reach into the passage.
+spec fn is_side_of(side: [Candidate], marks: [Candidate], passage: Disagreement) -> Bool {
+  are_inside(side, passage) and (every mark in side { marks.has(mark) }) and every mark in marks {
+    side.has(mark) or mark.end <= passage.start or passage.end <= mark.start
+  }
+}
+
+spec fn meets(marks: [Candidate], other: Candidate) -> Bool {
+  any mark in marks { mark.start < other.end and other.start < mark.end }
+}
+
+proof fn chain_has_no_gap(passage: Disagreement, mark: Candidate) {
+  require is_chain(passage)
+  claim if mark.start < passage.end and passage.start < mark.end {
+    meets(passage.before, mark) or meets(passage.after, mark)
+  }
+
+  at = max(mark.start, passage.start + 1)
+  prove at >= passage.end or crosses(passage.before, at) or crosses(passage.after, at)
+}
+
+// Any other mark that reached in would overlap one of its own marking's, or be in another passage.
+proof fn others_are_outside(
+  passages: [Disagreement],
+  before: [Candidate],
+  after: [Candidate],
+  passage: Disagreement,
+) {
+  require are_apart(before) and are_apart(after) and cover(passages, before, after)
+  require passages.has(passage)
+  claim is_side_of(passage.before, before, passage) and is_side_of(passage.after, after, passage)
+
+  prove every mark in before {
+    passage.before.has(mark) or mark.end <= passage.start or passage.end <= mark.start
+  } by {
+    chain_has_no_gap(passage, mark)
+    cases after.has(mark)
+  }
+
+  prove every mark in after {
+    passage.after.has(mark) or mark.end <= passage.start or passage.end <= mark.start
+  } by {
+    chain_has_no_gap(passage, mark)
+    cases before.has(mark)
+  }
+}
+
+// Putting one passage's old marks back gives a marking that the old rule prefers, so it's lighter.
+proof fn swapping_back_loses(
+  found: [Candidate],
+  before: [Candidate],
+  after: [Candidate],
+  passage: Disagreement,
+) {
+  require is_leftmost_longest(before, found)
+    and is_marking(after, found)
+    and wins_ties(after, found)
+  require is_chain(passage) and has_only_changes(passage, before, after)
+  require is_side_of(passage.before, before, passage) and is_side_of(passage.after, after, passage)
+  claim is_gain(passage)
+
+  old_side_leads(found, before, passage)
+  side_is_slice(passage.after, after, passage)
+  from = first_from(after, passage.start)
+  to = first_from(after, passage.end)
+  other = after[..from] + passage.before + after[to..]
+  loses_tie(found, Choice { marks: other }, after, from)
+}
+
+proof fn loses_tie(found: [Candidate], other: Choice, marks: [Candidate], common: Int) {
+  require wins_ties(marks, found)
+  require is_marking(other.marks, found) and parts_earlier(other.marks, marks, common)
+  claim weight_of(other.marks) < weight_of(marks) by { unfold wins_ties(marks, found) 1 }
+}
+
+proof fn old_side_leads(found: [Candidate], before: [Candidate], passage: Disagreement) {
+  require is_leftmost_longest(before, found) and is_chain(passage)
+  require is_side_of(passage.before, before, passage)
+  require every mark in passage.after { found.has(mark) and not before.has(mark) }
+  claim passage.before.size > 0
+  claim if passage.after.first() is some(hidden) {
+    precedes(passage.before[0], hidden) and hidden.start < passage.before[0].end
+  }
+
+  if passage.after.first() is some(hidden) {
+    prove any mark in passage.before { precedes(mark, hidden) }
+    prove not crosses(passage.before, passage.before[0].end)
+  }
+}
+
+spec fn first_from(marks: [Candidate], at: Int) -> Int {
+  require are_apart(marks)
+  claim 0 <= result <= marks.size
+  claim every i in 0..marks.size { (i >= result) == (marks[i].start >= at) }
+
+  marks.find_where(mark => mark.start >= at) else marks.size
+}
+
+proof fn side_is_slice(side: [Candidate], marks: [Candidate], passage: Disagreement) {
+  require are_apart(marks) and is_side_of(side, marks, passage) and passage.start < passage.end
+
+  spec from = first_from(marks, passage.start)
+  spec to = first_from(marks, passage.end)
+  claim marks == marks[..from] + side + marks[to..]
+  claim every mark in marks[..from] { mark.end <= passage.start }
+
+  same_members_sorted(side, marks[from..to], (a, b) => a.start < b.start)
+}
