@@ -192,6 +192,12 @@ pub spec fn is_gain(passage: Disagreement) -> Bool {
     and weight_of(passage.before) < weight_of(passage.after)
 }
 
+pub spec fn is_in(passage: Disagreement, marking: Marking) -> Bool {
+  passage.start < passage.end <= marking.text.size
+    and passage.before.all(mark => marking.found.has(mark))
+    and passage.after.all(mark => marking.found.has(mark))
+}
+
 // **Every disagreement gains weight,** and neither of its sides is empty.
 pub proof fn each_gains(marking: Marking, before: [Candidate], passages: [Disagreement]) {
   require is_leftmost_longest(before, marking.found) and cover(passages, before, marking.marks)
@@ -199,4 +205,6 @@ pub proof fn each_gains(marking: Marking, before: [Candidate], passages: [Disagr
     others_are_outside(passages, before, marking.marks, passage)
     swapping_back_loses(marking.found, before, marking.marks, passage)
   }
+
+  claim every passage in passages { is_in(passage, marking) } by { chain_ends_with_a_mark(passage) }
 }

@@ -9,6 +9,10 @@ import ./marking { Marking }
 import ./positions { Lines }
 import ./report
 
+// So the claims on `mark` and `strip` cover all that's printed, apart from the help.
+claim never uses Stdout except [mark, strip, cli.read, cli.report]
+claim never uses Stdout except [print, cli.read, cli.report]
+
 // Marks approved terms in Welsh text. Reads standard input if no text is named.
 type Command =
   | mark(text: cli.File?, MarkOptions)  // print the text with its terms marked
@@ -55,6 +59,8 @@ fn read_glossary(options: MarkOptions) -> Glossary {
 }
 
 fn print(text: Str) {
+  claim if succeeds { io.printed() == text }
+
   io.write_stdout(text) catch e {
     fail Failure { problem: :lost_output, message: "the output is incomplete: {e.unquoted()}" }
   }
@@ -74,6 +80,24 @@ fn compare(marked: Marking) -> Text {
 }
 
 fn mark(file: cli.File?, options: MarkOptions) {
+  // **What's printed is the text that was read, with just its chosen terms marked.**
+  claim if succeeds { print.calls.size == 1 }
+  claim Marking.new.calls.size <= 1
+  claim before print(output) {
+    any Marking.new(source, terms) returned chosen {
+      chosen.is_shown_by(output.char_list())
+        and marking.is_harmless(output.char_list(), source.char_list())
+        and read_text(file) returned source
+        and read_glossary(options) returned terms
+    }
+  }
+
+  // Nothing is printed unless the old module's answer has passed its check.
+  claim before print(_) { options.no_compare or comparison.old_marks returned _ }
+  claim if succeeds and not options.no_compare {
+    any report.explain(_, _) returned explained { Stderr.write(explained) returned :done }
+  }
+
   approved = read_glossary(options)
   marked = Marking(read_text(file), approved)
   if options.no_compare { return print(marked.annotated()) }
@@ -87,6 +111,13 @@ fn mark(file: cli.File?, options: MarkOptions) {
 }
 
 fn strip(file: cli.File?) {
+  claim if succeeds { print.calls.size == 1 }
+  claim before print(output) {
+    any read_text(named) returned input {
+      named == file and marking.unannotated(input) returned output
+    }
+  }
+
   annotated = read_text(file)
   text = marking.unannotated(annotated) catch e {
     place = Lines(annotated.char_list()).locate(e.at)

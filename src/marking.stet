@@ -78,6 +78,7 @@ pub spec fn is_harmless(output: [Char], text: [Char]) -> Bool {
 pub fn Marking.annotated(self) -> Text {
   claim @is_shown_by(result.char_list())
   claim is_harmless(result.char_list(), @text)
+  claim never panics
 
   labeled = @marks.map(mark => {
     Annotation { start: mark.start, end: mark.end, label: @glossary.term_of(mark.form).term }
@@ -87,6 +88,10 @@ pub fn Marking.annotated(self) -> Text {
 }
 
 pub fn unannotated(annotated: Str) -> Text {
+  claim if succeeds {
+    annotations.strips_to(annotated.char_list(), result.char_list())
+  }
+
   claim every source: Text {
     if annotations.strips_to(annotated.char_list(), source.char_list()) {
       succeeds and result == source

@@ -2,10 +2,13 @@
 import ./words
 
 pub type Lines { starts: List<Size> }
+  claim @starts.first() == 0 and @starts.is_sorted()
 
 pub fn Lines.new(text: [Char]) -> Lines {
   var starts: List<Size> = [0]
   for at in 0..text.size {
+    invariant starts.first() == 0 and starts.is_sorted() and every start in starts { start <= at }
+
     if words.ends_line(text, at) { starts.push(at + 1) }
   }
 

@@ -8,6 +8,7 @@ import ./positions { Lines }
 
 pub fn explain(marking: Marking, old_marks: [Candidate]) -> Text {
   proved require is_leftmost_longest(old_marks, marking.found)
+  claim never panics
 
   // **Every disagreement has its entry.**
   claim every passage in comparison.disagreements(old_marks, marking.marks) {
@@ -31,7 +32,8 @@ pub fn explain(marking: Marking, old_marks: [Candidate]) -> Text {
 }
 
 fn entry(marking: Marking, lines: Lines, passage: Disagreement) -> Text {
-  proved require comparison.is_gain(passage)
+  proved require comparison.is_gain(passage) and comparison.is_in(passage, marking)
+  claim never panics
 
   var out = "{lines.locate(passage.start)}: {excerpt(marking, passage.start, passage.end)}\n"
   for mark in passage.before { out.add("  old: {describe(marking, mark)}\n") }

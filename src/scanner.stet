@@ -37,6 +37,7 @@ pub fn scan(text: [Char], glossary: Glossary) -> List<Candidate> {
   // **Every occurrence is found, once, and nothing else is.**
   claim every each: Candidate { result.has(each) == occurs(text, glossary, each) }
   claim is_in_order(result)
+  claim never panics
 
   spellings = Trie(glossary.forms)
   var found = List<Candidate>(), partials = List<Partial>(), advanced = List<Partial>(), at = 0

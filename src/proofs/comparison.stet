@@ -70,6 +70,16 @@ proof fn chain_has_no_gap(passage: Disagreement, mark: Candidate) {
   prove at >= passage.end or crosses(passage.before, at) or crosses(passage.after, at)
 }
 
+proof fn chain_ends_with_a_mark(passage: Disagreement) {
+  require is_chain(passage)
+  claim passage.start < passage.end
+  claim passage.before.any(mark => mark.end == passage.end)
+    or passage.after.any(mark => mark.end == passage.end)
+
+  at = passage.end - 1
+  prove at <= passage.start or crosses(passage.before, at) or crosses(passage.after, at)
+}
+
 // Any other mark that reached in would overlap one of its own marking's, or be in another passage.
 proof fn others_are_outside(
   passages: [Disagreement],
