@@ -27,3 +27,23 @@ test "damaged annotations are refused at the first wrong character" {
 test "a text that ends inside a mark or an escape is refused" {
   expect strip(each(`{ab`, `{a|`, `ab\`).char_list()) fails Malformed { at: 3 }
 }
+
+// The proofs share `State.next` with `strip`, so this says again what an undamaged text is.
+fn is_undamaged(text: Str) -> Bool {
+  unescaped = text.replace(`\\`, "a").replace(`\{`, "a").replace(`\|`, "a").replace(`\}`, "a")
+  unescaped.replace("a", "").replace(`{|}`, "").is_empty()
+}
+
+test "a short text is refused just if it's damaged" {
+  var texts: List<Text> = [""]
+  for _ in 0..6 {
+    texts = texts.flat_map(text => `a{|}\`.char_list().map(char => "{text}{char}"))
+    for text in texts {
+      if is_undamaged(text) {
+        expect strip(text.char_list()) succeeds
+      } else {
+        expect strip(text.char_list()) fails Malformed { .. }
+      }
+    }
+  }
+}

@@ -11,6 +11,13 @@ pub type Glossary { terms: List<Term>, pub readonly forms: List<Form> }
   where every form in forms { form.term < terms.size }
 
 pub fn Glossary.new(take terms: List<Term>, mutations: [Mutation]) -> Glossary {
+  claim result.terms == old terms
+  claim any OldModule.expand(listed, changes) returned expanded {
+    listed == result.terms.map(each => each.term)
+      and changes == mutations
+      and result.forms == expanded
+  }
+
   forms = OldModule.expand(terms.map(each => each.term), mutations)
   Glossary { terms, forms }
 }

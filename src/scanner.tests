@@ -93,6 +93,11 @@ test "words begin and end as noted" {
   expect_as_noted(text, ["x", "z", "x-z", "x\u{2011}z", "x'z", "x’z", "'z", "-z", "x-", "x'", "x."])
 }
 
+test "each ASCII character and each usual quotation mark or dash bounds a word as noted" {
+  chars = List.filled_by(128, code => Char(u8(code))) + "“”„«»‹›–—…•·£€°".char_list()
+  expect_as_noted(chars.map(char => "x{char}z ").join(""), ["x", "z", "x z", "x-z", "x'z"])
+}
+
 test "case, accents and acronyms count as noted" {
   terms = "ac AC Ac S4C s4c tŷ Tŷ TŶ ty TY â Â tal tâl TÂL tàl dŵr-tân İzmir izmir ω Ω 12"
   expect_as_noted(

@@ -59,7 +59,15 @@ def the_scanners_agree_on_every_character():
     mark([("x", 1), ("x y", 1), ("x-y", 1), ("x'y", 1)], "".join(f"x{each}y " for each in characters))
 
 
+def the_scanners_agree_on_every_letter_that_has_a_case():
+    letters = [each for each in map(chr, range(sys.maxunicode + 1)) if each.islower() or each.istitle()]
+    words = [first + letter for first in "xX" for letter in letters]
+    marked, _ = mark([(word, 1) for word in words], " ".join(words))
+    assert marked.count("{") == len(words)
+
+
 a_long_document_is_compared()
 a_national_glossary_marks_a_million_words()
 one_disagreement_runs_through_a_whole_text()
 the_scanners_agree_on_every_character()
+the_scanners_agree_on_every_letter_that_has_a_case()

@@ -1,0 +1,18 @@
+import ./samples
+
+fn marked(text: Str, terms: [(Str, Int)]) -> Text {
+  Marking(text, samples.welsh(terms)).annotated()
+}
+
+// The proof is about the order of the forms, and it's Python that keeps those in the terms' order.
+test "of terms that share a spelling, the heavier wins, and then the one listed first" {
+  expect marked("fil", [("mil", 1), ("bil", 2)]) == `{fil|bil}`
+  expect marked("fil", [("mil", 2), ("bil", 2), ("fil", 2)]) == `{fil|mil}`
+  expect marked("fil", [("fil", 2), ("bil", 2), ("mil", 2)]) == `{fil|fil}`
+}
+
+test "a term that's listed twice has the greater of its weights" {
+  expect marked("a b", [("a", 1), ("a b", 2), ("a", 3)]) == `{a|a} b`
+  expect marked("a b", [("a", 3), ("a b", 2), ("a", 1)]) == `{a|a} b`
+  expect marked("a b", [("a", 2), ("a b", 3), ("a", 2)]) == `{a b|a b}`
+}
