@@ -20,6 +20,8 @@ pub fn annotate(text: [Char], annotations: [Annotation]) -> List<Char> {
   var out = List<Char>(), done = 0
   for at, annotation in annotations {
     invariant state_after(out) == State { part: :plain } and kept(out) == text[..done]
+
+    // A reader of what has been written so far finds just the marks that are done.
     invariant marks_in(out) == annotations[..at].map(as_read)
 
     add_escaped(edit out, text[done..annotation.start])

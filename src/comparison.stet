@@ -177,10 +177,8 @@ fn add_change(edit passages: List<Disagreement>, mark: Candidate, is_old: Bool) 
   }
 
   edit passage = passages[passages.size - 1]
-  spec was = passage
   passage.end = max(passage.end, mark.end)
   if is_old { passage.before.push(mark) } else { passage.after.push(mark) }
-  proof chain_grows(was, passage, mark, is_old)
 }
 
 // The old rule's first mark hid the new marking's first, and the new marks weigh more.

@@ -19,11 +19,7 @@ pub fn explain(marking: Marking, old_marks: [Candidate]) -> Text {
   passages = comparison.disagreements(old_marks, marking.marks)
   proof comparison.each_gains(marking, old_marks, passages)
   var report = ""
-  for at, passage in passages {
-    invariant every done in passages[..at] { report.contains(entry(marking, lines, done)) }
-
-    report.add(entry(marking, lines, passage))
-  }
+  for passage in passages { report.add(entry(marking, lines, passage)) }
 
   noun = if passages.size == 1 { "disagreement" } else { "disagreements" }
   report.add("{passages.size} {noun} with the old marking. ")

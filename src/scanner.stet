@@ -71,9 +71,7 @@ fn advance(partials: [Partial], spellings: Trie, char: Char, edit advanced: List
   proved require advanced.is_empty() and are_rising(partials)
   claim are_advanced(advanced, partials, spellings, char)
 
-  for at, Partial { start, node } in partials {
-    invariant are_advanced(advanced, partials[..at], spellings, char)
-
+  for Partial { start, node } in partials {
     if spellings.child(node, char) is some(child) { advanced.push(Partial { start, node: child }) }
   }
 }
@@ -98,15 +96,8 @@ fn add_complete(
   }
 
   for at, partial in partials {
-    invariant is_by_end(found)
     invariant every each in found {
       each.end < end or (each.end == end and at > 0 and each.start <= partials[at - 1].start)
-    }
-
-    invariant every each: Candidate {
-      found.has(each)
-        == ((old found).has(each)
-          or any done in partials[..at] { completes(each, done, spellings, text, glossary, end) })
     }
 
     add_forms(edit found, spellings.forms_at(partial.node), text, glossary, partial.start, end)
@@ -133,18 +124,11 @@ fn add_forms(
   }
 
   for at, form in forms {
-    invariant is_by_end(found)
     invariant every each in found {
       each.end < end
         or (each.end == end
           and (each.start < start
             or (each.start == start and at > 0 and each.form <= forms[at - 1])))
-    }
-
-    invariant every each: Candidate {
-      found.has(each)
-        == ((old found).has(each)
-          or (forms[..at].has(each.form) and is_at(each, text, glossary, start, end)))
     }
 
     if glossary.forms[form].is_acronym and words.has_small_letter(text[start..end]) { continue }

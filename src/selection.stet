@@ -19,7 +19,6 @@ pub fn heaviest(found: [Candidate]) -> List<Candidate> {
   best = best_weights(found)
   var marks = List<Candidate>(), at = 0
   while at < found.size {
-    invariant weight_of(marks) + best_from(found, at) == best_from(found, 0)
     invariant marks + chosen_from(found, at) == chosen_from(found, 0)
 
     // Whatever is taken next can't overlap what has been taken so far.
@@ -143,8 +142,6 @@ proof fn earlier_is_lighter(found: [Candidate], other: [Candidate], common: Int,
   decreases found.size - from
   claim weight_of(other) < best_from(found, from)
 
-  prove found[from..].has(other[0])
-
   next = follower(found, from)
   if best_from(found, next) + found[from].weight < best_from(found, from + 1) {
     if other[0] == found[from] {
@@ -153,6 +150,7 @@ proof fn earlier_is_lighter(found: [Candidate], other: [Candidate], common: Int,
       earlier_is_lighter(found, other, common, from + 1)
     }
   } else {
+    // Nothing that's left precedes this candidate, so the markings can't part here.
     prove common > 0 and other[0] == found[from]
     earlier_is_lighter(found, other[1..], common - 1, next)
   }

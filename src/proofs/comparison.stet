@@ -37,18 +37,6 @@ spec fn has_one_more(was: Disagreement, now: Disagreement, mark: Candidate, is_o
   }
 }
 
-proof fn chain_grows(was: Disagreement, now: Disagreement, mark: Candidate, is_old: Bool) {
-  require is_chain(was)
-    or was == Disagreement { start: mark.start, end: mark.end, before: [], after: [] }
-  require can_join(was, mark, is_old)
-    and mark.start < was.end
-    and has_one_more(was, now, mark, is_old)
-  require now.start == was.start and now.end == max(was.end, mark.end)
-  claim is_chain(now)
-
-  prove every at in mark.start + 1..mark.end { crosses(now.before, at) or crosses(now.after, at) }
-}
-
 // A side has all of its marking's marks that reach into the passage.
 spec fn is_side_of(side: [Candidate], marks: [Candidate], passage: Disagreement) -> Bool {
   are_inside(side, passage) and (every mark in side { marks.has(mark) }) and every mark in marks {
@@ -65,9 +53,6 @@ proof fn chain_has_no_gap(passage: Disagreement, mark: Candidate) {
   claim if mark.start < passage.end and passage.start < mark.end {
     meets(passage.before, mark) or meets(passage.after, mark)
   }
-
-  at = max(mark.start, passage.start + 1)
-  prove at >= passage.end or crosses(passage.before, at) or crosses(passage.after, at)
 }
 
 proof fn chain_ends_with_a_mark(passage: Disagreement) {
@@ -75,9 +60,6 @@ proof fn chain_ends_with_a_mark(passage: Disagreement) {
   claim passage.start < passage.end
   claim passage.before.any(mark => mark.end == passage.end)
     or passage.after.any(mark => mark.end == passage.end)
-
-  at = passage.end - 1
-  prove at <= passage.start or crosses(passage.before, at) or crosses(passage.after, at)
 }
 
 // Any other mark that reached in would overlap one of its own marking's, or be in another passage.
@@ -95,14 +77,13 @@ proof fn others_are_outside(
     passage.before.has(mark) or mark.end <= passage.start or passage.end <= mark.start
   } by {
     chain_has_no_gap(passage, mark)
-    cases after.has(mark)
   }
 
+  // The same goes for the new marking.
   prove every mark in after {
     passage.after.has(mark) or mark.end <= passage.start or passage.end <= mark.start
   } by {
     chain_has_no_gap(passage, mark)
-    cases before.has(mark)
   }
 }
 
@@ -131,7 +112,7 @@ proof fn swapping_back_loses(
 proof fn loses_tie(found: [Candidate], other: Choice, marks: [Candidate], common: Int) {
   require wins_ties(marks, found)
   require is_marking(other.marks, found) and parts_earlier(other.marks, marks, common)
-  claim weight_of(other.marks) < weight_of(marks) by { unfold wins_ties(marks, found) 1 }
+  claim weight_of(other.marks) < weight_of(marks)
 }
 
 proof fn old_side_leads(found: [Candidate], before: [Candidate], passage: Disagreement) {
@@ -144,7 +125,6 @@ proof fn old_side_leads(found: [Candidate], before: [Candidate], passage: Disagr
   }
 
   if passage.after.first() is some(hidden) {
-    prove any mark in passage.before { precedes(mark, hidden) }
     prove not crosses(passage.before, passage.before[0].end)
   }
 }

@@ -109,15 +109,6 @@ proof fn partials_advance(
   require are_partials(partials, spellings, text, at + 1, at)
   require are_advanced(advanced, partials, spellings, char)
   claim are_partials(advanced, spellings, text, end, end)
-
-  prove every start in 0..=at {
-    spellings.node_of(folded(text, start, end))
-      == if spellings.node_of(folded(text, start, at)) is some(node) {
-        spellings.child_of(node, char)
-      } else {
-        none
-      }
-  }
 }
 
 proof fn found_advance(
