@@ -4,6 +4,7 @@
 - **May a term end inside a word?** SPEC.md only says that it never begins inside one. Here it may
   not, or "tal" would be marked in "talaith". So a plural such as "ysgolion" needs its own entry.
 - **Is a hyphenated compound one word?** Here it is, so "pwyllgor" isn't marked in "cyd-bwyllgor".
+  But if a line ends after the hyphen, what follows counts as a new word, and can be marked.
 - **Does a change of initial letter have to be grammatical?** Here it doesn't. Every form that the
   table gives is a candidate, whatever word comes before it.
 
@@ -30,6 +31,7 @@
   character is part of a word. The old module has the same list, and the two must change together.
 - Only a term's first letter mutates, and only once. Ch, dd, ff, ng, ll, ph, rh and th are each one
   letter, so a change for c leaves "chwaraeon" alone.
+- A change applies to a letter with an accent too, and can't drop a term's whole first word.
 - Terms may share a spelling, or be listed twice. The heavier wins, and then the one listed first.
 - Of equally heavy markings, the leftmost and then the longest wins, as in the old module. So every
   disagreement gains weight.

@@ -1,5 +1,5 @@
 // Where words begin and end, and how text is compared with a form's spelling. The old module has
-// the same rules, and scanner.tests holds the two together.
+// the same rules, and scanner.tests holds both to the model of NOTES.md in model.tests.
 import unicode
 
 // Separators are listed, and not looked up by category, since Python and Stet have different
