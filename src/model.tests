@@ -62,7 +62,8 @@ fn spellings(term: Str, mutations: [Mutation]) -> List<List<Char>> {
     if changed.chars.first() is some(first) and is_in_word(first) { forms.push(changed) }
   }
 
-  forms.flat_map(form => [unicode.nfc(form).char_list(), unicode.nfd(form).char_list()])
+  [term.char_list()]
+    + forms.flat_map(form => [unicode.nfc(form).char_list(), unicode.nfd(form).char_list()])
 }
 
 fn match_end(text: [Char], start: Int, spelling: [Char]) -> Int? {

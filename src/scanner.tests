@@ -147,3 +147,7 @@ test "any term is found in a text that copies it" (term: Text) {
 test "so is one that has an ohm sign, or accents of both kinds" {
   expect_finds_itself(each("10 k\u{2126}", "dŵr ta\u{302}n"))
 }
+
+test "accents of both kinds match only as they're listed, as noted" {
+  expect_as_noted("Gwm tŷ dy\u{302}, Gwm ty\u{302} dŷ, wm tŷ dy\u{302}", ["Gwm tŷ dy\u{302}"])
+}
