@@ -16,3 +16,8 @@ test "a term that's listed twice has the greater of its weights" {
   expect marked("a b", [("a", 3), ("a b", 2), ("a", 1)]) == `{a|a} b`
   expect marked("a b", [("a", 2), ("a b", 3), ("a", 2)]) == `{a b|a b}`
 }
+
+test "neither half of a word that's broken at the end of a line is marked" {
+  text = each("cyd-\nbwyllgor", "me\u{ad}\r\n  tal", "tal-\naith")
+  expect marked(text, [("pwyllgor", 1), ("tal", 1), ("cyd-", 1)]) == text
+}
