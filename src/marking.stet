@@ -26,9 +26,7 @@ pub type Marking {
   }
 
   // The same from a reader's side, whatever `may_begin` takes a word to be.
-  claim every mark in @marks {
-    mark.start == 0 or not is_in_welsh_word(@text[mark.start - 1])
-  }
+  claim every mark in @marks { not is_inside_word(@text, mark.start) }
 
   // **No other choice weighs more.**
   claim every other: List<Candidate> {
@@ -39,6 +37,38 @@ pub type Marking {
 
   // Of equally heavy choices, it's the leftmost, then the longest, and then the first listed.
   claim wins_ties(@marks, @found)
+
+// A word has begun, and nothing since has ended it.
+spec fn is_inside_word(text: [Char], at: Int) -> Bool {
+  at <= text.size and any last in 0..at {
+    is_in_welsh_word(text[last]) and carries_word_on(text, last + 1, at)
+  }
+}
+
+// There's nothing here, or an apostrophe, or a hyphen, which may be at the end of a line.
+spec fn carries_word_on(text: [Char], start: Int, end: Int) -> Bool {
+  require 0 <= start <= end <= text.size
+
+  if start == end { return true }
+  match text[start] {
+    '\'' | '’' => end == start + 1
+    '-' | '\u{2010}' | '\u{2011}' | '\u{ad}' => end == start + 1 or is_wrap(text, start + 1, end)
+    else => false
+  }
+}
+
+// One line break, with any spaces and tabs around it.
+spec fn is_wrap(text: [Char], start: Int, end: Int) -> Bool {
+  require 0 <= start <= end <= text.size
+
+  any at in start..end {
+    text[at] is '\r' | '\n' and every other in start..end {
+      other == at
+        or text[other] is ' ' | '\t'
+        or (other == at - 1 and text[other] == '\r' and text[at] == '\n')
+    }
+  }
+}
 
 // A letter, with or without an accent, an accent by itself, or a digit.
 spec fn is_in_welsh_word(char: Char) -> Bool {
@@ -70,7 +100,7 @@ pub spec fn is_harmless(output: [Char], text: [Char]) -> Bool {
   shown = annotations.marks_in(output)
   annotations.strips_to(output, text) and every j, mark in shown {
     0 <= mark.start < mark.end <= text.size
-      and (mark.start == 0 or not is_in_welsh_word(text[mark.start - 1]))
+      and not is_inside_word(text, mark.start)
       and every i in 0..j { shown[i].end <= mark.start }
   }
 }

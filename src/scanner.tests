@@ -93,6 +93,17 @@ test "words begin and end as noted" {
   expect_as_noted(text, ["x", "z", "x-z", "x\u{2011}z", "x'z", "x’z", "'z", "-z", "x-", "x'", "x."])
 }
 
+test "a line break after a hyphen ends no word, though a space or a blank line does" {
+  hyphen = each("-", "\u{2010}", "\u{2011}", "\u{ad}", " -", "--")
+  (before, after) = (each("", " \t"), each("", "\u{a0} "))
+  line_break = each("\n", "\r\n", "\r")
+  terms = [("x", 1), ("x-", 1), ("z", 1)]
+  expect found("x{hyphen}{before}{line_break}{after}z", terms) == found("x{hyphen}z", terms)
+  expect found("x{hyphen}{line_break}{before}{line_break}{after}z", terms)
+    == found("x{hyphen}.z", terms)
+  expect found("x{hyphen}{before} {after}z", terms) == found("x{hyphen}.z", terms)
+}
+
 test "each ASCII character and each usual quotation mark or dash bounds a word as noted" {
   chars = List.filled_by(128, code => Char(u8(code))) + "“”„«»‹›–—…•·£€°".char_list()
   expect_as_noted(chars.map(char => "x{char}z ").join(""), ["x", "z", "x z", "x-z", "x'z"])
