@@ -4,7 +4,6 @@
 - **May a term end inside a word?** SPEC.md only says that it never begins inside one. Here it may
   not, or "tal" would be marked in "talaith". So a plural such as "ysgolion" needs its own entry.
 - **Is a hyphenated compound one word?** Here it is, so "pwyllgor" isn't marked in "cyd-bwyllgor".
-  But if a line ends after the hyphen, what follows counts as a new word, and can be marked.
 - **Does a change of initial letter have to be grammatical?** Here it doesn't. Every form that the
   table gives is a candidate, whatever word comes before it.
 
@@ -26,6 +25,8 @@
 - Straight and curly apostrophes match each other, as do the three kinds of hyphen.
 - A space in a term matches any run of spaces, tabs and no-break spaces, with up to one line break.
 - A line ends with LF, CR LF or CR.
+- A word that has a hyphen or a soft hyphen at the end of a line goes on in the next line, so
+  neither half is marked.
 - A term can't begin after an apostrophe that follows a word, but can end before one ("Cymru'n").
 - Punctuation, symbols and emoji separate words if they're listed in src/words.stet. Any other
   character is part of a word. The old module has the same list, and the two must change together.

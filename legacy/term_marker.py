@@ -34,6 +34,11 @@ LATIN = re.compile(
 )
 HYPHENS = "-\u2010\u2011"
 APOSTROPHES = "'\u2018\u2019"
+SOFT_HYPHEN = "\xad"
+BLANKS = " \t\xa0\u2007\u202f"
+
+# One line break, with any blanks around it.
+WRAP = re.compile(f"[{BLANKS}]*(?:\r\n?|\n)[{BLANKS}]*")
 
 SPACES_OR_CHARACTER = re.compile("([ \t\r\n\xa0\u2007\u202f]+)|.", re.DOTALL)
 
@@ -119,14 +124,41 @@ def is_word_character(text, at):
     return 0 <= at < len(text) and not SEPARATOR.match(text, at)
 
 
-def is_whole_words(text, start, end):
-    if is_word_character(text, start - 1) or is_word_character(text, end):
-        return False
-    if is_word_character(text, start - 2) and text[start - 1] in HYPHENS + APOSTROPHES:
-        return False
+def is_one_of(text, at, characters):
+    return 0 <= at < len(text) and text[at] in characters
 
-    # An apostrophe may follow, as in "Cymru'n".
-    return not (is_word_character(text, end + 1) and text[end] in HYPHENS)
+
+def skip_back(text, at, characters):
+    while is_one_of(text, at - 1, characters):
+        at -= 1
+    return at
+
+
+def last_before(text, at):
+    """If a line ends with a hyphen, the next line counts as coming straight after it."""
+    start = skip_back(text, at, BLANKS + "\r\n")
+    is_wrapped = is_one_of(text, start - 1, HYPHENS + SOFT_HYPHEN) and WRAP.fullmatch(text, start, at)
+    return start - 1 if is_wrapped else at - 1
+
+
+def next_from(text, at):
+    wrap = is_one_of(text, at - 1, HYPHENS + SOFT_HYPHEN) and WRAP.match(text, at)
+    return wrap.end() if wrap else at
+
+
+def may_begin(text, at):
+    last = last_before(text, at)
+    if is_one_of(text, last, HYPHENS + APOSTROPHES):
+        last -= 1
+    return not is_word_character(text, last)
+
+
+def may_end(text, at):
+    """An apostrophe may follow a term, as in "Cymru'n"."""
+    after = next_from(text, at)
+    if is_one_of(text, after, HYPHENS):
+        after = next_from(text, after + 1)
+    return not is_word_character(text, after)
 
 
 def find_occurrences(text, forms):
@@ -138,7 +170,7 @@ def find_occurrences(text, forms):
         while at >= 0:
             start, end = origins[at], origins[at + len(form.spelling)]
             is_wrong_case = form.is_acronym and has_small_letter(text[start:end])
-            if is_whole_words(text, start, end) and not is_wrong_case:
+            if may_begin(text, start) and may_end(text, end) and not is_wrong_case:
                 found.append(Occurrence(start, end, index))
             at = folded.find(form.spelling, at + 1)
     return sorted(found, key=lambda occurrence: (occurrence.start, -occurrence.end, occurrence.form))

@@ -7,13 +7,14 @@ import ./old_module { Mutation }
 // Returns each occurrence's start, its end and its term's position, in ascending order.
 pub fn occurrences(source: Str, terms: [Text], mutations: [Mutation]) -> List<(Int, Int, Int)> {
   text = source.char_list()
-  starts = List.filled_by(text.size, at => at).filter(at => not continues_word(text[..at]))
+  kinds = shape(text)
+  starts = List.filled_by(text.size, at => at).filter(at => not continues_word(kinds[..at]))
   var found = List<(Int, Int, Int)>()
   for index, term in terms {
     for spelling in spellings(term, mutations) {
       for start in starts {
         end = match_end(text, start, spelling) else continue
-        if is_rest_of_word(text[end..]) { continue }
+        if is_rest_of_word(kinds[end..]) { continue }
         if is_acronym(term) and text[start..end].any(unicode.is_lower) { continue }
         found.push((start, end, index))
       }
@@ -35,15 +36,50 @@ fn is_in_word(char: Char) -> Bool {
   unicode.is_letter(char) or unicode.is_digit(char) or unicode.category(char) == :nonspacing_mark
 }
 
-fn continues_word(before: [Char]) -> Bool {
-  last = before.last() else return false
-  if not hyphens.has(last) and not apostrophes.has(last) { return is_in_word(last) }
-  before.get(before.size - 2) is some(char) and is_in_word(char)
+// Gives each character as w for part of a word, - or ', or else a dot. White space that only wraps
+// a line after a hyphen is left out.
+fn shape(text: [Char]) -> List<Text> {
+  var kinds = text.map(char => copy kind_of(char))
+  for at, char in text {
+    if hyphens.has(char) and line_breaks(blank_run(text, at + 1)) == 1 {
+      for blank in 0..blank_run(text, at + 1).size { kinds[at + 1 + blank] = "" }
+    }
+  }
+
+  kinds
 }
 
-fn is_rest_of_word(after: [Char]) -> Bool {
-  first = after.first() else return false
-  after.get(if hyphens.has(first) { 1 } else { 0 }) is some(char) and is_in_word(char)
+fn kind_of(char: Char) -> Str {
+  if is_in_word(char) { return "w" }
+  if hyphens.has(char) { "-" } else if apostrophes.has(char) { "'" } else { "." }
+}
+
+fn continues_word(before: [Text]) -> Bool {
+  var near = ""
+  for kind in reverse before {
+    near = kind + near
+    if near.size == 2 { break }
+  }
+
+  near.ends_with("w") or near == "w-" or near == "w'"
+}
+
+fn is_rest_of_word(after: [Text]) -> Bool {
+  var near = ""
+  for kind in after {
+    near += kind
+    if near.size == 2 { break }
+  }
+
+  near.starts_with("w") or near == "-w"
+}
+
+fn blank_run(text: [Char], at: Int) -> [Char] {
+  text[at..].first_items(text[at..].find_where(char => not blanks.has(char)) else text.size)
+}
+
+fn line_breaks(run: [Char]) -> Int {
+  Text.from_chars(run).replace("\r\n", "\n").replace("\r", "\n").count("\n")
 }
 
 fn is_acronym(term: Str) -> Bool {
@@ -70,10 +106,9 @@ fn match_end(text: [Char], start: Int, spelling: [Char]) -> Int? {
   var at = start
   for wanted in spelling {
     if blanks.has(wanted) {
-      size = text[at..].find_where(char => not blanks.has(char)) else (text.size - at)
-      run = Text.from_chars(text[at..at + size]).replace("\r\n", "\n").replace("\r", "\n")
-      if size == 0 or run.count("\n") > 1 { return none }
-      at += size
+      run = blank_run(text, at)
+      if run.is_empty() or line_breaks(run) > 1 { return none }
+      at += run.size
     } else {
       if not are_alike(try text.get(at), wanted) { return none }
       at += 1

@@ -88,8 +88,10 @@ test "each initial letter changes as noted" {
 
 test "words begin and end as noted" {
   marks = ["", " ", "-", "\u{2010}", "\u{2011}", "'", "‘", "’", ".", "—", "ŵ", "2", "\u{302}"]
-  first = each(marks)
-  text = marks.map(second => "{first}{second}x{first}{second}z{first}{second}").join(" ")
+  breaks = ["\n", " \r\n\t", "\r", "\n\r", "\n \n", "-\n"]
+  first = each(marks[..] + breaks)
+  text =
+    (marks[..] + breaks).map(second => "{first}{second}x{first}{second}z{first}{second}").join(" ")
   expect_as_noted(text, ["x", "z", "x-z", "x\u{2011}z", "x'z", "x’z", "'z", "-z", "x-", "x'", "x."])
 }
 

@@ -36,16 +36,53 @@ fn is_word_char(text: [Char], at: Int) -> Bool {
 
 // A hyphen or an apostrophe carries a word on, as in "cyd-bwyllgor".
 pub fn may_begin(text: [Char], at: Size) -> Bool {
-  before = text.get(at - 1) else return true
-  is_joined = (is_hyphen(before) or is_apostrophe(before)) and is_word_char(text, at - 2)
+  last = last_before(text, at)
+  before = text.get(last) else return true
+  is_joined = (is_hyphen(before) or is_apostrophe(before)) and is_word_char(text, last - 1)
   is_separator(before) and not is_joined
 }
 
 // An apostrophe may follow a term, as in "Cymru'n".
 pub fn may_end(text: [Char], at: Size) -> Bool {
-  after = text.get(at) else return true
-  is_separator(after) and not (is_hyphen(after) and is_word_char(text, at + 1))
+  next = next_from(text, at)
+  after = text.get(next) else return true
+  is_separator(after) and not (is_hyphen(after) and is_word_char(text, next_from(text, next + 1)))
 }
+
+// These find the character on each side of a place. If a line ends with a hyphen, the next line
+// counts as coming straight after it.
+fn last_before(text: [Char], at: Size) -> Int {
+  if wrap_start(text, at) is some(start) and follows_hyphen(text, start) {
+    start - 1
+  } else {
+    at - 1
+  }
+}
+
+fn next_from(text: [Char], at: Size) -> Size {
+  if follows_hyphen(text, at) { wrap_end(text, at) else at } else { at }
+}
+
+fn follows_hyphen(text: [Char], at: Size) -> Bool {
+  text.get(at - 1) is some(char) and (is_hyphen(char) or char == '\u{ad}')
+}
+
+// A wrap is one line break, with any blanks around it. This finds the one that ends at `end`.
+fn wrap_start(text: [Char], end: Size) -> Size? {
+  last = try text.first_items(end).find_last_where(char => not is_blank(char))
+  if text[last] is not '\r' | '\n' { return none }
+  first = if text[last] == '\n' and text.get(last - 1) == '\r' { last - 1 } else { last }
+  (text[..first].find_last_where(char => not is_blank(char)) else -1) + 1
+}
+
+fn wrap_end(text: [Char], start: Size) -> Size? {
+  first = start + (try text[start..].find_where(char => not is_blank(char)))
+  if text[first] is not '\r' | '\n' { return none }
+  next = if ends_line(text, first) { first + 1 } else { first + 2 }
+  next + (text[next..].find_where(char => not is_blank(char)) else (text.size - next))
+}
+
+fn is_blank(char: Char) -> Bool { is_space(char) and char is not '\r' | '\n' }
 
 // These hold every Latin letter that has two cases in Unicode 14, which is Python 3.11's.
 fn is_latin(char: Char) -> Bool {
