@@ -21,3 +21,7 @@ test "neither half of a word that's broken at the end of a line is marked" {
   text = each("cyd-\nbwyllgor", "me\u{ad}\r\n  tal", "tal-\naith")
   expect marked(text, [("pwyllgor", 1), ("tal", 1), ("cyd-", 1)]) == text
 }
+
+test "a term that was pasted with a zero-width space after it is still marked" {
+  expect marked("y dreth", [("treth\u{200b}", 1)]) == "y \{dreth|treth\u{200b}}"
+}
