@@ -25,3 +25,30 @@ test "a change may drop a letter, but has to have a name and an initial" {
     "name,initial,becomes\n{each("soft,,h", ",c,g")}\n"
   ) fails csv.RecordError { line: 2, .. }
 }
+
+fn forms_with(padding: Str) -> List<Form> {
+  terms = ["cyngor sir", "gŵr", "TAW"].map(term => "\"{padding}{term}{padding}\",1\n")
+  changes = [("c", "g"), ("g", "")].map(((initial, becomes)) => {
+    "soft,\"{padding}{initial}{padding}\",\"{padding}{becomes}{padding}\"\n"
+  })
+
+  Glossary(
+    parse_terms("term,weight\n{terms.join("")}"),
+    parse_mutations("name,initial,becomes\n{changes.join("")}"),
+  ).forms
+}
+
+fn unseen_chars() -> List<Char> {
+  samples.invisible_chars() + samples.basic_chars().filter(char => char.is_space())
+}
+
+test "nothing that can't be seen counts at either end of a cell" {
+  for char in unseen_chars() { expect forms_with("{char} {char}") == forms_with("") }
+}
+
+test "a term or an initial in which nothing can be seen is refused" {
+  for char in unseen_chars() {
+    expect parse_terms("term,weight\n\"{char}\",1\n") fails csv.RecordError { .. }
+    expect parse_mutations("name,initial,becomes\nsoft,\"{char}\",h\n") fails csv.RecordError { .. }
+  }
+}

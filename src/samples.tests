@@ -1,4 +1,5 @@
 // Glossaries for the tests.
+import unicode
 import ./glossary { Glossary, Term }
 
 pub const mutations_csv: Str = embed "../example/mutations.csv"
@@ -9,6 +10,16 @@ pub fn welsh(terms: [(Str, Int)]) -> Glossary {
     terms.map(((term, weight)) => Term { term, weight }),
     glossary.parse_mutations(mutations_csv),
   )
+}
+
+// The soft hyphen, zero-width spaces, joiners, direction marks and the like.
+pub fn invisible_chars() -> List<Char> {
+  basic_chars()
+    .filter(char => unicode.category(char) == :format and unicode.is_default_ignorable(char))
+}
+
+pub fn basic_chars() -> List<Char> {
+  List.filled_by(0x10000, code => Char.of(u32(code))).filter_map(char => char)
 }
 
 // Generated terms and texts are made from these few pieces, so that they often overlap.
