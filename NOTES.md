@@ -24,6 +24,8 @@
   "AC" doesn't match "ac".
 - Straight and curly apostrophes match each other, as do the three kinds of hyphen.
 - A space in a term matches any run of spaces, tabs and no-break spaces, with up to one line break.
+- Spaces and invisible characters don't count at either end of a term, or of a change's letters. A
+  term or an initial that has nothing else is refused.
 - A line ends with LF, CR LF or CR.
 - A word that has a hyphen or a soft hyphen at the end of a line goes on in the next line, so
   neither half is marked.

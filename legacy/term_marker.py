@@ -37,6 +37,18 @@ APOSTROPHES = "'\u2018\u2019"
 SOFT_HYPHEN = "\xad"
 BLANKS = " \t\xa0\u2007\u202f"
 
+# Joiners, direction marks and the like.
+INVISIBLES = (
+    "\u061c\u180e\u200c\u200d\u200e\u200f\u202a\u202b\u202c\u202d\u202e\ufeff"
+    + "".join(map(chr, range(0x2060, 0x2070)))
+)
+
+# Nobody can see these at either end of a term.
+PADDING = (
+    BLANKS + SOFT_HYPHEN + INVISIBLES + "\n\v\f\r\x85\u1680\u2028\u2029\u205f\u3000"
+    + "".join(map(chr, range(0x2000, 0x200C)))
+)
+
 # One line break, with any blanks around it.
 WRAP = re.compile(f"[{BLANKS}]*(?:\r\n?|\n)[{BLANKS}]*")
 
@@ -72,7 +84,7 @@ def fold(text):
 
 def decomposed(text):
     """Folds a term or a letter, with its accents apart, so that a change for a applies to â."""
-    return fold(unicodedata.normalize("NFD", text))[0].strip(" \n")
+    return fold(unicodedata.normalize("NFD", text.strip(PADDING)))[0]
 
 
 def composed(spelling):
@@ -115,7 +127,7 @@ def expand(terms, mutations):
 
         # The term itself may be written in neither way.
         if not unicodedata.is_normalized("NFC", term):
-            spellings.setdefault(fold(term)[0].strip(" \n"), None)
+            spellings.setdefault(fold(term.strip(PADDING))[0], None)
         forms += [Form(spelling, index, name, is_acronym) for spelling, name in spellings.items()]
     return forms
 

@@ -38,9 +38,7 @@ fn forms_with(padding: Str) -> List<Form> {
   ).forms
 }
 
-fn unseen_chars() -> List<Char> {
-  samples.invisible_chars() + samples.basic_chars().filter(char => char.is_space())
-}
+fn unseen_chars() -> List<Char> { samples.basic_chars().filter(samples.is_unseen) }
 
 test "nothing that can't be seen counts at either end of a cell" {
   for char in unseen_chars() { expect forms_with("{char} {char}") == forms_with("") }

@@ -2,7 +2,11 @@
 import csv
 import unicode
 
-pub type Filled = Text where not unicode.trim(it).is_empty(), "can't be blank"
+pub type Filled = Text where it.chars.any(is_visible), "can't be blank"
+
+fn is_visible(char: Char) -> Bool {
+  not char.is_space() and not unicode.is_default_ignorable(char)
+}
 
 // A change of initial letter, such as the soft one from c to g. `becomes` may be empty.
 pub data Mutation { name: Filled, initial: Filled, becomes: Text }

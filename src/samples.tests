@@ -13,10 +13,11 @@ pub fn welsh(terms: [(Str, Int)]) -> Glossary {
 }
 
 // The soft hyphen, zero-width spaces, joiners, direction marks and the like.
-pub fn invisible_chars() -> List<Char> {
-  basic_chars()
-    .filter(char => unicode.category(char) == :format and unicode.is_default_ignorable(char))
+pub fn is_invisible(char: Char) -> Bool {
+  char <= '\u{ffff}' and unicode.category(char) == :format and unicode.is_default_ignorable(char)
 }
+
+pub fn is_unseen(char: Char) -> Bool { char.is_space() or is_invisible(char) }
 
 pub fn basic_chars() -> List<Char> {
   List.filled_by(0x10000, code => Char.of(u32(code))).filter_map(char => char)

@@ -153,8 +153,8 @@ fn expect_finds_itself(term: Str) {
 }
 
 test "any term is found in a text that copies it" (term: Text) {
-  trimmed = unicode.trim(term)
-  if not trimmed.is_empty() { expect_finds_itself(trimmed) }
+  trimmed = unicode.trim_where(term, samples.is_unseen)
+  if old_module.Filled.of(trimmed) is not none { expect_finds_itself(trimmed) }
 }
 
 test "so is one that has an ohm sign, or accents of both kinds" {
