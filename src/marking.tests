@@ -25,3 +25,8 @@ test "neither half of a word that's broken at the end of a line is marked" {
 test "a term that was pasted with a zero-width space after it is still marked" {
   expect marked("y dreth", [("treth\u{200b}", 1)]) == "y \{dreth|treth\u{200b}}"
 }
+
+test "a direction mark or a zero-width no-break space doesn't split a word" {
+  text = each("me\u{200e}tal", "tal\u{feff}aith")
+  expect marked(text, [("tal", 1)]) == text
+}
