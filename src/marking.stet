@@ -45,16 +45,20 @@ spec fn is_inside_word(text: [Char], at: Int) -> Bool {
   }
 }
 
-// There's nothing here, or an apostrophe, or a hyphen, which may be at the end of a line.
+// There's nothing to see here, or just an apostrophe, or a hyphen, which may end a line.
 spec fn carries_word_on(text: [Char], start: Int, end: Int) -> Bool {
   require 0 <= start <= end <= text.size
 
-  if start == end { return true }
+  if every at in start..end { is_joiner_or_direction(text[at]) } { return true }
   match text[start] {
     '\'' | '’' => end == start + 1
     '-' | '\u{2010}' | '\u{2011}' | '\u{ad}' => end == start + 1 or is_wrap(text, start + 1, end)
     else => false
   }
+}
+
+spec fn is_joiner_or_direction(char: Char) -> Bool {
+  char is '\u{200c}'..='\u{200f}' | '\u{202a}'..='\u{202e}' | '\u{2060}'..='\u{2069}' | '\u{feff}'
 }
 
 // One line break, with any spaces and tabs around it.

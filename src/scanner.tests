@@ -106,6 +106,20 @@ test "a line break after a hyphen ends no word, though a space or a blank line d
   expect found("x{hyphen}{before} {after}z", terms) == found("x{hyphen}.z", terms)
 }
 
+test "invisible characters neither split words nor join them" {
+  gaps = ["", " ", "-", "’", ".", "\n"]
+  terms = [("x", 1), ("x-", 1), ("z", 1)]
+  pattern = gaps.flat_map(a => gaps.map(b => "_x{a}_{b}_z_, x_{a}{b}z, ")).join("")
+  plain = found(pattern.replace("_", ""), [("x", 1), ("z", 1)])
+  for char in samples.basic_chars().filter(samples.is_invisible) {
+    // A soft hyphen is part of a word, and a zero-width space is there to end one.
+    if char is '\u{ad}' | '\u{200b}' { continue }
+    text = pattern.replace("_", "{char}{char}")
+    expect found(text, [("x", 1), ("z", 1)]) == plain
+    expect_agreement(text, samples.welsh(terms))
+  }
+}
+
 test "each ASCII character and each usual quotation mark or dash bounds a word as noted" {
   chars = List.filled_by(128, code => Char(u8(code))) + "“”„«»‹›–—…•·£€°".char_list()
   expect_as_noted(chars.map(char => "x{char}z ").join(""), ["x", "z", "x z", "x-z", "x'z"])
