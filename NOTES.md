@@ -32,6 +32,8 @@
 - A term can't begin after an apostrophe that follows a word, but can end before one ("Cymru'n").
 - Punctuation, symbols and emoji separate words if they're listed in src/words.stet. Any other
   character is part of a word. The old module has the same list, and the two must change together.
+- Joiners and direction marks neither join words nor separate them. A zero-width space separates
+  them, and a soft hyphen is part of a word.
 - Only a term's first letter mutates, and only once. Ch, dd, ff, ng, ll, ph, rh and th are each one
   letter, so a change for c leaves "chwaraeon" alone.
 - A change applies to a letter with an accent too, and can't drop a term's whole first word.

@@ -23,8 +23,8 @@ DIGRAPHS = ("ch", "dd", "ff", "ng", "ll", "ph", "rh", "th")
 # the marking doesn't depend on Python's version of Unicode.
 SEPARATOR = re.compile(
     "[\x00-/:-@\\[-`{-\xa9\xab\xac\xae-\xb4\xb6-\xb9\xbb-\xbf\xd7\xf7"
-    "\u2000-\u200b\u200e-\u205f\u2061-\u2070\u2074-\u207e\u20a0-\u20cf\u2122\u2190-\u2bff"
-    "\u3000-\u3003\ue000-\uf8ff\ufe0e\ufe0f\ufeff\U0001f000-\U0001faff]"
+    "\u2000-\u2070\u2074-\u207e\u20a0-\u20cf\u2122\u2190-\u2bff"
+    "\u3000-\u3003\ue000-\uf8ff\ufe0e\ufe0f\U0001f000-\U0001faff]"
 )
 
 # These hold every Latin letter that has two cases in Unicode 14.
@@ -35,17 +35,17 @@ LATIN = re.compile(
 HYPHENS = "-\u2010\u2011"
 APOSTROPHES = "'\u2018\u2019"
 SOFT_HYPHEN = "\xad"
-BLANKS = " \t\xa0\u2007\u202f"
 
-# Joiners, direction marks and the like.
+# Joiners, direction marks and the like, which neither join words nor separate them.
 INVISIBLES = (
     "\u061c\u180e\u200c\u200d\u200e\u200f\u202a\u202b\u202c\u202d\u202e\ufeff"
     + "".join(map(chr, range(0x2060, 0x2070)))
 )
+BLANKS = INVISIBLES + " \t\xa0\u2007\u202f"
 
 # Nobody can see these at either end of a term.
 PADDING = (
-    BLANKS + SOFT_HYPHEN + INVISIBLES + "\n\v\f\r\x85\u1680\u2028\u2029\u205f\u3000"
+    BLANKS + SOFT_HYPHEN + "\n\v\f\r\x85\u1680\u2028\u2029\u205f\u3000"
     + "".join(map(chr, range(0x2000, 0x200C)))
 )
 
@@ -146,22 +146,29 @@ def skip_back(text, at, characters):
     return at
 
 
+def visible_before(text, at):
+    return skip_back(text, at, INVISIBLES) - 1
+
+
 def last_before(text, at):
     """If a line ends with a hyphen, the next line counts as coming straight after it."""
     start = skip_back(text, at, BLANKS + "\r\n")
     is_wrapped = is_one_of(text, start - 1, HYPHENS + SOFT_HYPHEN) and WRAP.fullmatch(text, start, at)
-    return start - 1 if is_wrapped else at - 1
+    return start - 1 if is_wrapped else visible_before(text, at)
 
 
 def next_from(text, at):
-    wrap = is_one_of(text, at - 1, HYPHENS + SOFT_HYPHEN) and WRAP.match(text, at)
-    return wrap.end() if wrap else at
+    if is_one_of(text, at - 1, HYPHENS + SOFT_HYPHEN) and (wrap := WRAP.match(text, at)):
+        return wrap.end()
+    while is_one_of(text, at, INVISIBLES):
+        at += 1
+    return at
 
 
 def may_begin(text, at):
     last = last_before(text, at)
     if is_one_of(text, last, HYPHENS + APOSTROPHES):
-        last -= 1
+        last = visible_before(text, last)
     return not is_word_character(text, last)
 
 

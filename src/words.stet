@@ -9,13 +9,18 @@ fn is_separator(char: Char) -> Bool {
     'a'..='z' | 'A'..='Z' | '0'..='9' => false
     'ª' | 'µ' | 'º' | '\u{ad}' => false  // The last is a soft hyphen.
     '\u{0}'..='¿' | '×' | '÷' => true
-    '\u{200c}' | '\u{200d}' | '\u{2060}' => false  // joiners
-    '\u{2000}'..='⁰' | '⁴'..='⁾' | '\u{3000}'..='\u{3003}' => true  // punctuation and footnotes
+    '\u{2000}'..='⁰' | '⁴'..='⁾' | '\u{3000}'..='\u{3003}' => true   // punctuation and footnotes
     '\u{20a0}'..='\u{20cf}' | '™' | '\u{2190}'..='\u{2bff}' => true  // currencies and symbols
-    '\u{e000}'..='\u{f8ff}' | '\u{feff}' => true  // Word's bullets, and a byte-order mark
-    '\u{1f000}'..='\u{1faff}' | '\u{fe0e}' | '\u{fe0f}' => true  // emoji
+    '\u{e000}'..='\u{f8ff}' => true                                  // Word's bullets
+    '\u{1f000}'..='\u{1faff}' | '\u{fe0e}' | '\u{fe0f}' => true      // emoji
     else => false
   }
+}
+
+// Joiners, direction marks and the like, which neither join words nor separate them.
+fn is_invisible(char: Char) -> Bool {
+  char is '\u{61c}' | '\u{180e}' | '\u{200c}'..='\u{200f}' | '\u{202a}'..='\u{202e}'
+    or char is '\u{2060}'..='\u{206f}' | '\u{feff}'
 }
 
 fn is_hyphen(char: Char) -> Bool { char is '-' | '\u{2010}' | '\u{2011}' }
@@ -36,9 +41,13 @@ fn is_word_char(text: [Char], at: Int) -> Bool {
 
 // A hyphen or an apostrophe carries a word on, as in "cyd-bwyllgor".
 pub fn may_begin(text: [Char], at: Size) -> Bool {
+  // No spelling begins with a blank, and looking back from each one of a long run would be slow.
+  if text.get(at) is some(first) and is_blank(first) { return false }
+
   last = last_before(text, at)
   before = text.get(last) else return true
-  is_joined = (is_hyphen(before) or is_apostrophe(before)) and is_word_char(text, last - 1)
+  is_joined =
+    (is_hyphen(before) or is_apostrophe(before)) and is_word_char(text, visible_before(text, last))
   is_separator(before) and not is_joined
 }
 
@@ -49,18 +58,24 @@ pub fn may_end(text: [Char], at: Size) -> Bool {
   is_separator(after) and not (is_hyphen(after) and is_word_char(text, next_from(text, next + 1)))
 }
 
-// These find the character on each side of a place. If a line ends with a hyphen, the next line
-// counts as coming straight after it.
+// These find the visible character on each side of a place. If a line ends with a hyphen, the next
+// line counts as coming straight after it.
 fn last_before(text: [Char], at: Size) -> Int {
   if wrap_start(text, at) is some(start) and follows_hyphen(text, start) {
     start - 1
   } else {
-    at - 1
+    visible_before(text, at)
   }
 }
 
 fn next_from(text: [Char], at: Size) -> Size {
-  if follows_hyphen(text, at) { wrap_end(text, at) else at } else { at }
+  if follows_hyphen(text, at) and wrap_end(text, at) is some(end) { return end }
+  if at >= text.size { return at }
+  at + (text[at..].find_where(char => not is_invisible(char)) else (text.size - at))
+}
+
+fn visible_before(text: [Char], at: Size) -> Int {
+  text.first_items(at).find_last_where(char => not is_invisible(char)) else -1
 }
 
 fn follows_hyphen(text: [Char], at: Size) -> Bool {
@@ -82,7 +97,9 @@ fn wrap_end(text: [Char], start: Size) -> Size? {
   next + (text[next..].find_where(char => not is_blank(char)) else (text.size - next))
 }
 
-fn is_blank(char: Char) -> Bool { is_space(char) and char is not '\r' | '\n' }
+fn is_blank(char: Char) -> Bool {
+  is_invisible(char) or (is_space(char) and char is not '\r' | '\n')
+}
 
 // These hold every Latin letter that has two cases in Unicode 14, which is Python 3.11's.
 fn is_latin(char: Char) -> Bool {

@@ -54,6 +54,12 @@ def one_disagreement_runs_through_a_whole_text():
     assert report.endswith("1 disagreement with the old marking. The total weight was 100000, and is now 200000.\n")
 
 
+def long_gaps_are_crossed_once():
+    gap = "\u200e" * 200_000 + " \u200e" * 100_000
+    marked, _ = mark([("x", 1)], f"x-{gap}\n{gap}x{gap}x")
+    assert marked.count("{") == 1 and marked.endswith("{x|x}")
+
+
 def the_scanners_agree_on_every_character():
     characters = [chr(code) for code in range(sys.maxunicode + 1) if not 0xD800 <= code <= 0xDFFF]
     mark([("x", 1), ("x y", 1), ("x-y", 1), ("x'y", 1)], "".join(f"x{each}y " for each in characters))
@@ -69,5 +75,6 @@ def the_scanners_agree_on_every_letter_that_has_a_case():
 a_long_document_is_compared()
 a_national_glossary_marks_a_million_words()
 one_disagreement_runs_through_a_whole_text()
+long_gaps_are_crossed_once()
 the_scanners_agree_on_every_character()
 the_scanners_agree_on_every_letter_that_has_a_case()
