@@ -30,3 +30,7 @@ test "a direction mark or a zero-width no-break space doesn't split a word" {
   text = each("me\u{200e}tal", "tal\u{feff}aith")
   expect marked(text, [("tal", 1)]) == text
 }
+
+test "the acronym RhAG isn't found in the word rhag" {
+  expect marked("rhag ofn i RhAG", [("RhAG", 1)]) == `rhag ofn i {RhAG|RhAG}`
+}
