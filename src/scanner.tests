@@ -139,6 +139,20 @@ test "an accented small letter doesn't match an acronym, and the dot on İ count
   expect found("İzmir Izmir", [("Izmir", 1)]) == "Izmir"
 }
 
+test "any Welsh capitals make an acronym, which only matches in capitals and never mutates" {
+  for letter in "A B C Ch D Dd E F Ff G Ng H I J L Ll M N O P Ph R Rh S T Th U W Y".words() {
+    for acronym in ["{letter}AG", "A{letter}G", "CA{letter}", "{letter}Ll"] {
+      (upper, lower) = (unicode.upper(acronym), unicode.lower(acronym))
+      text = "{acronym} {upper} {lower} {upper[..1]}{lower[1..]} {lower[..1]}{upper[1..]}"
+      for term in [acronym, upper] {
+        expect found(text, [(term, 1)]) == "{acronym}|{upper}"
+        expect samples.welsh([(term, 1)]).forms.size == 1
+        expect_as_noted(text, [term])
+      }
+    }
+  }
+}
+
 test "each Latin letter matches in either case, but in an acronym only as a capital" {
   for code in u32(0)..=0x10ffff {
     capital = Char.of(code) else continue
