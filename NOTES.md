@@ -21,7 +21,7 @@
 - A term's accents may be written in the text all as single characters, or all as combining ones.
   An unmutated term also matches just as it's listed.
 - A term that's all in capitals is an acronym. It doesn't mutate, and only matches in capitals, so
-  "AC" doesn't match "ac".
+  "AC" doesn't match "ac". Ch, Dd, Ff, Ng, Ll, Ph, Rh and Th are capitals, as in "RhAG".
 - Straight and curly apostrophes match each other, as do the three kinds of hyphen.
 - A space in a term matches any run of spaces, tabs and no-break spaces, with up to one line break.
 - Spaces and invisible characters don't count at either end of a term, or of a change's letters. A

@@ -18,6 +18,7 @@ Occurrence = namedtuple("Occurrence", "start end form")
 
 # Each of these is one letter in Welsh, so a change for c doesn't apply to "chwaraeon".
 DIGRAPHS = ("ch", "dd", "ff", "ng", "ll", "ph", "rh", "th")
+CAPITAL_DIGRAPH = re.compile("|".join(map(str.title, DIGRAPHS)))
 
 # Any other character is part of a word. These are listed, and not looked up in unicodedata, so that
 # the marking doesn't depend on Python's version of Unicode.
@@ -103,8 +104,13 @@ def mutated(spelling, initial, becomes):
     return changed if is_word_character(changed, 0) else None
 
 
+def with_whole_capitals(text):
+    """Writes "RhAG" as "RHAG", since Rh is one capital letter."""
+    return CAPITAL_DIGRAPH.sub(lambda match: match[0].upper(), text)
+
+
 def has_small_letter(text):
-    return any(unicodedata.category(each) == "Ll" for each in LATIN.findall(text))
+    return any(unicodedata.category(each) == "Ll" for each in LATIN.findall(with_whole_capitals(text)))
 
 
 def expand(terms, mutations):
@@ -113,7 +119,7 @@ def expand(terms, mutations):
     forms = []
     for index, term in enumerate(terms):
         plain = decomposed(term)
-        is_acronym = term.isupper() and not has_small_letter(term)
+        is_acronym = with_whole_capitals(term).isupper() and not has_small_letter(term)
         variants = [(plain, None)]
         if not is_acronym:
             variants += [(mutated(plain, initial, becomes), name) for name, initial, becomes in changes]

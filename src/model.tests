@@ -15,7 +15,7 @@ pub fn occurrences(source: Str, terms: [Text], mutations: [Mutation]) -> List<(I
       for start in starts {
         end = match_end(text, start, spelling) else continue
         if is_rest_of_word(kinds[end..]) { continue }
-        if is_acronym(term) and text[start..end].any(unicode.is_lower) { continue }
+        if is_acronym(term) and has_small_letter(Text.from_chars(text[start..end])) { continue }
         found.push((start, end, index))
       }
     }
@@ -83,7 +83,16 @@ fn line_breaks(run: [Char]) -> Int {
 }
 
 fn is_acronym(term: Str) -> Bool {
-  term.chars.any(unicode.is_upper) and not term.chars.any(unicode.is_lower)
+  term.chars.any(unicode.is_upper) and not has_small_letter(term)
+}
+
+fn has_small_letter(text: Str) -> Bool {
+  var rest = copy text
+  for digraph in digraphs {
+    rest = rest.replace(digraph[..1].upper_ascii() + digraph[1..], "X")
+  }
+
+  rest.chars.any(unicode.is_lower)
 }
 
 fn spellings(term: Str, mutations: [Mutation]) -> List<List<Char>> {

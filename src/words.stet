@@ -113,7 +113,21 @@ fn is_latin(char: Char) -> Bool {
 }
 
 pub fn has_small_letter(text: [Char]) -> Bool {
-  text.any(char => is_latin(char) and unicode.category(char) == :lowercase_letter)
+  for at, char in text {
+    if at > 0 and is_one_capital(text[at - 1], char) { continue }
+    if is_latin(char) and unicode.category(char) == :lowercase_letter { return true }
+  }
+
+  false
+}
+
+// Each of these is one letter in Welsh, so "RhAG" is all in capitals.
+fn is_one_capital(first: Char, second: Char) -> Bool {
+  (first, second) is ('C' | 'P' | 'R' | 'T', 'h')
+    | ('D', 'd')
+    | ('F', 'f')
+    | ('N', 'g')
+    | ('L', 'l')
 }
 
 fn fold_char(char: Char) -> Char {
