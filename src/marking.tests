@@ -34,3 +34,9 @@ test "a direction mark or a zero-width no-break space doesn't split a word" {
 test "the acronym RhAG isn't found in the word rhag" {
   expect marked("rhag ofn i RhAG", [("RhAG", 1)]) == `rhag ofn i {RhAG|RhAG}`
 }
+
+test "a table may put an apostrophe for a dropped g" {
+  changes = glossary.parse_mutations("name,initial,becomes\nsoft,g,'\n")
+  approved = Glossary(glossary.parse_terms("term,weight\ngardd,1\n"), changes)
+  expect Marking("yr 'ardd", approved).annotated() == `yr {'ardd|gardd}`
+}
