@@ -86,6 +86,19 @@ test "each initial letter changes as noted" {
   expect_as_noted(text, letters.words().map(letter => "{letter}an tal") + ["g", "g net"])
 }
 
+test "whatever a table changes a letter to is found, unless no first word is left" {
+  pieces = ["", "h", "Ŵ", "'", "’", "-", "("]
+  (initial, becomes) = (each("g", "ll", "a"), "{each(pieces)}{each(pieces)}")
+  rest = each("an", "an tal", "", " net", "-bost")
+  changes = [old_module.Mutation { name: "any", initial, becomes }]
+  approved = Glossary([glossary.Term { term: initial + rest, weight: 1 }], changes)
+  text = becomes + rest
+  is_found =
+    scan(text.char_list(), approved).any(each => each.start == 0 and each.end == text.char_count())
+  expect is_found == (becomes.chars.any(unicode.is_letter) or rest.starts_with("an"))
+  expect_agreement(text, approved)
+}
+
 test "words begin and end as noted" {
   marks = ["", " ", "-", "\u{2010}", "\u{2011}", "'", "‘", "’", ".", "—", "ŵ", "2", "\u{302}"]
   breaks = ["\n", " \r\n\t", "\r", "\n\r", "\n \n", "-\n"]
