@@ -101,7 +101,8 @@ def mutated(spelling, initial, becomes):
     changed = becomes + spelling[len(initial) :]
 
     # A change that drops a letter can't drop the whole first word.
-    return changed if is_word_character(changed, 0) else None
+    has_first_word = any(is_word_character(changed, at) for at in range(len(becomes) + 1))
+    return changed if has_first_word else None
 
 
 def with_whole_capitals(text):

@@ -103,8 +103,10 @@ fn spellings(term: Str, mutations: [Mutation]) -> List<List<Char>> {
   var forms: List<Text> = [term]
   for mutation in mutations {
     if is_acronym(term) or not unicode.equals_no_case(mutation.initial, initial) { continue }
-    changed = mutation.becomes + rest
-    if changed.chars.first() is some(first) and is_in_word(first) { forms.push(changed) }
+    is_word_left = rest.chars.first() is some(first) and is_in_word(first)
+    if is_word_left or mutation.becomes.chars.any(is_in_word) {
+      forms.push(mutation.becomes + rest)
+    }
   }
 
   [term.char_list()]
