@@ -109,3 +109,7 @@ test "so it has for every small weighting of phrases that overlap in a chain" {
   terms = ["â", "â b", "b â", "â b c", "c â"].map(term => (term, each(1..=3)))
   expect_reported(Marking("â b hâ\r\n b c â b.\n\nŵ c â b â, â b", samples.welsh(terms)))
 }
+
+test "a byte-order mark isn't a column" {
+  expect report_on("\u{feff}a b c", [("a b", 1), ("b c", 2)]).starts_with("1:1: ")
+}
