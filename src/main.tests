@@ -89,3 +89,14 @@ test "bad input is refused, with its file and its place" with scenarios {
     expect run_command(mark_command) == refused("terms: weight: has to be at least 1, on line 2")
   })
 }
+
+test "a byte-order mark is kept, and changes no mark or message" (before: Text) with scenarios {
+  text = "a{before} am ofal iechyd meddwl\nam ofal iechyd meddwl"
+  with_tool(() => {
+    plain = run_command(mark_command, input: text)
+    expect run_command(mark_command, input: "\u{feff}{text}")
+      == CommandResult { ..plain, stdout: "\u{feff}{plain.stdout}" }
+    expect run_command("strip", input: "\u{feff}{text} }}")
+      == run_command("strip", input: "{text} }}")
+  })
+}
