@@ -1,7 +1,7 @@
 // Lines and columns, for messages.
 import ./words
 
-pub type Lines { starts: List<Size> }
+pub type Lines { starts: List<Size>, has_byte_order_mark: Bool }
   claim @starts.first() == 0 and @starts.is_sorted()
 
 pub fn Lines.new(text: [Char]) -> Lines {
@@ -12,13 +12,14 @@ pub fn Lines.new(text: [Char]) -> Lines {
     if words.ends_line(text, at) { starts.push(at + 1) }
   }
 
-  Lines { starts }
+  Lines { starts, has_byte_order_mark: text.first() == '\u{feff}' }
 }
 
 // Returns "line:column" for a position in the text. Both count from 1, and a column is a character.
 pub fn Lines.locate(self, at: Size) -> Text {
   line = @starts.partition_point(start => start <= at)
-  "{line}:{at - @starts[line - 1] + 1}"
+  unseen = if @has_byte_order_mark and line == 1 and at > 0 { 1 } else { 0 }
+  "{line}:{at - @starts[line - 1] - unseen + 1}"
 }
 
 expect [0, 2, 3, 5].map(at => Lines("tŷ\nab".char_list()).locate(at))
