@@ -49,6 +49,10 @@ test "both scanners agree on terms of any characters" (terms: List<Text>, gap: T
   expect_agreement(filled.join(gap), samples.welsh(filled.map(term => (term[..], 1))))
 }
 
+test "both scanners agree if a dropped letter has an invisible character after it" {
+  expect_agreement("\u{feff}ofal", samples.welsh([("g\u{feff}ofal", 1)]))
+}
+
 test "both scanners agree on each Latin letter and each common symbol, in a term or beside one" {
   chars = List.filled_by(0x2200, code => Char.of(u32(code))).filter_map(char => char)
   text = chars.map(char => "{char}x x{char}x x{char}y ").join("")
