@@ -53,6 +53,15 @@ test "both scanners agree if a dropped letter has an invisible character after i
   expect_agreement("\u{feff}ofal", samples.welsh([("g\u{feff}ofal", 1)]))
 }
 
+test "both scanners agree on each unseen character, wherever it is in a term" {
+  for char in samples.basic_chars().filter(samples.is_unseen) {
+    terms =
+      ["_gx", "g_x", "gx_", "g_-x", "g-_x", "g_ x", "g _x"].map(term => term.replace("_", "{char}"))
+    text = terms.map(term => "{term}.{term.replace("g", "")}.").join("")
+    expect_agreement(text, samples.welsh(terms.map(term => (term[..], 1))))
+  }
+}
+
 test "both scanners agree on each Latin letter and each common symbol, in a term or beside one" {
   chars = List.filled_by(0x2200, code => Char.of(u32(code))).filter_map(char => char)
   text = chars.map(char => "{char}x x{char}x x{char}y ").join("")
