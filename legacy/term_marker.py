@@ -140,7 +140,7 @@ def expand(terms, mutations):
 
 
 def is_word_character(text, at):
-    return 0 <= at < len(text) and not SEPARATOR.match(text, at)
+    return 0 <= at < len(text) and not SEPARATOR.match(text, at) and text[at] not in INVISIBLES
 
 
 def is_one_of(text, at, characters):
