@@ -40,6 +40,11 @@ fn bad_input(file: cli.File?, reason: Str) -> Failure {
 }
 
 fn read_text(file: cli.File?) -> Text {
+  // Nothing is tidied away, not even a byte-order mark or a CR.
+  claim if succeeds {
+    any io.Reader.read_all(_, _) returned contents { result.bytes == contents }
+  }
+
   bytes = io.reader_or_stdin(file?.path()).read_all() catch e {
     fail Failure { problem: :bad_input, message: "{e.unquoted()}" }
   }
