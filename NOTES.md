@@ -5,7 +5,19 @@
   not, or "tal" would be marked in "talaith". So a plural such as "ysgolion" needs its own entry.
 - **Is a hyphenated compound one word?** Here it is, so "pwyllgor" isn't marked in "cyd-bwyllgor".
 - **Does a change of initial letter have to be grammatical?** Here it doesn't. Every form that the
-  table gives is a candidate, whatever word comes before it.
+  table gives is a candidate, whatever word comes before it. So with the term "bae", every "mae" is
+  marked. To stop that, the table would need the words that cause each change.
+- **Should an acronym inside a longer term keep its capitals?** Here it doesn't, so "AC lleol" marks
+  "ac lleol", and "TAW ychwanegol" marks "daw ychwanegol". The rule could apply word by word.
+- **Should a word that's been split for layout be put together again?** Here it isn't. "Cyngor" is
+  missed if it has a soft hyphen or an invisible character in it, as is "cyd-bwyllgor" if a line
+  ends after its hyphen.
+- **Should rarer ways of writing a term match?** Here a term is missed if the text has the ligature
+  ﬀ, the apostrophe U+02BC, accents of both kinds, a thin space between its words, or a Welsh flag
+  straight before it. So is one in any of the seven Latin capitals that are newer than Unicode 14.
+- **Can texts have a word processor's control codes?** Here a form feed, a vertical tab and U+2028
+  end a word but not a line, and Word's hyphens U+001E and U+001F end a word. So what follows one
+  can be marked, even if a reader would take it for the rest of a word.
 
 ## Rules that must always hold
 1. The new scanner finds exactly the occurrences that the old one finds.
