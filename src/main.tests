@@ -65,7 +65,7 @@ test "no text is printed if the old module skips a term that nothing is in the w
 }
 
 test "stripping what was marked gives any text back" (before: Text, after: Text) with scenarios {
-  text = "{before} dreth\r\ngyngor {after}"
+  text = "{before} y dreth\r\ngyngor {after}"
   with_tool(() => {
     marked = run_command(mark_command, input: text)
     expect marked.exit_code == 0 and marked.stdout.contains("|treth gyngor}")
