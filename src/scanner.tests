@@ -215,6 +215,8 @@ test "so is one that has an ohm sign, or accents of both kinds" {
   expect_finds_itself(each("10 k\u{2126}", "dŵr ta\u{302}n"))
 }
 
+test "so is one that has an accent under İ" { expect_finds_itself("İ\u{1dff}") }
+
 test "accents of both kinds match only as they're listed, as noted" {
   expect_as_noted("Gwm tŷ dy\u{302}, Gwm ty\u{302} dŷ, wm tŷ dy\u{302}", ["Gwm tŷ dy\u{302}"])
 }
