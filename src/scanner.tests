@@ -217,6 +217,14 @@ test "so is one that has an ohm sign, or accents of both kinds" {
 
 test "so is one that has an accent under İ" { expect_finds_itself("İ\u{1dff}") }
 
+test "so is each usual Latin letter, with each kind of accent added" {
+  for letter in samples.basic_chars().filter(char => char < '\u{180}' and unicode.is_letter(char)) {
+    for accent in "\u{302}\u{307}\u{323}\u{327}\u{332}\u{335}".chars {
+      expect_finds_itself("{letter}{accent}")
+    }
+  }
+}
+
 test "accents of both kinds match only as they're listed, as noted" {
   expect_as_noted("Gwm tŷ dy\u{302}, Gwm ty\u{302} dŷ, wm tŷ dy\u{302}", ["Gwm tŷ dy\u{302}"])
 }
