@@ -133,7 +133,7 @@ def expand(terms, mutations):
                 spellings.setdefault(spelling, name)
 
         # The term itself may be written in neither way.
-        if not unicodedata.is_normalized("NFC", term):
+        if not term.isascii():
             spellings.setdefault(fold(term.strip(PADDING))[0], None)
         forms += [Form(spelling, index, name, is_acronym) for spelling, name in spellings.items()]
     return forms
