@@ -40,3 +40,8 @@ test "a table may put an apostrophe for a dropped g" {
   approved = Glossary(glossary.parse_terms("term,weight\ngardd,1\n"), changes)
   expect Marking("yr 'ardd", approved).annotated() == `yr {'ardd|gardd}`
 }
+
+test "the apostrophe U+02BC and a thin space hide no term" {
+  expect marked("Cymru\u{2bc}n", [("Cymru", 1)]) == "\{Cymru|Cymru}\u{2bc}n"
+  expect marked("cyngor\u{2009}sir", [("cyngor sir", 1)]) == "\{cyngor\u{2009}sir|cyngor sir}"
+}
