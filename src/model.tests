@@ -27,12 +27,16 @@ pub fn occurrences(source: Str, terms: [Text], mutations: [Mutation]) -> List<(I
 }
 
 const hyphens = ['-', '\u{2010}', '\u{2011}']
-const apostrophes = ['\'', '‘', '’']
-const blanks = [' ', '\t', '\u{a0}', '\u{2007}', '\u{202f}', '\r', '\n']
+const apostrophes = ['\'', '‘', '’', '\u{2bc}']
 const digraphs: List<Text> = ["ch", "dd", "ff", "ng", "ll", "ph", "rh", "th"]
+
+fn is_white(char: Char) -> Bool {
+  char is ' ' | '\t' | '\u{a0}' | '\u{2000}'..='\u{200a}' | '\u{202f}' | '\r' | '\n'
+}
 
 // The program takes a symbol that it doesn't list for part of a word, so give this only usual ones.
 fn is_in_word(char: Char) -> Bool {
+  if apostrophes.has(char) { return false }
   unicode.is_letter(char) or unicode.is_digit(char) or unicode.category(char) == :nonspacing_mark
 }
 
@@ -75,7 +79,7 @@ fn is_rest_of_word(after: [Text]) -> Bool {
 }
 
 fn blank_run(text: [Char], at: Int) -> [Char] {
-  text[at..].first_items(text[at..].find_where(char => not blanks.has(char)) else text.size)
+  text[at..].first_items(text[at..].find_where(char => not is_white(char)) else text.size)
 }
 
 fn line_breaks(run: [Char]) -> Int {
@@ -116,7 +120,7 @@ fn spellings(term: Str, mutations: [Mutation]) -> List<List<Char>> {
 fn match_end(text: [Char], start: Int, spelling: [Char]) -> Int? {
   var at = start
   for wanted in spelling {
-    if blanks.has(wanted) {
+    if is_white(wanted) {
       run = blank_run(text, at)
       if run.is_empty() or line_breaks(run) > 1 { return none }
       at += run.size

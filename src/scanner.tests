@@ -201,6 +201,37 @@ test "each short run of white space is matched as noted" {
   expect_as_noted(runs.map(run => "x{run}z").join("."), ["x z", "x\u{a0}z", "x", "z"])
 }
 
+fn places(text: Str, terms: [Text]) -> List<(Int, Int, Int)> {
+  welsh = samples.welsh(terms.map(term => (term[..], 1)))
+  expect_agreement(text, welsh)
+  scan(text.char_list(), welsh).map(each => (each.start, each.end, welsh.forms[each.form].term))
+}
+
+// Whatever is next to it, and whether it's in the text or a term, `other` does just as `usual`
+// does.
+fn expect_stands_for(other: Char, usual: Char) {
+  beside = ["", "_", " ", "-", "'", ".", "\n", "\u{ad}", "\u{200e}"]
+  text = beside.flat_map(a => beside.map(b => "x{a}_{b}z, gx{a}_{b}Z, ")).join("")
+  terms = ["x", "z", "xz", "x z", "x-z", "x'z", "x_z", "x_", "_z", "g_x", "gx_z", "x-_z", "GX_Z"]
+  expected = places(text.replace("_", "{usual}"), terms.map(term => term.replace("_", "{usual}")))
+  for (in_text, in_term) in [(other, usual), (usual, other), (other, other)] {
+    listed = terms.map(term => term.replace("_", "{in_term}"))
+    expect places(text.replace("_", "{in_text}"), listed) == expected
+  }
+}
+
+test "each kind of apostrophe is an apostrophe in every rule" {
+  expect_stands_for(each('‘', '’', '\u{2bc}'), '\'')
+}
+
+test "each kind of space is a space in every rule" {
+  for char in samples.basic_chars() {
+    if char is '\t' | '\u{a0}' | '\u{2000}'..='\u{200a}' | '\u{202f}' {
+      expect_stands_for(char, ' ')
+    }
+  }
+}
+
 fn expect_finds_itself(term: Str) {
   expect scan(term.char_list(), samples.welsh([(term, 1)]))
     .any(each => each.start == 0 and each.end == term.char_count())
