@@ -13,8 +13,8 @@
   missed if it has a soft hyphen or an invisible character in it, as is "cyd-bwyllgor" if a line
   ends after its hyphen.
 - **Should rarer ways of writing a term match?** Here a term is missed if the text has the ligature
-  ﬀ, the apostrophe U+02BC, accents of both kinds, a thin space between its words, or a Welsh flag
-  straight before it. So is one in any of the seven Latin capitals that are newer than Unicode 14.
+  ﬀ, accents of both kinds, or a Welsh flag straight before it. So is one in any of the seven Latin
+  capitals that are newer than Unicode 14.
 - **Can texts have a word processor's control codes?** Here a form feed, a vertical tab and U+2028
   end a word but not a line, and Word's hyphens U+001E and U+001F end a word. So what follows one
   can be marked, even if a reader would take it for the rest of a word.
@@ -34,8 +34,9 @@
   An unmutated term also matches just as it's listed.
 - A term that's all in capitals is an acronym. It doesn't mutate, and only matches in capitals, so
   "AC" doesn't match "ac". Ch, Dd, Ff, Ng, Ll, Ph, Rh and Th are capitals, as in "RhAG".
-- Straight and curly apostrophes match each other, as do the three kinds of hyphen.
-- A space in a term matches any run of spaces, tabs and no-break spaces, with up to one line break.
+- The straight and curly apostrophes and U+02BC are alike in every rule, as are the three kinds of
+  hyphen. Tabs, no-break spaces and U+2000 to U+200A are spaces.
+- A space in a term matches any run of spaces, with up to one line break.
 - Spaces and invisible characters don't count at either end of a term, or of a change's letters. A
   term or an initial that has nothing else is refused.
 - A line ends with LF, CR LF or CR.

@@ -23,7 +23,7 @@ CAPITAL_DIGRAPH = re.compile("|".join(map(str.title, DIGRAPHS)))
 # Any other character is part of a word. These are listed, and not looked up in unicodedata, so that
 # the marking doesn't depend on Python's version of Unicode.
 SEPARATOR = re.compile(
-    "[\x00-/:-@\\[-`{-\xa9\xab\xac\xae-\xb4\xb6-\xb9\xbb-\xbf\xd7\xf7"
+    "[\x00-/:-@\\[-`{-\xa9\xab\xac\xae-\xb4\xb6-\xb9\xbb-\xbf\xd7\xf7\u02bc"
     "\u2000-\u2070\u2074-\u207e\u20a0-\u20cf\u2122\u2190-\u2bff"
     "\u3000-\u3003\ue000-\uf8ff\ufe0e\ufe0f\U0001f000-\U0001faff]"
 )
@@ -34,7 +34,7 @@ LATIN = re.compile(
     "\ua722-\ua7ca\ua7d0\ua7d1\ua7d6-\ua7d9\ua7f5\ua7f6\uab53\uff21-\uff5a]"
 )
 HYPHENS = "-\u2010\u2011"
-APOSTROPHES = "'\u2018\u2019"
+APOSTROPHES = "'\u2018\u2019\u02bc"
 SOFT_HYPHEN = "\xad"
 
 # Joiners, direction marks and the like, which neither join words nor separate them.
@@ -42,18 +42,16 @@ INVISIBLES = (
     "\u061c\u180e\u200c\u200d\u200e\u200f\u202a\u202b\u202c\u202d\u202e\ufeff"
     + "".join(map(chr, range(0x2060, 0x2070)))
 )
-BLANKS = INVISIBLES + " \t\xa0\u2007\u202f"
+SPACES = " \t\xa0\u202f" + "".join(map(chr, range(0x2000, 0x200B)))
+BLANKS = INVISIBLES + SPACES
 
 # Nobody can see these at either end of a term.
-PADDING = (
-    BLANKS + SOFT_HYPHEN + "\n\v\f\r\x85\u1680\u2028\u2029\u205f\u3000"
-    + "".join(map(chr, range(0x2000, 0x200C)))
-)
+PADDING = BLANKS + SOFT_HYPHEN + "\n\v\f\r\x85\u1680\u200b\u2028\u2029\u205f\u3000"
 
 # One line break, with any blanks around it.
 WRAP = re.compile(f"[{BLANKS}]*(?:\r\n?|\n)[{BLANKS}]*")
 
-SPACES_OR_CHARACTER = re.compile("([ \t\r\n\xa0\u2007\u202f]+)|.", re.DOTALL)
+SPACES_OR_CHARACTER = re.compile(f"([{SPACES}\r\n]+)|.", re.DOTALL)
 
 
 def fold_character(character):

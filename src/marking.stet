@@ -51,7 +51,7 @@ spec fn carries_word_on(text: [Char], start: Int, end: Int) -> Bool {
 
   if every at in start..end { is_joiner_or_direction(text[at]) } { return true }
   match text[start] {
-    '\'' | '’' => end == start + 1
+    '\'' | '’' | '\u{2bc}' => end == start + 1
     '-' | '\u{2010}' | '\u{2011}' | '\u{ad}' => end == start + 1 or is_wrap(text, start + 1, end)
     else => false
   }

@@ -7,8 +7,8 @@ import unicode
 fn is_separator(char: Char) -> Bool {
   match char {
     'a'..='z' | 'A'..='Z' | '0'..='9' => false
-    'ª' | 'µ' | 'º' | '\u{ad}' => false  // The last is a soft hyphen.
-    '\u{0}'..='¿' | '×' | '÷' => true
+    'ª' | 'µ' | 'º' | '\u{ad}' => false                              // The last is a soft hyphen.
+    '\u{0}'..='¿' | '×' | '÷' | '\u{2bc}' => true                    // The last is an apostrophe.
     '\u{2000}'..='⁰' | '⁴'..='⁾' | '\u{3000}'..='\u{3003}' => true   // punctuation and footnotes
     '\u{20a0}'..='\u{20cf}' | '™' | '\u{2190}'..='\u{2bff}' => true  // currencies and symbols
     '\u{e000}'..='\u{f8ff}' => true                                  // Word's bullets
@@ -24,10 +24,10 @@ fn is_invisible(char: Char) -> Bool {
 }
 
 fn is_hyphen(char: Char) -> Bool { char is '-' | '\u{2010}' | '\u{2011}' }
-fn is_apostrophe(char: Char) -> Bool { char is '\'' | '‘' | '’' }
+fn is_apostrophe(char: Char) -> Bool { char is '\'' | '‘' | '’' | '\u{2bc}' }
 
 fn is_space(char: Char) -> Bool {
-  char is ' ' | '\t' | '\r' | '\n' | '\u{a0}' | '\u{2007}' | '\u{202f}'
+  char is ' ' | '\t' | '\r' | '\n' | '\u{a0}' | '\u{2000}'..='\u{200a}' | '\u{202f}'
 }
 
 // A line ends with LF, CR LF or CR.

@@ -2,7 +2,8 @@ test "a term can't begin after any letter, accent or digit that Unicode has" {
   for code in u32(0)..=0x10ffff {
     char = Char.of(code) else continue
     is_accent = unicode.category(char) == :nonspacing_mark and char is not '\u{fe0e}' | '\u{fe0f}'
-    if unicode.is_letter(char) or unicode.is_digit(char) or is_accent {
+    is_letter = unicode.is_letter(char) and char != '\u{2bc}'  // That one is an apostrophe.
+    if is_letter or unicode.is_digit(char) or is_accent {
       expect not may_begin([char, 'a'], 1) and not may_begin([char, '-', 'a'], 2)
     }
   }
