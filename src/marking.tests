@@ -45,3 +45,9 @@ test "the apostrophe U+02BC and a thin space hide no term" {
   expect marked("Cymru\u{2bc}n", [("Cymru", 1)]) == "\{Cymru|Cymru}\u{2bc}n"
   expect marked("cyngor\u{2009}sir", [("cyngor sir", 1)]) == "\{cyngor\u{2009}sir|cyngor sir}"
 }
+
+test "a term that layout has split is marked whole" {
+  text = each("cyn\u{ad}gor", "cyn\u{2060}gor", "cyn\u{ad}\ngor")
+  expect marked(text, [("cyngor", 1)]) == "\{{text}|cyngor}"
+  expect marked("cyd-\nbwyllgor", [("cyd-bwyllgor", 1)]) == "\{cyd-\nbwyllgor|cyd-bwyllgor}"
+}
