@@ -28,6 +28,11 @@ pub type Marking {
   // The same from a reader's side, whatever `may_begin` takes a word to be.
   claim every mark in @marks { not is_inside_word(@text, mark.start) }
 
+  // A mark runs from one visible character to another.
+  claim every mark in @marks {
+    not is_layout(@text[mark.start]) and not is_layout(@text[mark.end - 1])
+  }
+
   // **No other choice weighs more.**
   claim every other: List<Candidate> {
     if are_apart(other) and every mark in other { scanner.occurs(@text, @glossary, mark) } {
@@ -59,6 +64,10 @@ spec fn carries_word_on(text: [Char], start: Int, end: Int) -> Bool {
 
 spec fn is_joiner_or_direction(char: Char) -> Bool {
   char is '\u{200c}'..='\u{200f}' | '\u{202a}'..='\u{202e}' | '\u{2060}'..='\u{2069}' | '\u{feff}'
+}
+
+spec fn is_layout(char: Char) -> Bool {
+  is_joiner_or_direction(char) or char is ' ' | '\t' | '\r' | '\n' | '\u{ad}'
 }
 
 // One line break, with any spaces and tabs around it.

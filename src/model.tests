@@ -6,17 +6,18 @@ import ./old_module { Mutation }
 
 // Returns each occurrence's start, its end and its term's position, in ascending order.
 pub fn occurrences(source: Str, terms: [Text], mutations: [Mutation]) -> List<(Int, Int, Int)> {
-  text = source.char_list()
+  (text, origins) = as_seen(source)
   kinds = shape(text)
   starts = List.filled_by(text.size, at => at).filter(at => not continues_word(kinds[..at]))
   var found = List<(Int, Int, Int)>()
-  for index, term in terms {
+  for index, listed in terms {
+    term = Text.from_chars(as_seen(listed).0)
     for spelling in spellings(term, mutations) {
       for start in starts {
         end = match_end(text, start, spelling) else continue
         if is_rest_of_word(kinds[end..]) { continue }
         if is_acronym(term) and has_small_letter(Text.from_chars(text[start..end])) { continue }
-        found.push((start, end, index))
+        found.push((origins[start], origins[end - 1] + 1, index))
       }
     }
   }
@@ -32,6 +33,31 @@ const digraphs: List<Text> = ["ch", "dd", "ff", "ng", "ll", "ph", "rh", "th"]
 
 fn is_white(char: Char) -> Bool {
   char is ' ' | '\t' | '\u{a0}' | '\u{2000}'..='\u{200a}' | '\u{202f}' | '\r' | '\n'
+}
+
+fn is_invisible(char: Char) -> Bool {
+  unicode.category(char) == :format and unicode.is_default_ignorable(char) and char != '\u{200b}'
+}
+
+// The characters that count, with where each one is. Each line break is given as one LF.
+fn as_seen(source: Str) -> (List<Char>, List<Int>) {
+  text = source.char_list()
+  var seen = List<Char>(), origins = List<Int>(), skip_to = 0
+  for at, char in text {
+    ends_half_word = char == '\u{ad}' and not (seen.last() is some(last) and is_white(last))
+    if ends_half_word and line_breaks(blank_run(text, at)) == 1 {
+      skip_to = at + blank_run(text, at).size
+    }
+
+    if at < skip_to or is_invisible(char) or (char == '\n' and text.get(at - 1) == '\r') {
+      continue
+    }
+
+    seen.push(if char == '\r' { '\n' } else { char })
+    origins.push(at)
+  }
+
+  (seen, origins)
 }
 
 // The program takes a symbol that it doesn't list for part of a word, so give this only usual ones.
@@ -79,7 +105,8 @@ fn is_rest_of_word(after: [Text]) -> Bool {
 }
 
 fn blank_run(text: [Char], at: Int) -> [Char] {
-  text[at..].first_items(text[at..].find_where(char => not is_white(char)) else text.size)
+  size = text[at..].find_where(char => not is_white(char) and not is_invisible(char))
+  text[at..].first_items(size else text.size)
 }
 
 fn line_breaks(run: [Char]) -> Int {
@@ -119,15 +146,22 @@ fn spellings(term: Str, mutations: [Mutation]) -> List<List<Char>> {
 
 fn match_end(text: [Char], start: Int, spelling: [Char]) -> Int? {
   var at = start
-  for wanted in spelling {
-    if is_white(wanted) {
+  for index, wanted in spelling {
+    if is_white(wanted) { continue }
+
+    // White space has to be in both or in neither, unless it's after a hyphen.
+    if index > 0 {
       run = blank_run(text, at)
-      if run.is_empty() or line_breaks(run) > 1 { return none }
+      if line_breaks(run) > 1 { return none }
+      if run.is_empty() == is_white(spelling[index - 1]) and not hyphens.has(text[at - 1]) {
+        return none
+      }
+
       at += run.size
-    } else {
-      if not are_alike(try text.get(at), wanted) { return none }
-      at += 1
     }
+
+    if not are_alike(try text.get(at), wanted) { return none }
+    at += 1
   }
 
   at

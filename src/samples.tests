@@ -44,6 +44,19 @@ pub table Gap | text: Str {
   nothing     | ""
 }
 
+pub table Layout  | text: Str {
+  space           | " "
+  thin_space      | "\u{2009}"
+  line_feed       | "\n"
+  carriage_return | "\r"
+  hyphen          | "-"
+  hanging_hyphen  | "- "
+  apostrophe      | "\u{2bc}"
+  soft_hyphen     | "\u{ad}"
+  soft_wrap       | "\u{ad}\n"
+  joiner          | "\u{2060}"
+}
+
 pub data Entry { first: Word, second: Word?, third: Word?, weight: SmallWeight }
 pub type SmallWeight = Int where 1 <= it <= 4
 

@@ -1,7 +1,7 @@
 import unicode
 import ./model
 import ./old_module { Occurrence, OldModule }
-import ./samples { Entry, Gap, Word }
+import ./samples { Entry, Gap, Layout, Word }
 
 fn found(text: Str, terms: [(Str, Int)]) -> Text {
   chars = text.char_list()
@@ -85,6 +85,15 @@ fn expect_as_noted(text: Str, terms: [Text]) {
 
 fn shown(places: Set<(Int, Int, Int)>, text: [Char], terms: [Text]) -> List<Text> {
   places.map(((start, end, term)) => "{Text.from_chars(text[start..end])} for {terms[term]}")
+}
+
+test "generated layouts are matched as noted" (
+  terms: List<(Word, Layout, Word)>,
+  pieces: List<(Word, List<Layout>)>,
+) {
+  listed = terms.map(((first, gap, last)) => "{first.text}{gap.text}{last.text}")
+  text = pieces.map(((word, gap)) => "{word.text}{gap.map(each => each.text).join("")}").join("")
+  expect_as_noted(text, listed)
 }
 
 test "generated texts are matched as noted" (entries: List<Entry>, pieces: List<(Word, Gap?)>) {
@@ -230,6 +239,43 @@ test "each kind of space is a space in every rule" {
       expect_stands_for(char, ' ')
     }
   }
+}
+
+test "each short run of layout between two letters is matched as noted" {
+  layout = ["", " ", "\r", "\n", "\u{ad}", "\u{2060}", "-", "'"]
+  first = each(layout) + each(layout)
+  runs = layout.flat_map(a => layout.map(b => "{first}{a}{b}"))
+  terms: List<Text> = ["x", "z", "xz", "x z", "x-z", "x- z", "x -z", "x'z", "x-", "-z"]
+  expect_as_noted(runs.map(run => "x{run}z").join("."), terms)
+}
+
+test "a term is marked whole, wherever layout splits it in the text or in the list" {
+  split = each("\u{ad}", "\u{200d}", "\u{200f}\u{2060}", "\u{ad}\n", "\u{ad}\u{200e} \r\n\t")
+  for (term, form) in [
+    ("cyngor sir", "nghyngor sir"),
+    ("gŵr", "w\u{302}r"),
+    ("llyfr", "lyfr"),
+    ("chwe-deg", "chwe-deg"),
+    ("RhAG", "RhAG"),
+  ] {
+    for text in splits(form, split) {
+      expect found("{split}{text}{split}.", [(term, 1)]) == text
+      expect_as_noted(text, [term])
+    }
+
+    for listed in splits(term, split) {
+      expect samples.welsh([(listed, 1)]).forms == samples.welsh([(term, 1)]).forms
+    }
+  }
+}
+
+// Puts `split` in each place in turn, apart from before a space, which a soft hyphen could swallow.
+fn splits(text: Str, split: Str) -> List<Text> {
+  chars = text.char_list()
+  List
+    .filled_by(chars.size, at => at)
+    .filter(at => at > 0 and chars[at] != ' ')
+    .map(at => "{Text.from_chars(chars[..at])}{split}{Text.from_chars(chars[at..])}")
 }
 
 fn expect_finds_itself(term: Str) {
