@@ -9,9 +9,6 @@
   marked. To stop that, the table would need the words that cause each change.
 - **Should an acronym inside a longer term keep its capitals?** Here it doesn't, so "AC lleol" marks
   "ac lleol", and "TAW ychwanegol" marks "daw ychwanegol". The rule could apply word by word.
-- **Should a word that's been split for layout be put together again?** Here it isn't. "Cyngor" is
-  missed if it has a soft hyphen or an invisible character in it, as is "cyd-bwyllgor" if a line
-  ends after its hyphen.
 - **Should rarer ways of writing a term match?** Here a term is missed if the text has the ligature
   ﬀ, accents of both kinds, or a Welsh flag straight before it. So is one in any of the seven Latin
   capitals that are newer than Unicode 14.
@@ -41,12 +38,19 @@
   term or an initial that has nothing else is refused.
 - A line ends with LF, CR LF or CR.
 - A word that has a hyphen or a soft hyphen at the end of a line goes on in the next line, so
-  neither half is marked.
+  neither half is marked by itself.
+- Soft hyphens, joiners and direction marks don't count, in a term or in the text. If a soft hyphen
+  ends a line, nor do that line break and the spaces around it. A space before the soft hyphen does.
+- White space after a hyphen, with up to one line break, doesn't count when a term is compared with
+  the text. A space there still ends a word, so "cyd- bwyllgor" has "pwyllgor" in it too.
+- A blank line ends any word and any term. A line is blank if it has only spaces, soft hyphens,
+  joiners and direction marks.
+- A mark runs from its first visible character to its last, and holds all that's between as written.
 - A term can't begin after an apostrophe that follows a word, but can end before one ("Cymru'n").
 - Punctuation, symbols and emoji separate words if they're listed in src/words.stet. Any other
   character is part of a word. The old module has the same list, and the two must change together.
-- Joiners and direction marks neither join words nor separate them. A zero-width space separates
-  them, and a soft hyphen is part of a word.
+- Soft hyphens, joiners and direction marks neither join words nor separate them. A zero-width space
+  separates them.
 - Only a term's first letter mutates, and only once. Ch, dd, ff, ng, ll, ph, rh and th are each one
   letter, so a change for c leaves "chwaraeon" alone.
 - A change applies to a letter with an accent too, and can't drop a term's whole first word.

@@ -35,23 +35,37 @@ LATIN = re.compile(
 )
 HYPHENS = "-\u2010\u2011"
 APOSTROPHES = "'\u2018\u2019\u02bc"
-SOFT_HYPHEN = "\xad"
+SOFT_HYPHENS = "\xad"
 
-# Joiners, direction marks and the like, which neither join words nor separate them.
+# Soft hyphens, joiners, direction marks and the like, which neither join words nor separate them.
 INVISIBLES = (
-    "\u061c\u180e\u200c\u200d\u200e\u200f\u202a\u202b\u202c\u202d\u202e\ufeff"
+    SOFT_HYPHENS + "\u061c\u180e\u200c\u200d\u200e\u200f\u202a\u202b\u202c\u202d\u202e\ufeff"
     + "".join(map(chr, range(0x2060, 0x2070)))
 )
 SPACES = " \t\xa0\u202f" + "".join(map(chr, range(0x2000, 0x200B)))
-BLANKS = INVISIBLES + SPACES
+LINE_ENDS = "\n\r"
+UNSEEN = INVISIBLES + SPACES + LINE_ENDS
 
 # Nobody can see these at either end of a term.
-PADDING = BLANKS + SOFT_HYPHEN + "\n\v\f\r\x85\u1680\u200b\u2028\u2029\u205f\u3000"
+PADDING = UNSEEN + "\v\f\x85\u1680\u200b\u2028\u2029\u205f\u3000"
 
-# One line break, with any blanks around it.
-WRAP = re.compile(f"[{BLANKS}]*(?:\r\n?|\n)[{BLANKS}]*")
+LINE_BREAK = re.compile(f"\r\n|[{LINE_ENDS}]")
 
-SPACES_OR_CHARACTER = re.compile(f"([{SPACES}\r\n]+)|.", re.DOTALL)
+# A gap is all that's between one visible character and the next.
+GAP = re.compile(f"[{UNSEEN}]+")
+GAP_OR_CHARACTER = re.compile(f"({GAP.pattern})|.", re.DOTALL)
+SOFT_START = re.compile(f"[{INVISIBLES}]*[{SOFT_HYPHENS}]")
+
+
+def fold_gap(gap):
+    """A gap becomes one space, or a line break if it has a blank line in it.
+
+    It becomes nothing if it has no white space, or if a soft hyphen ends a line in it.
+    """
+    line_breaks = len(LINE_BREAK.findall(gap))
+    if line_breaks > 1:
+        return "\n"
+    return "" if not gap.strip(INVISIBLES) or (line_breaks and SOFT_START.match(gap)) else " "
 
 
 def fold_character(character):
@@ -66,24 +80,28 @@ def fold_character(character):
 
 
 def fold(text):
-    """Returns the text as it's compared, and where in `text` each of its characters began.
-
-    A run of white space becomes one space, or a line break if it has a blank line in it.
-    """
+    """Returns the text as it's compared, and where in `text` each of its characters began."""
     folded, origins = [], []
-    for match in SPACES_OR_CHARACTER.finditer(text):
-        if run := match[1]:
-            line_breaks = run.count("\n") + run.count("\r") - run.count("\r\n")
-            folded.append("\n" if line_breaks > 1 else " ")
-        else:
-            folded.append(fold_character(match[0]))
-        origins.append(match.start())
-    return "".join(folded), origins + [len(text)]
+    for match in GAP_OR_CHARACTER.finditer(text):
+        character = fold_gap(match[0]) if match[1] else fold_character(match[0])
+        if character and not (character == " " and folded[-1:] == ["-"]):
+            folded.append(character)
+            origins.append(match.start())
+    return "".join(folded), origins
+
+
+def tidied(cell):
+    """Returns a term or a letter as a reader sees it, with single spaces between its words."""
+    return GAP.sub(lambda match: fold_gap(match[0]), cell.strip(PADDING))
+
+
+def fold_characters(text):
+    return "".join(map(fold_character, text))
 
 
 def decomposed(text):
     """Folds a term or a letter, with its accents apart, so that a change for a applies to â."""
-    return fold(unicodedata.normalize("NFD", text.strip(PADDING)))[0]
+    return fold_characters(unicodedata.normalize("NFD", text))
 
 
 def composed(spelling):
@@ -114,9 +132,11 @@ def has_small_letter(text):
 
 def expand(terms, mutations):
     """Returns every form of every term, in the order of the terms and then of the mutations."""
-    changes = [(name, decomposed(initial), decomposed(becomes)) for name, initial, becomes in mutations]
+    changes = [
+        (name, decomposed(tidied(initial)), decomposed(tidied(becomes))) for name, initial, becomes in mutations
+    ]
     forms = []
-    for index, term in enumerate(terms):
+    for index, term in enumerate(map(tidied, terms)):
         plain = decomposed(term)
         is_acronym = with_whole_capitals(term).isupper() and not has_small_letter(term)
         variants = [(plain, None)]
@@ -132,56 +152,53 @@ def expand(terms, mutations):
 
         # The term itself may be written in neither way.
         if not term.isascii():
-            spellings.setdefault(fold(term.strip(PADDING))[0], None)
-        forms += [Form(spelling, index, name, is_acronym) for spelling, name in spellings.items()]
+            spellings.setdefault(fold_characters(term), None)
+
+        # A space after a hyphen doesn't count, as in `fold`.
+        forms += [Form(each.replace("- ", "-"), index, name, is_acronym) for each, name in spellings.items()]
     return forms
 
 
 def is_word_character(text, at):
-    return 0 <= at < len(text) and not SEPARATOR.match(text, at) and text[at] not in INVISIBLES
+    return 0 <= at < len(text) and not SEPARATOR.match(text, at)
 
 
 def is_one_of(text, at, characters):
     return 0 <= at < len(text) and text[at] in characters
 
 
-def skip_back(text, at, characters):
-    while is_one_of(text, at - 1, characters):
-        at -= 1
-    return at
+def is_bridged(text, start, end):
+    """A word goes on over a gap that folds to nothing, or that wraps a line after a hyphen."""
+    gap = text[start:end]
+    return not fold_gap(gap) or (is_one_of(text, start - 1, HYPHENS) and len(LINE_BREAK.findall(gap)) == 1)
 
 
-def visible_before(text, at):
-    return skip_back(text, at, INVISIBLES) - 1
+def joined_before(text, at):
+    """Returns the position of the visible character before a place, or -1 if the gap there ends a word."""
+    start = at
+    while is_one_of(text, start - 1, UNSEEN):
+        start -= 1
+    return start - 1 if is_bridged(text, start, at) else -1
 
 
-def last_before(text, at):
-    """If a line ends with a hyphen, the next line counts as coming straight after it."""
-    start = skip_back(text, at, BLANKS + "\r\n")
-    is_wrapped = is_one_of(text, start - 1, HYPHENS + SOFT_HYPHEN) and WRAP.fullmatch(text, start, at)
-    return start - 1 if is_wrapped else visible_before(text, at)
-
-
-def next_from(text, at):
-    if is_one_of(text, at - 1, HYPHENS + SOFT_HYPHEN) and (wrap := WRAP.match(text, at)):
-        return wrap.end()
-    while is_one_of(text, at, INVISIBLES):
-        at += 1
-    return at
+def joined_from(text, at):
+    """The same for the visible character after a place."""
+    end = gap.end() if (gap := GAP.match(text, at)) else at
+    return end if is_bridged(text, at, end) else -1
 
 
 def may_begin(text, at):
-    last = last_before(text, at)
+    last = joined_before(text, at)
     if is_one_of(text, last, HYPHENS + APOSTROPHES):
-        last = visible_before(text, last)
+        last = joined_before(text, last)
     return not is_word_character(text, last)
 
 
 def may_end(text, at):
     """An apostrophe may follow a term, as in "Cymru'n"."""
-    after = next_from(text, at)
+    after = joined_from(text, at)
     if is_one_of(text, after, HYPHENS):
-        after = next_from(text, after + 1)
+        after = joined_from(text, after + 1)
     return not is_word_character(text, after)
 
 
@@ -192,8 +209,8 @@ def find_occurrences(text, forms):
     for index, form in enumerate(forms):
         at = folded.find(form.spelling)
         while at >= 0:
-            start, end = origins[at], origins[at + len(form.spelling)]
-            is_wrong_case = form.is_acronym and has_small_letter(text[start:end])
+            start, end = origins[at], origins[at + len(form.spelling) - 1] + 1
+            is_wrong_case = form.is_acronym and has_small_letter(tidied(text[start:end]))
             if may_begin(text, start) and may_end(text, end) and not is_wrong_case:
                 found.append(Occurrence(start, end, index))
             at = folded.find(form.spelling, at + 1)

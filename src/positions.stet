@@ -1,5 +1,4 @@
 // Lines and columns, for messages.
-import ./words
 
 pub type Lines { starts: List<Size>, has_byte_order_mark: Bool }
   claim @starts.first() == 0 and @starts.is_sorted()
@@ -9,10 +8,15 @@ pub fn Lines.new(text: [Char]) -> Lines {
   for at in 0..text.size {
     invariant starts.first() == 0 and starts.is_sorted() and every start in starts { start <= at }
 
-    if words.ends_line(text, at) { starts.push(at + 1) }
+    if ends_line(text, at) { starts.push(at + 1) }
   }
 
   Lines { starts, has_byte_order_mark: text.first() == '\u{feff}' }
+}
+
+// Only LF, CR LF and CR count here, though a term may wrap at other line breaks too.
+fn ends_line(text: [Char], at: Int) -> Bool {
+  text.get(at) == '\n' or (text.get(at) == '\r' and text.get(at + 1) != '\n')
 }
 
 // Returns "line:column" for a position in the text. Both count from 1, and a column is a character.

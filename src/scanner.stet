@@ -7,7 +7,7 @@ part proofs/scanner
 import ./candidates { Candidate, is_in_order }
 import ./glossary { Glossary }
 import ./trie { Node, Trie, root }
-import ./words { folded, splits_space }
+import ./words { folded, splits_gap }
 
 // The text has this form in this place, as whole words, and the weight is its term's.
 pub spec fn occurs(text: [Char], glossary: Glossary, each: Candidate) -> Bool {
@@ -23,12 +23,12 @@ pub spec fn occurs(text: [Char], glossary: Glossary, each: Candidate) -> Bool {
 
 spec fn is_start(text: [Char], at: Size) -> Bool {
   opaque
-  words.may_begin(text, at) and not splits_space(text, at)
+  words.may_begin(text, at)
 }
 
 spec fn is_end(text: [Char], at: Size) -> Bool {
   opaque
-  words.may_end(text, at) and not splits_space(text, at)
+  words.may_end(text, at)
 }
 
 type Partial { start: Size, node: Node }
@@ -42,7 +42,7 @@ pub fn scan(text: [Char], glossary: Glossary) -> List<Candidate> {
   spellings = Trie(glossary.forms)
   var found = List<Candidate>(), partials = List<Partial>(), advanced = List<Partial>(), at = 0
   while at < text.size {
-    invariant not splits_space(text, at) and advanced.is_empty()
+    invariant not splits_gap(text, at) and advanced.is_empty()
     invariant are_partials(partials, spellings, text, at, at)
     invariant are_found(found, text, glossary, at)
 
@@ -67,12 +67,14 @@ pub fn scan(text: [Char], glossary: Glossary) -> List<Candidate> {
   found
 }
 
-fn advance(partials: [Partial], spellings: Trie, char: Char, edit advanced: List<Partial>) {
+// With no character, as at a soft hyphen, each match stays as it is.
+fn advance(partials: [Partial], spellings: Trie, char: Char?, edit advanced: List<Partial>) {
   proved require advanced.is_empty() and are_rising(partials)
   claim are_advanced(advanced, partials, spellings, char)
 
   for Partial { start, node } in partials {
-    if spellings.child(node, char) is some(child) { advanced.push(Partial { start, node: child }) }
+    next = if char is some(one) { spellings.child(node, one) } else { node }
+    if next is some(reached) { advanced.push(Partial { start, node: reached }) }
   }
 }
 

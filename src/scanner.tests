@@ -147,7 +147,7 @@ test "invisible characters neither split words nor join them" {
   pattern = gaps.flat_map(a => gaps.map(b => "_x{a}_{b}_z_, x_{a}{b}z, ")).join("")
   plain = found(pattern.replace("_", ""), [("x", 1), ("z", 1)])
   for char in samples.basic_chars().filter(samples.is_invisible) {
-    // A soft hyphen is part of a word, and a zero-width space is there to end one.
+    // A zero-width space is there to end a word, and a soft hyphen does more at the end of a line.
     if char is '\u{ad}' | '\u{200b}' { continue }
     text = pattern.replace("_", "{char}{char}")
     expect found(text, [("x", 1), ("z", 1)]) == plain

@@ -7,7 +7,7 @@ import unicode
 fn is_separator(char: Char) -> Bool {
   match char {
     'a'..='z' | 'A'..='Z' | '0'..='9' => false
-    'ª' | 'µ' | 'º' | '\u{ad}' => false                              // The last is a soft hyphen.
+    'ª' | 'µ' | 'º' => false
     '\u{0}'..='¿' | '×' | '÷' | '\u{2bc}' => true                    // The last is an apostrophe.
     '\u{2000}'..='⁰' | '⁴'..='⁾' | '\u{3000}'..='\u{3003}' => true   // punctuation and footnotes
     '\u{20a0}'..='\u{20cf}' | '™' | '\u{2190}'..='\u{2bff}' => true  // currencies and symbols
@@ -17,88 +17,110 @@ fn is_separator(char: Char) -> Bool {
   }
 }
 
-// Joiners, direction marks and the like, which neither join words nor separate them.
+// Soft hyphens, joiners, direction marks and the like, which neither join words nor separate them.
 fn is_invisible(char: Char) -> Bool {
   char is '\u{61c}' | '\u{180e}' | '\u{200c}'..='\u{200f}' | '\u{202a}'..='\u{202e}'
     or char is '\u{2060}'..='\u{206f}' | '\u{feff}'
+    or is_soft_hyphen(char)
 }
 
+fn is_soft_hyphen(char: Char) -> Bool { char == '\u{ad}' }
 fn is_hyphen(char: Char) -> Bool { char is '-' | '\u{2010}' | '\u{2011}' }
 fn is_apostrophe(char: Char) -> Bool { char is '\'' | '‘' | '’' | '\u{2bc}' }
 
 fn is_space(char: Char) -> Bool {
-  char is ' ' | '\t' | '\r' | '\n' | '\u{a0}' | '\u{2000}'..='\u{200a}' | '\u{202f}'
+  char is ' ' | '\t' | '\u{a0}' | '\u{2000}'..='\u{200a}' | '\u{202f}'
 }
 
-// A line ends with LF, CR LF or CR.
-pub fn ends_line(text: [Char], at: Int) -> Bool {
-  text.get(at) == '\n' or (text.get(at) == '\r' and text.get(at + 1) != '\n')
+fn is_line_end(char: Char) -> Bool { char is '\n' | '\r' }
+fn is_white(char: Char) -> Bool { is_space(char) or is_line_end(char) }
+fn is_seen(char: Char) -> Bool { not is_white(char) and not is_invisible(char) }
+
+// CR LF is one line break.
+fn begins_break(text: [Char], at: Size) -> Bool {
+  require at < text.size
+
+  is_line_end(text[at]) and not (text[at] == '\n' and text.get(at - 1) == '\r')
 }
 
-fn is_word_char(text: [Char], at: Int) -> Bool {
-  text.get(at) is some(char) and not is_separator(char)
+// All that's between one visible character and the next, which may be nothing.
+data Gap {
+  end: Size,
+  breaks: Size,
+  has_white: Bool,
+  is_soft: Bool,  // It has a soft hyphen before any white space.
+}
+
+fn gap_at(text: [Char], start: Size) -> Gap {
+  require start <= text.size
+  claim start <= result.end <= text.size
+  claim result.end == text.size or is_seen(text[result.end])
+  claim every at in start..result.end { not is_seen(text[at]) }
+  claim result.breaks == breaks_from(text, start)
+  claim result.has_white == is_white_from(text, start)
+  claim result.is_soft == is_soft_from(text, start)
+  claim never panics
+  claim terminates
+
+  var end = start, breaks = 0, has_white = false, is_soft = false
+  while end < text.size and not is_seen(text[end]) {
+    invariant breaks + breaks_from(text, end) == breaks_from(text, start)
+    invariant (has_white or is_white_from(text, end)) == is_white_from(text, start)
+    invariant (is_soft or (not has_white and is_soft_from(text, end))) == is_soft_from(text, start)
+
+    if begins_break(text, end) { breaks += 1 }
+    if is_white(text[end]) { has_white = true }
+    if is_soft_hyphen(text[end]) and not has_white { is_soft = true }
+    end += 1
+  }
+
+  Gap { end, breaks, has_white, is_soft }
+}
+
+// A word goes on over a gap that has no white space, or that wraps a line after a hyphen of either
+// kind.
+fn is_bridged(text: [Char], start: Size) -> Bool {
+  require start <= text.size
+
+  gap = gap_at(text, start)
+  not gap.has_white or (gap.breaks == 1 and (gap.is_soft or follows_hyphen(text, start)))
+}
+
+fn follows_hyphen(text: [Char], at: Size) -> Bool {
+  text.get(at - 1) is some(char) and is_hyphen(char)
+}
+
+// These find the visible character on each side of a place, unless the gap there ends a word.
+fn joined_before(text: [Char], at: Size) -> Size? {
+  last = try text.first_items(at).find_last_where(is_seen)
+  if is_bridged(text, last + 1) { last } else { none }
+}
+
+fn joined_from(text: [Char], at: Size) -> Size? {
+  require at <= text.size
+
+  next = gap_at(text, at).end
+  if next < text.size and is_bridged(text, at) { next } else { none }
 }
 
 // A hyphen or an apostrophe carries a word on, as in "cyd-bwyllgor".
 pub fn may_begin(text: [Char], at: Size) -> Bool {
-  // No spelling begins with a blank, and looking back from each one of a long run would be slow.
-  if text.get(at) is some(first) and is_blank(first) { return false }
+  if not (text.get(at) is some(first) and is_seen(first)) { return false }
 
-  last = last_before(text, at)
-  before = text.get(last) else return true
-  is_joined =
-    (is_hyphen(before) or is_apostrophe(before)) and is_word_char(text, visible_before(text, last))
-  is_separator(before) and not is_joined
+  last = joined_before(text, at) else return true
+  if not is_hyphen(text[last]) and not is_apostrophe(text[last]) { return is_separator(text[last]) }
+  before = joined_before(text, last) else return true
+  is_separator(text[before])
 }
 
 // An apostrophe may follow a term, as in "Cymru'n".
 pub fn may_end(text: [Char], at: Size) -> Bool {
-  next = next_from(text, at)
-  after = text.get(next) else return true
-  is_separator(after) and not (is_hyphen(after) and is_word_char(text, next_from(text, next + 1)))
-}
+  if not (text.get(at - 1) is some(last) and is_seen(last)) { return false }
 
-// These find the visible character on each side of a place. If a line ends with a hyphen, the next
-// line counts as coming straight after it.
-fn last_before(text: [Char], at: Size) -> Int {
-  if wrap_start(text, at) is some(start) and follows_hyphen(text, start) {
-    start - 1
-  } else {
-    visible_before(text, at)
-  }
-}
-
-fn next_from(text: [Char], at: Size) -> Size {
-  if follows_hyphen(text, at) and wrap_end(text, at) is some(end) { return end }
-  if at >= text.size { return at }
-  at + (text[at..].find_where(char => not is_invisible(char)) else (text.size - at))
-}
-
-fn visible_before(text: [Char], at: Size) -> Int {
-  text.first_items(at).find_last_where(char => not is_invisible(char)) else -1
-}
-
-fn follows_hyphen(text: [Char], at: Size) -> Bool {
-  text.get(at - 1) is some(char) and (is_hyphen(char) or char == '\u{ad}')
-}
-
-// A wrap is one line break, with any blanks around it. This finds the one that ends at `end`.
-fn wrap_start(text: [Char], end: Size) -> Size? {
-  last = try text.first_items(end).find_last_where(char => not is_blank(char))
-  if text[last] is not '\r' | '\n' { return none }
-  first = if text[last] == '\n' and text.get(last - 1) == '\r' { last - 1 } else { last }
-  (text[..first].find_last_where(char => not is_blank(char)) else -1) + 1
-}
-
-fn wrap_end(text: [Char], start: Size) -> Size? {
-  first = start + (try text[start..].find_where(char => not is_blank(char)))
-  if text[first] is not '\r' | '\n' { return none }
-  next = if ends_line(text, first) { first + 1 } else { first + 2 }
-  next + (text[next..].find_where(char => not is_blank(char)) else (text.size - next))
-}
-
-fn is_blank(char: Char) -> Bool {
-  is_invisible(char) or (is_space(char) and char is not '\r' | '\n')
+  next = joined_from(text, at) else return true
+  if not is_hyphen(text[next]) { return is_separator(text[next]) }
+  after = joined_from(text, next + 1) else return true
+  is_separator(text[after])
 }
 
 // These hold every Latin letter that has two cases in Unicode 14, which is Python 3.11's.
@@ -113,9 +135,19 @@ fn is_latin(char: Char) -> Bool {
 }
 
 pub fn has_small_letter(text: [Char]) -> Bool {
+  var previous = ' '
   for at, char in text {
-    if at > 0 and is_one_capital(text[at - 1], char) { continue }
-    if is_latin(char) and unicode.category(char) == :lowercase_letter { return true }
+    if is_latin(char)
+        and unicode.category(char) == :lowercase_letter
+        and not is_one_capital(previous, char) {
+      return true
+    }
+
+    if is_seen(char) {
+      previous = char
+    } else if not splits_gap(text, at) and not is_bridged(text, at) {
+      previous = ' '
+    }
   }
 
   false
@@ -138,69 +170,76 @@ fn fold_char(char: Char) -> Char {
   if is_latin(char) and char != 'İ' { unicode.lower_char(char) } else { char }
 }
 
-// Part of a text, as it's compared with a spelling. A run of white space counts as one space, or as
-// a line break if it has a blank line.
+// Part of a text, as it's compared with a spelling.
 pub spec fn folded(text: [Char], start: Int, end: Int) -> [Char] {
   require 0 <= start <= end <= text.size
   decreases end - start
 
   if start == end { return [] }
   folded(text, start, end - 1)
-    + if splits_space(text, end - 1) { [] } else { [counts_as(text, end - 1)] }
+    + if splits_gap(text, end - 1) { [] } else { listed(counts_as(text, end - 1)) }
 }
 
-pub spec fn splits_space(text: [Char], at: Int) -> Bool {
-  0 < at < text.size and is_space(text[at - 1]) and is_space(text[at])
+pub spec fn listed(char: Char?) -> [Char] {
+  if char is some(one) { [one] } else { [] }
 }
 
-spec fn counts_as(text: [Char], at: Int) -> Char {
+pub fn splits_gap(text: [Char], at: Size) -> Bool {
+  0 < at < text.size and not is_seen(text[at - 1]) and not is_seen(text[at])
+}
+
+// A gap counts as a line break if it has a blank line, and otherwise as one space. It doesn't count
+// at all if it has no white space, if it follows a hyphen, or if a soft hyphen ends a line in it.
+spec fn counts_as(text: [Char], at: Int) -> Char? {
   opaque
 
   require 0 <= at < text.size
 
-  if not is_space(text[at]) {
-    fold_char(text[at])
-  } else if breaks_from(text, at) > 1 {
-    '\n'
-  } else {
-    ' '
-  }
+  if is_seen(text[at]) { return fold_char(text[at]) }
+  if breaks_from(text, at) > 1 { return '\n' }
+  if not is_white_from(text, at) or (at > 0 and is_hyphen(text[at - 1])) { return none }
+  if breaks_from(text, at) == 1 and is_soft_from(text, at) { none } else { ' ' }
 }
 
+// These describe the rest of a gap.
 spec fn breaks_from(text: [Char], at: Int) -> Int {
   require 0 <= at <= text.size
   decreases text.size - at
 
-  if at == text.size or not is_space(text[at]) { return 0 }
-  breaks_from(text, at + 1) + if ends_line(text, at) { 1 } else { 0 }
+  if at == text.size or is_seen(text[at]) { return 0 }
+  breaks_from(text, at + 1) + if begins_break(text, at) { 1 } else { 0 }
 }
 
-// Returns the character that a spelling has to have to match the text here, and where the next one
-// begins.
-pub fn fold_at(text: [Char], at: Size) -> (Char, Size) {
+spec fn is_white_from(text: [Char], at: Int) -> Bool {
+  require 0 <= at <= text.size
+  decreases text.size - at
+
+  if at == text.size or is_seen(text[at]) { return false }
+  is_white(text[at]) or is_white_from(text, at + 1)
+}
+
+spec fn is_soft_from(text: [Char], at: Int) -> Bool {
+  require 0 <= at <= text.size
+  decreases text.size - at
+
+  if at == text.size or not is_invisible(text[at]) { return false }
+  is_soft_hyphen(text[at]) or is_soft_from(text, at + 1)
+}
+
+// Returns the character, if any, that a spelling has to have to match the text here, and where the
+// next one begins.
+pub fn fold_at(text: [Char], at: Size) -> (Char?, Size) {
   require at < text.size
-  claim at < result.1 <= text.size and not splits_space(text, result.1)
-  claim every inside in at + 1..result.1 { splits_space(text, inside) }
-  claim if not splits_space(text, at) {
+  claim at < result.1 <= text.size and not splits_gap(text, result.1)
+  claim every inside in at + 1..result.1 { splits_gap(text, inside) }
+  claim if not splits_gap(text, at) {
     every start in 0..=at {
-      folded(text, start, result.1) == folded(text, start, at) + [result.0]
+      folded(text, start, result.1) == folded(text, start, at) + listed(result.0)
     }
   }
 
-  if not is_space(text[at]) { return (fold_char(text[at]), at + 1) }
-  var end = at, breaks = 0
-  while end < text.size and is_space(text[end]) {
-    invariant breaks + breaks_from(text, end) == breaks_from(text, at)
-    invariant end == at or is_space(text[end - 1])
-    invariant if at < end and not splits_space(text, at) {
-      every start in 0..=at {
-        folded(text, start, end) == folded(text, start, at) + [counts_as(text, at)]
-      }
-    }
-
-    if ends_line(text, end) { breaks += 1 }
-    end += 1
-  }
-
-  (if breaks > 1 { '\n' } else { ' ' }, end)
+  if is_seen(text[at]) { return (fold_char(text[at]), at + 1) }
+  gap = gap_at(text, at)
+  if gap.breaks > 1 { return ('\n', gap.end) }
+  (if is_bridged(text, at) or follows_hyphen(text, at) { none } else { ' ' }, gap.end)
 }

@@ -34,19 +34,23 @@ spec fn are_advanced(
   advanced: [Partial],
   partials: [Partial],
   spellings: Trie,
-  char: Char,
+  char: Char?,
 ) -> Bool {
   are_rising(advanced)
     and (every each in advanced {
       any was in partials {
-        was.start == each.start and spellings.child_of(was.node, char) == each.node
+        was.start == each.start and node_after(spellings, was.node, char) == each.node
       }
     })
     and every was in partials {
-      if spellings.child_of(was.node, char) is some(node) {
+      if node_after(spellings, was.node, char) is some(node) {
         advanced.has(Partial { start: was.start, node })
       }
     }
+}
+
+spec fn node_after(spellings: Trie, node: Node, char: Char?) -> Node? {
+  if char is some(one) { spellings.child_of(node, one) } else { node }
 }
 
 // These are the occurrences that are over by `at`.
@@ -102,10 +106,13 @@ proof fn partials_advance(
   text: [Char],
   at: Size,
   end: Size,
-  char: Char,
+  char: Char?,
 ) {
-  require at < end <= text.size and every inside in at + 1..end { splits_space(text, inside) }
-  require every start in 0..=at { folded(text, start, end) == folded(text, start, at) + [char] }
+  require at < end <= text.size and every inside in at + 1..end { splits_gap(text, inside) }
+  require every start in 0..=at {
+    folded(text, start, end) == folded(text, start, at) + words.listed(char)
+  }
+
   require are_partials(partials, spellings, text, at + 1, at)
   require are_advanced(advanced, partials, spellings, char)
   claim are_partials(advanced, spellings, text, end, end)
@@ -121,7 +128,7 @@ proof fn found_advance(
   at: Size,
   end: Size,
 ) {
-  require at < end <= text.size and every inside in at + 1..end { splits_space(text, inside) }
+  require at < end <= text.size and every inside in at + 1..end { splits_gap(text, inside) }
   require spellings.holds(glossary.forms) and are_partials(partials, spellings, text, end, end)
   require are_found(had, text, glossary, at) and is_by_end(found)
   require every each: Candidate {
