@@ -51,3 +51,8 @@ test "a term that layout has split is marked whole" {
   expect marked(text, [("cyngor", 1)]) == "\{{text}|cyngor}"
   expect marked("cyd-\nbwyllgor", [("cyd-bwyllgor", 1)]) == "\{cyd-\nbwyllgor|cyd-bwyllgor}"
 }
+
+test "a word processor's hyphens and page breaks don't start a new word" {
+  text = each("cyd\u{1e}bwyllgor", "cyd-\n\u{c}bwyllgor", "me\u{1f}tal")
+  expect marked(text, [("pwyllgor", 1), ("tal", 1)]) == text
+}
