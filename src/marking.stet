@@ -50,38 +50,56 @@ spec fn is_inside_word(text: [Char], at: Int) -> Bool {
   }
 }
 
-// There's nothing to see here, or just an apostrophe, or a hyphen, which may end a line.
+// There's nothing to read here, or just an apostrophe, or a hyphen, which may end a line.
 spec fn carries_word_on(text: [Char], start: Int, end: Int) -> Bool {
   require 0 <= start <= end <= text.size
 
-  if every at in start..end { is_joiner_or_direction(text[at]) } { return true }
-  match text[start] {
-    '\'' | '’' | '\u{2bc}' => end == start + 1
-    '-' | '\u{2010}' | '\u{2011}' | '\u{ad}' => end == start + 1 or is_wrap(text, start + 1, end)
-    else => false
-  }
-}
-
-spec fn is_joiner_or_direction(char: Char) -> Bool {
-  char is '\u{200c}'..='\u{200f}' | '\u{202a}'..='\u{202e}' | '\u{2060}'..='\u{2069}' | '\u{feff}'
-}
-
-spec fn is_layout(char: Char) -> Bool {
-  is_joiner_or_direction(char) or char is ' ' | '\t' | '\r' | '\n' | '\u{ad}'
-}
-
-// One line break, with any spaces and tabs around it.
-spec fn is_wrap(text: [Char], start: Int, end: Int) -> Bool {
-  require 0 <= start <= end <= text.size
-
-  any at in start..end {
-    text[at] is '\r' | '\n' and every other in start..end {
-      other == at
-        or text[other] is ' ' | '\t'
-        or (other == at - 1 and text[other] == '\r' and text[at] == '\n')
+  is_unread(text, start, end) or any at in start..end {
+    is_unread(text, start, at) and match text[at] {
+      '\'' | '’' | '\u{2bc}' => is_unread(text, at + 1, end)
+      '-' | '\u{1e}' | '\u{2010}' | '\u{2011}' =>
+        is_unread(text, at + 1, end) or is_wrap(text, at + 1, end)
+      else => false
     }
   }
 }
+
+// Any hidden characters, of which a soft hyphen may end a line.
+spec fn is_unread(text: [Char], start: Int, end: Int) -> Bool {
+  require 0 <= start <= end <= text.size
+
+  (every at in start..end { is_hidden(text[at]) })
+    or (is_wrap(text, start, end) and any soft in start..end {
+      text[soft] is '\u{1f}' | '\u{ad}' and every at in start..soft { is_hidden(text[at]) }
+    })
+}
+
+// One line break, with any spaces and hidden characters around it. A page may end there too.
+spec fn is_wrap(text: [Char], start: Int, end: Int) -> Bool {
+  require 0 <= start <= end <= text.size
+
+  any first in start..end {
+    is_new_line(text[first]) and every at in start..end {
+      at == first
+        or is_blank(text[at])
+        or (at == first + 1 and text[first] == '\r' and text[at] == '\n')
+        or (at > first and text[at] == '\u{c}' and is_new_line(text[at - 1]))
+    }
+  }
+}
+
+// Soft hyphens, joiners and direction marks.
+spec fn is_hidden(char: Char) -> Bool {
+  char is '\u{1f}' | '\u{ad}' | '\u{61c}' | '\u{200c}'..='\u{200f}' | '\u{202a}'..='\u{202e}'
+    or char is '\u{2060}'..='\u{2069}' | '\u{feff}'
+}
+
+spec fn is_blank(char: Char) -> Bool {
+  is_hidden(char) or char is ' ' | '\t' | '\u{a0}' | '\u{2000}'..='\u{200a}' | '\u{202f}'
+}
+
+spec fn is_new_line(char: Char) -> Bool { char is '\n'..='\r' | '\u{2028}' }
+spec fn is_layout(char: Char) -> Bool { is_blank(char) or is_new_line(char) }
 
 // A letter, with or without an accent, an accent by itself, or a digit.
 spec fn is_in_welsh_word(char: Char) -> Bool {

@@ -27,15 +27,18 @@ pub fn occurrences(source: Str, terms: [Text], mutations: [Mutation]) -> List<(I
   found
 }
 
-const hyphens = ['-', '\u{2010}', '\u{2011}']
+const hyphens = ['-', '\u{1e}', '\u{2010}', '\u{2011}']
+const soft_hyphens = ['\u{1f}', '\u{ad}']
+const line_ends = ['\n', '\r', '\u{b}', '\u{c}', '\u{2028}']
 const apostrophes = ['\'', '‘', '’', '\u{2bc}']
 const digraphs: List<Text> = ["ch", "dd", "ff", "ng", "ll", "ph", "rh", "th"]
 
 fn is_white(char: Char) -> Bool {
-  char is ' ' | '\t' | '\u{a0}' | '\u{2000}'..='\u{200a}' | '\u{202f}' | '\r' | '\n'
+  char is ' ' | '\t' | '\u{a0}' | '\u{2000}'..='\u{200a}' | '\u{202f}' or line_ends.has(char)
 }
 
 fn is_invisible(char: Char) -> Bool {
+  if soft_hyphens.has(char) { return true }
   unicode.category(char) == :format and unicode.is_default_ignorable(char) and char != '\u{200b}'
 }
 
@@ -44,16 +47,14 @@ fn as_seen(source: Str) -> (List<Char>, List<Int>) {
   text = source.char_list()
   var seen = List<Char>(), origins = List<Int>(), skip_to = 0
   for at, char in text {
-    ends_half_word = char == '\u{ad}' and not (seen.last() is some(last) and is_white(last))
+    ends_half_word = soft_hyphens.has(char) and not (seen.last() is some(last) and is_white(last))
     if ends_half_word and line_breaks(blank_run(text, at)) == 1 {
       skip_to = at + blank_run(text, at).size
     }
 
-    if at < skip_to or is_invisible(char) or (char == '\n' and text.get(at - 1) == '\r') {
-      continue
-    }
+    if at < skip_to or is_invisible(char) or is_rest_of_break(text, at) { continue }
 
-    seen.push(if char == '\r' { '\n' } else { char })
+    seen.push(if line_ends.has(char) { '\n' } else { char })
     origins.push(at)
   }
 
@@ -110,7 +111,14 @@ fn blank_run(text: [Char], at: Int) -> [Char] {
 }
 
 fn line_breaks(run: [Char]) -> Int {
-  Text.from_chars(run).replace("\r\n", "\n").replace("\r", "\n").count("\n")
+  List
+    .filled_by(run.size, at => at)
+    .count(at => line_ends.has(run[at]) and not is_rest_of_break(run, at))
+}
+
+fn is_rest_of_break(text: [Char], at: Int) -> Bool {
+  previous = text.get(at - 1) else return false
+  (previous == '\r' and text[at] == '\n') or (line_ends.has(previous) and text[at] == '\u{c}')
 }
 
 fn is_acronym(term: Str) -> Bool {

@@ -30,3 +30,5 @@ expect [0, 2, 3, 5].map(at => Lines("tŷ\nab".char_list()).locate(at))
   == ["1:1", "1:3", "2:1", "2:3"]
 
 expect [2, 5].map(at => Lines("a\rb\r\nc".char_list()).locate(at)) == ["2:1", "3:1"]
+
+expect Lines("a\u{b}b\u{c}c\u{2028}d\n\u{c}e".char_list()).locate(9) == "2:2"

@@ -12,8 +12,9 @@ pub fn welsh(terms: [(Str, Int)]) -> Glossary {
   )
 }
 
-// The soft hyphen, zero-width spaces, joiners, direction marks and the like.
+// Soft hyphens, zero-width spaces, joiners, direction marks and the like.
 pub fn is_invisible(char: Char) -> Bool {
+  if char == '\u{1f}' { return true }
   char <= '\u{ffff}' and unicode.category(char) == :format and unicode.is_default_ignorable(char)
 }
 
@@ -44,17 +45,21 @@ pub table Gap | text: Str {
   nothing     | ""
 }
 
-pub table Layout  | text: Str {
-  space           | " "
-  thin_space      | "\u{2009}"
-  line_feed       | "\n"
-  carriage_return | "\r"
-  hyphen          | "-"
-  hanging_hyphen  | "- "
-  apostrophe      | "\u{2bc}"
-  soft_hyphen     | "\u{ad}"
-  soft_wrap       | "\u{ad}\n"
-  joiner          | "\u{2060}"
+pub table Layout   | text: Str {
+  space            | " "
+  thin_space       | "\u{2009}"
+  line_feed        | "\n"
+  carriage_return  | "\r"
+  hyphen           | "-"
+  hanging_hyphen   | "- "
+  apostrophe       | "\u{2bc}"
+  soft_hyphen      | "\u{ad}"
+  soft_wrap        | "\u{ad}\n"
+  page_break       | "\u{c}"
+  vertical_tab     | "\u{b}"
+  word_hyphen      | "\u{1e}"
+  word_soft_hyphen | "\u{1f}"
+  joiner           | "\u{2060}"
 }
 
 pub data Entry { first: Word, second: Word?, third: Word?, weight: SmallWeight }

@@ -148,7 +148,7 @@ test "invisible characters neither split words nor join them" {
   plain = found(pattern.replace("_", ""), [("x", 1), ("z", 1)])
   for char in samples.basic_chars().filter(samples.is_invisible) {
     // A zero-width space is there to end a word, and a soft hyphen does more at the end of a line.
-    if char is '\u{ad}' | '\u{200b}' { continue }
+    if char is '\u{1f}' | '\u{ad}' | '\u{200b}' { continue }
     text = pattern.replace("_", "{char}{char}")
     expect found(text, [("x", 1), ("z", 1)]) == plain
     expect_agreement(text, samples.welsh(terms))
@@ -233,6 +233,21 @@ test "each kind of apostrophe is an apostrophe in every rule" {
   expect_stands_for(each('‘', '’', '\u{2bc}'), '\'')
 }
 
+test "each kind of hyphen, soft hyphen and line break is one in every rule" {
+  for other in "\u{1e}\u{2010}\u{2011}".chars { expect_stands_for(other, '-') }
+  for other in "\u{b}\u{2028}".chars { expect_stands_for(other, '\n') }
+  expect_stands_for('\u{1f}', '\u{ad}')
+}
+
+test "a form feed is a line break, or part of the one that it follows" {
+  line_break = each("", "\n", "\r", "\r\n", "\u{b}", "\u{2028}", "\u{c}") + "\u{c}"
+  text = "x_z, x-_z, x\u{ad}_z, x_ _z, x-_\nz"
+  terms = ["x", "z", "xz", "x z", "x-z"].map(term => (term, 1))
+  expect found(text.replace("_", line_break), terms).replace(line_break, "\n")
+    == found(text.replace("_", "\n"), terms)
+  expect_agreement(text.replace("_", line_break), samples.welsh(terms))
+}
+
 test "each kind of space is a space in every rule" {
   for char in samples.basic_chars() {
     if char is '\t' | '\u{a0}' | '\u{2000}'..='\u{200a}' | '\u{202f}' {
@@ -242,7 +257,7 @@ test "each kind of space is a space in every rule" {
 }
 
 test "each short run of layout between two letters is matched as noted" {
-  layout = ["", " ", "\r", "\n", "\u{ad}", "\u{2060}", "-", "'"]
+  layout = ["", " ", "\r", "\n", "\u{c}", "\u{ad}", "\u{2060}", "-", "'"]
   first = each(layout) + each(layout)
   runs = layout.flat_map(a => layout.map(b => "{first}{a}{b}"))
   terms: List<Text> = ["x", "z", "xz", "x z", "x-z", "x- z", "x -z", "x'z", "x-", "-z"]
