@@ -12,16 +12,13 @@
 - **Should rarer ways of writing a term match?** Here a term is missed if the text has the ligature
   ﬀ, accents of both kinds, or a Welsh flag straight before it. So is one in any of the seven Latin
   capitals that are newer than Unicode 14.
-- **Can texts have a word processor's control codes?** Here a form feed, a vertical tab and U+2028
-  end a word but not a line, and Word's hyphens U+001E and U+001F end a word. So what follows one
-  can be marked, even if a reader would take it for the rest of a word.
 
 ## Rules that must always hold
 1. The new scanner finds exactly the occurrences that the old one finds.
 2. No two marked terms overlap.
-3. No marked term begins inside a word.
+3. No marked term begins inside a word, however the layout has split that word.
 4. The marked terms never weigh less in total than those that the old module marks.
-5. Removing the annotations gives my text back exactly.
+5. Removing the annotations gives my text back exactly, with every character that can't be seen.
 6. Wherever the new marking differs from the old one, I'm told where and why.
 
 ## Other rules
@@ -31,12 +28,14 @@
   An unmutated term also matches just as it's listed.
 - A term that's all in capitals is an acronym. It doesn't mutate, and only matches in capitals, so
   "AC" doesn't match "ac". Ch, Dd, Ff, Ng, Ll, Ph, Rh and Th are capitals, as in "RhAG".
-- The straight and curly apostrophes and U+02BC are alike in every rule, as are the three kinds of
-  hyphen. Tabs, no-break spaces and U+2000 to U+200A are spaces.
+- The straight and curly apostrophes and U+02BC are alike in every rule, as are the hyphens "-",
+  U+001E, U+2010 and U+2011, and the soft hyphens U+00AD and U+001F. Tabs, no-break spaces and U+2000
+  to U+200A are spaces.
 - A space in a term matches any run of spaces, with up to one line break.
 - Spaces and invisible characters don't count at either end of a term, or of a change's letters. A
   term or an initial that has nothing else is refused.
-- A line ends with LF, CR LF or CR.
+- In matching, a line break is LF, CR LF, CR, a vertical tab, U+2028 or a form feed. A form feed
+  straight after a line break is part of it. Lines in messages only end with LF, CR LF or CR.
 - A word that has a hyphen or a soft hyphen at the end of a line goes on in the next line, so
   neither half is marked by itself.
 - Soft hyphens, joiners and direction marks don't count, in a term or in the text. If a soft hyphen

@@ -33,9 +33,9 @@ LATIN = re.compile(
     "[\x00-\u02af\u1d79-\u1d8e\u1e00-\u1eff\u212a\u212b\u2132\u214e\u2183\u2184\u2c60-\u2c7f"
     "\ua722-\ua7ca\ua7d0\ua7d1\ua7d6-\ua7d9\ua7f5\ua7f6\uab53\uff21-\uff5a]"
 )
-HYPHENS = "-\u2010\u2011"
+HYPHENS = "-\x1e\u2010\u2011"
 APOSTROPHES = "'\u2018\u2019\u02bc"
-SOFT_HYPHENS = "\xad"
+SOFT_HYPHENS = "\xad\x1f"
 
 # Soft hyphens, joiners, direction marks and the like, which neither join words nor separate them.
 INVISIBLES = (
@@ -43,13 +43,14 @@ INVISIBLES = (
     + "".join(map(chr, range(0x2060, 0x2070)))
 )
 SPACES = " \t\xa0\u202f" + "".join(map(chr, range(0x2000, 0x200B)))
-LINE_ENDS = "\n\r"
+LINE_ENDS = "\n\r\v\f\u2028"
 UNSEEN = INVISIBLES + SPACES + LINE_ENDS
 
 # Nobody can see these at either end of a term.
-PADDING = UNSEEN + "\v\f\x85\u1680\u200b\u2028\u2029\u205f\u3000"
+PADDING = UNSEEN + "\x85\u1680\u200b\u2029\u205f\u3000"
 
-LINE_BREAK = re.compile(f"\r\n|[{LINE_ENDS}]")
+# A form feed is part of any line break that it follows.
+LINE_BREAK = re.compile(f"(?:\r\n|[{LINE_ENDS}])\f*")
 
 # A gap is all that's between one visible character and the next.
 GAP = re.compile(f"[{UNSEEN}]+")

@@ -5,7 +5,8 @@ import unicode
 pub type Filled = Text where it.chars.any(is_visible), "can't be blank"
 
 fn is_visible(char: Char) -> Bool {
-  not char.is_space() and not unicode.is_default_ignorable(char)
+  // U+001F is Word's soft hyphen.
+  not char.is_space() and not unicode.is_default_ignorable(char) and char != '\u{1f}'
 }
 
 // A change of initial letter, such as the soft one from c to g. `becomes` may be empty.

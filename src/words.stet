@@ -24,23 +24,27 @@ fn is_invisible(char: Char) -> Bool {
     or is_soft_hyphen(char)
 }
 
-fn is_soft_hyphen(char: Char) -> Bool { char == '\u{ad}' }
-fn is_hyphen(char: Char) -> Bool { char is '-' | '\u{2010}' | '\u{2011}' }
+fn is_soft_hyphen(char: Char) -> Bool { char is '\u{ad}' | '\u{1f}' }
+fn is_hyphen(char: Char) -> Bool { char is '-' | '\u{1e}' | '\u{2010}' | '\u{2011}' }
 fn is_apostrophe(char: Char) -> Bool { char is '\'' | '‘' | '’' | '\u{2bc}' }
 
 fn is_space(char: Char) -> Bool {
   char is ' ' | '\t' | '\u{a0}' | '\u{2000}'..='\u{200a}' | '\u{202f}'
 }
 
-fn is_line_end(char: Char) -> Bool { char is '\n' | '\r' }
+fn is_line_end(char: Char) -> Bool { char is '\n' | '\r' | '\u{b}' | '\u{c}' | '\u{2028}' }
 fn is_white(char: Char) -> Bool { is_space(char) or is_line_end(char) }
 fn is_seen(char: Char) -> Bool { not is_white(char) and not is_invisible(char) }
 
-// CR LF is one line break.
+// CR LF is one line break, and a form feed is part of any that it follows.
 fn begins_break(text: [Char], at: Size) -> Bool {
   require at < text.size
 
-  is_line_end(text[at]) and not (text[at] == '\n' and text.get(at - 1) == '\r')
+  match text[at] {
+    '\n' => text.get(at - 1) != '\r'
+    '\u{c}' => at == 0 or not is_line_end(text[at - 1])
+    else => is_line_end(text[at])
+  }
 }
 
 // All that's between one visible character and the next, which may be nothing.
