@@ -56,3 +56,8 @@ test "a word processor's hyphens and page breaks don't start a new word" {
   text = each("cyd\u{1e}bwyllgor", "cyd-\n\u{c}bwyllgor", "me\u{1f}tal")
   expect marked(text, [("pwyllgor", 1), ("tal", 1)]) == text
 }
+
+test "an acronym in a phrase doesn't mark an ordinary word" {
+  text = each("ac lleol", "daw ychwanegol")
+  expect marked(text, [("AC lleol", 1), ("TAW ychwanegol", 1)]) == text
+}
