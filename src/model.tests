@@ -16,7 +16,7 @@ pub fn occurrences(source: Str, terms: [Text], mutations: [Mutation]) -> List<(I
       for start in starts {
         end = match_end(text, start, spelling) else continue
         if is_rest_of_word(kinds[end..]) { continue }
-        if is_acronym(term) and has_small_letter(Text.from_chars(text[start..end])) { continue }
+        if loses_capitals(term, words_at(text, start, spelling)) { continue }
         found.push((origins[start], origins[end - 1] + 1, index))
       }
     }
@@ -121,8 +121,37 @@ fn is_rest_of_break(text: [Char], at: Int) -> Bool {
   (previous == '\r' and text[at] == '\n') or (line_ends.has(previous) and text[at] == '\u{c}')
 }
 
-fn is_acronym(term: Str) -> Bool {
+fn is_in_capitals(term: Str) -> Bool {
   term.chars.any(unicode.is_upper) and not has_small_letter(term)
+}
+
+fn is_acronym(word: Str) -> Bool {
+  word.char_list().count(unicode.is_upper) >= 2 and not has_small_letter(word)
+}
+
+fn words_of(term: [Char]) -> List<Text> {
+  term.split_where(is_white).filter(word => not word.is_empty()).map(word => Text.from_chars(word))
+}
+
+// What the text has for each word of a spelling that matches here.
+fn words_at(text: [Char], start: Int, spelling: [Char]) -> List<Text> {
+  var written = List<Text>(), from = start
+  for at, char in spelling {
+    if is_white(char) or (at + 1 < spelling.size and not is_white(spelling[at + 1])) { continue }
+    to = match_end(text, start, spelling[..at + 1]) else panic("the whole spelling matches")
+    written.push(Text.from_chars(text[from..to]))
+    from = to
+  }
+
+  written
+}
+
+fn loses_capitals(term: Str, written: [Text]) -> Bool {
+  for at, word in words_of(term.char_list()) {
+    if (is_in_capitals(term) or is_acronym(word)) and has_small_letter(written[at]) { return true }
+  }
+
+  false
 }
 
 fn has_small_letter(text: Str) -> Bool {
@@ -140,8 +169,9 @@ fn spellings(term: Str, mutations: [Mutation]) -> List<List<Char>> {
   initial = Text.from_chars(letters[..if is_digraph { 2 } else { 1 }])
   rest = Text.from_chars(letters[initial.char_count()..])
   var forms: List<Text> = [term]
+  is_fixed = is_in_capitals(term) or is_acronym(words_of(letters)[0])
   for mutation in mutations {
-    if is_acronym(term) or not unicode.equals_no_case(mutation.initial, initial) { continue }
+    if is_fixed or not unicode.equals_no_case(mutation.initial, initial) { continue }
     is_word_left = rest.chars.first() is some(first) and is_in_word(first)
     if is_word_left or mutation.becomes.chars.any(is_in_word) {
       forms.push(mutation.becomes + rest)

@@ -188,6 +188,53 @@ test "any Welsh capitals make an acronym, which only matches in capitals and nev
   }
 }
 
+test "in any phrase of two words, just the acronyms keep their capitals, as noted" {
+  listed = [
+    "TAW", "RhAG", "LlC", "CLl", "hA", "HA", "TŶ", "S4C", "(AC)", "AC-", "Y", "Ll", "5G", "ACau",
+    "tŷ-",
+  ]
+  (first, second) = (each(listed), each(listed))
+  gap = if first.ends_with("-") { each("", " ", "\n") } else { " \u{200e}" }
+  text = spelled(first).flat_map(a => spelled(second).map(b => "{a}{gap}{b}")).join(", ")
+  expect_as_noted(text, ["{first} {second}"])
+}
+
+// A word in several cases, mutated, with its accents apart, and split after its first letter.
+fn spelled(word: Str) -> List<Text> {
+  (upper, lower) = (unicode.upper(word), unicode.lower(word))
+  (first, rest) = (word[..1], word[1..])
+  [
+    word,
+    upper,
+    lower,
+    upper[..1] + lower[1..],
+    lower[..1] + upper[1..],
+    unicode.nfd(word),
+    "D{rest}",
+    "H{word}",
+    "{first}\u{ad}\n{rest}",
+    "{first}\u{ad}{lower[1..]}",
+  ]
+}
+
+test "an acronym keeps its capitals after words that mutate, change length or end in a hyphen" {
+  term = "gŵr cyn- ac TAW tŷ ÔL isel"
+  lead = each("gŵr cyn- ac", "ŴR CYN-AC", "ngw\u{302}r cyn-\n Ac")
+  for (rest, is_found) in [
+    ("TAW tŷ ÔL isel", true),
+    ("TAW TŶ ÔL ISEL", true),
+    ("tAW tŷ ÔL isel", false),
+    ("TAw tŷ ÔL isel", false),
+    ("TAW tŷ ôL isel", false),
+    ("TAW tŷ Ôl isel", false),
+  ] {
+    for text in [unicode.nfc("{lead} {rest}"), unicode.nfd("{lead} {rest}")] {
+      expect found(text, [(term, 1)]) == if is_found { text } else { "" }
+      expect_as_noted(text, [term])
+    }
+  }
+}
+
 test "each Latin letter matches in either case, but in an acronym only as a capital" {
   for code in u32(0)..=0x10ffff {
     capital = Char.of(code) else continue
