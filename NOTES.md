@@ -7,8 +7,6 @@
 - **Does a change of initial letter have to be grammatical?** Here it doesn't. Every form that the
   table gives is a candidate, whatever word comes before it. So with the term "bae", every "mae" is
   marked. To stop that, the table would need the words that cause each change.
-- **Should an acronym inside a longer term keep its capitals?** Here it doesn't, so "AC lleol" marks
-  "ac lleol", and "TAW ychwanegol" marks "daw ychwanegol". The rule could apply word by word.
 - **Should rarer ways of writing a term match?** Here a term is missed if the text has the ligature
   ﬀ, accents of both kinds, or a Welsh flag straight before it. So is one in any of the seven Latin
   capitals that are newer than Unicode 14.
@@ -28,6 +26,9 @@
   An unmutated term also matches just as it's listed.
 - A term that's all in capitals is an acronym. It doesn't mutate, and only matches in capitals, so
   "AC" doesn't match "ac". Ch, Dd, Ff, Ng, Ll, Ph, Rh and Th are capitals, as in "RhAG".
+- In any other term, a word is an acronym if it has two or more capitals and no small letter. A word
+  is what stands between the term's spaces. "Ll" is one capital, and "LL" is two. That word only
+  matches in capitals, and if it's the first, the term doesn't mutate.
 - The straight and curly apostrophes and U+02BC are alike in every rule, as are the hyphens "-",
   U+001E, U+2010 and U+2011, and the soft hyphens U+00AD and U+001F. Tabs, no-break spaces and U+2000
   to U+200A are spaces.

@@ -11,7 +11,9 @@ from collections import namedtuple
 Mutation = namedtuple("Mutation", "name initial becomes")
 
 # `term` is a position in the list of terms, and `mutation` is a name, or None for the term itself.
-Form = namedtuple("Form", "spelling term mutation is_acronym")
+# `acronyms` has a Span for each word of the spelling that only matches in capitals.
+Form = namedtuple("Form", "spelling term mutation acronyms")
+Span = namedtuple("Span", "start end")
 
 # `form` is a position in the list of forms.
 Occurrence = namedtuple("Occurrence", "start end form")
@@ -56,6 +58,9 @@ LINE_BREAK = re.compile(f"(?:\r\n|[{LINE_ENDS}])\f*")
 GAP = re.compile(f"[{UNSEEN}]+")
 GAP_OR_CHARACTER = re.compile(f"({GAP.pattern})|.", re.DOTALL)
 SOFT_START = re.compile(f"[{INVISIBLES}]*[{SOFT_HYPHENS}]")
+
+# A word of a tidied term, and what `fold_gap` has left after it.
+WORD = re.compile("([^ \n]+)([ \n]?)")
 
 
 def fold_gap(gap):
@@ -131,6 +136,36 @@ def has_small_letter(text):
     return any(unicodedata.category(each) == "Ll" for each in LATIN.findall(with_whole_capitals(text)))
 
 
+def is_in_capitals(text):
+    return with_whole_capitals(text).isupper() and not has_small_letter(text)
+
+
+def acronym_flags(term):
+    """Says of each word whether it only matches in capitals."""
+    words = [word for word, _ in WORD.findall(term)]
+    if is_in_capitals(term):
+        return [True] * len(words)
+    return [sum(map(str.isupper, word)) > 1 and is_in_capitals(word) for word in words]
+
+
+def as_compared(spelling):
+    """A space after a hyphen doesn't count, as in `fold`."""
+    return spelling.replace("- ", "-")
+
+
+def acronym_spans(spelling, flags):
+    """Returns where the flagged words are in `as_compared(spelling)`."""
+    if not any(flags):
+        return []
+    spans, start = [], 0
+    for word, space in WORD.findall(spelling):
+        spans.append(Span(start, start + len(word)))
+        start += len(as_compared(word + space))
+
+    # These are paired from the last, since a change could put a word in front.
+    return [span for span, flag in zip(reversed(spans), reversed(flags)) if flag]
+
+
 def expand(terms, mutations):
     """Returns every form of every term, in the order of the terms and then of the mutations."""
     changes = [
@@ -139,9 +174,9 @@ def expand(terms, mutations):
     forms = []
     for index, term in enumerate(map(tidied, terms)):
         plain = decomposed(term)
-        is_acronym = with_whole_capitals(term).isupper() and not has_small_letter(term)
+        flags = acronym_flags(term)
         variants = [(plain, None)]
-        if not is_acronym:
+        if not any(flags[:1]):
             variants += [(mutated(plain, initial, becomes), name) for name, initial, becomes in changes]
 
         # A text may write an accented letter as one character or as two.
@@ -154,9 +189,7 @@ def expand(terms, mutations):
         # The term itself may be written in neither way.
         if not term.isascii():
             spellings.setdefault(fold_characters(term), None)
-
-        # A space after a hyphen doesn't count, as in `fold`.
-        forms += [Form(each.replace("- ", "-"), index, name, is_acronym) for each, name in spellings.items()]
+        forms += [Form(as_compared(each), index, name, acronym_spans(each, flags)) for each, name in spellings.items()]
     return forms
 
 
@@ -206,12 +239,17 @@ def may_end(text, at):
 def find_occurrences(text, forms):
     """Scans the text for each form in turn. The result is leftmost first, and then longest first."""
     folded, origins = fold(text)
+
+    def place(start, end):
+        return origins[start], origins[end - 1] + 1
+
     found = []
     for index, form in enumerate(forms):
         at = folded.find(form.spelling)
         while at >= 0:
-            start, end = origins[at], origins[at + len(form.spelling) - 1] + 1
-            is_wrong_case = form.is_acronym and has_small_letter(tidied(text[start:end]))
+            start, end = place(at, at + len(form.spelling))
+            acronyms = (place(at + each.start, at + each.end) for each in form.acronyms)
+            is_wrong_case = any(has_small_letter(tidied(text[first:after])) for first, after in acronyms)
             if may_begin(text, start) and may_end(text, end) and not is_wrong_case:
                 found.append(Occurrence(start, end, index))
             at = folded.find(form.spelling, at + 1)

@@ -1,12 +1,15 @@
 """The Python side of old_module.stet, which only converts values for the old module."""
 
 import term_marker
-from stet import Form, Occurrence, OldScan
+from stet import Form, Occurrence, OldScan, Span
 
 
 def expand(terms, mutations):
     table = [term_marker.Mutation(each.name, each.initial, each.becomes) for each in mutations]
-    return [Form(*form) for form in term_marker.expand(terms, table)]
+    return [
+        Form(spelling, term, mutation, [Span(*each) for each in acronyms])
+        for spelling, term, mutation, acronyms in term_marker.expand(terms, table)
+    ]
 
 
 def scan(text, forms):

@@ -18,11 +18,14 @@ pub type Spelling = Text where not it.is_empty()
 
 // One way in which a term can appear in a text.
 pub data Form {
-  spelling: Spelling,  // as it's compared: in small letters, with single spaces
-  term: Size,          // a position in the list of terms
-  mutation: Text?,     // the name of the change that made it
-  is_acronym: Bool,    // it only matches in capitals
+  spelling: Spelling,    // as it's compared: in small letters, with single spaces
+  term: Size,            // a position in the list of terms
+  mutation: Text?,       // the name of the change that made it
+  acronyms: List<Span>,  // the words that only match in capitals
 }
+
+// Part of a spelling. Positions count characters.
+pub data Span { start: Size, end: Size }
 
 // Positions count characters, and `form` is a position in the list of forms.
 pub data Occurrence { start: Size, end: Size, form: Size }

@@ -16,8 +16,7 @@ pub spec fn occurs(text: [Char], glossary: Glossary, each: Candidate) -> Bool {
     and is_start(text, each.start)
     and is_end(text, each.end)
     and glossary.forms[each.form].spelling.char_list() == folded(text, each.start, each.end)
-    and not (glossary.forms[each.form].is_acronym
-      and words.has_small_letter(text[each.start..each.end]))
+    and not words.is_wrong_case(text[each.start..each.end], glossary.forms[each.form].acronyms)
     and each.weight == glossary.term_of(each.form).weight
 }
 
@@ -133,7 +132,7 @@ fn add_forms(
             or (each.start == start and at > 0 and each.form <= forms[at - 1])))
     }
 
-    if glossary.forms[form].is_acronym and words.has_small_letter(text[start..end]) { continue }
+    if words.is_wrong_case(text[start..end], glossary.forms[form].acronyms) { continue }
     found.push(Candidate { start, end, form, weight: glossary.term_of(form).weight })
   }
 }

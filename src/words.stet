@@ -1,6 +1,7 @@
 // Where words begin and end, and how text is compared with a form's spelling. The old module has
 // the same rules, and scanner.tests holds both to the model of NOTES.md in model.tests.
 import unicode
+import ./old_module { Span }
 
 // Separators are listed, and not looked up by category, since Python and Stet have different
 // versions of Unicode. A character that isn't listed is part of a word.
@@ -138,23 +139,38 @@ fn is_latin(char: Char) -> Bool {
   }
 }
 
-pub fn has_small_letter(text: [Char]) -> Bool {
-  var previous = ' '
-  for at, char in text {
-    if is_latin(char)
-        and unicode.category(char) == :lowercase_letter
-        and not is_one_capital(previous, char) {
-      return true
+// Whether text that matches a spelling has a small letter where the spelling has an acronym.
+pub fn is_wrong_case(text: [Char], acronyms: [Span]) -> Bool {
+  claim never panics
+  claim terminates
+
+  if acronyms.is_empty() { return false }
+  var at = 0, place = 0, previous = ' '
+  while at < text.size {
+    invariant place <= at
+    decreases text.size - at
+
+    (char, next) = fold_at(text, at)
+    if char is not none {
+      if is_small_letter(previous, text[at])
+          and acronyms.any(word => word.start <= place < word.end) {
+        return true
+      }
+
+      previous = text[at]
+      place += 1
     }
 
-    if is_seen(char) {
-      previous = char
-    } else if not splits_gap(text, at) and not is_bridged(text, at) {
-      previous = ' '
-    }
+    at = next
   }
 
   false
+}
+
+fn is_small_letter(previous: Char, char: Char) -> Bool {
+  is_latin(char)
+    and unicode.category(char) == :lowercase_letter
+    and not is_one_capital(previous, char)
 }
 
 // Each of these is one letter in Welsh, so "RhAG" is all in capitals.
@@ -188,7 +204,7 @@ pub spec fn listed(char: Char?) -> [Char] {
   if char is some(one) { [one] } else { [] }
 }
 
-pub fn splits_gap(text: [Char], at: Size) -> Bool {
+pub spec fn splits_gap(text: [Char], at: Int) -> Bool {
   0 < at < text.size and not is_seen(text[at - 1]) and not is_seen(text[at])
 }
 

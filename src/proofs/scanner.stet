@@ -83,7 +83,7 @@ spec fn is_at(each: Candidate, text: [Char], glossary: Glossary, start: Size, en
     and each.end == end
     and end <= text.size
     and each.form < glossary.forms.size
-    and not (glossary.forms[each.form].is_acronym and words.has_small_letter(text[start..end]))
+    and not words.is_wrong_case(text[start..end], glossary.forms[each.form].acronyms)
     and each.weight == glossary.term_of(each.form).weight
 }
 
