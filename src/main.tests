@@ -100,3 +100,87 @@ test "a byte-order mark is kept, and changes no mark or message" (before: Text) 
       == run_command("strip", input: "{text} }}")
   })
 }
+
+// Checks that the text is marked so, with or without the old scan, and that it can be got back.
+// Returns the report.
+fn expect_marked(terms: Str, text: Str, marked: Str) -> Text {
+  scenarios.write_file("terms", "term,weight\n{terms}")
+  scenarios.write_file(
+    "mutations",
+    "name,initial,becomes\nsoft,p,b\nsoft,t,d\nsoft,c,g\nsoft,g,\nnasal,c,ngh\n",
+  )
+  compared = run_command(mark_command, input: text)
+  expect compared.exit_code == 0 and compared.stdout == marked
+  expect run_command("{mark_command} --no-compare", input: text) == CommandResult { stdout: marked }
+  expect run_command("strip", input: marked) == CommandResult { stdout: text }
+  compared.stderr
+}
+
+test "an acronym in a phrase only matches in capitals, and stops it mutating if it's first"
+    with scenarios {
+  terms = "AC lleol,3\nTAW ychwanegol,3\ncyfradd TAW,2\nGIG Cymru,4\n"
+  text = "cenedlaethol ac lleol, yr AC Lleol; daw ychwanegol, DAW ychwanegol, "
+    + "TAW YCHWANEGOL\ny gyfradd TAW, y gyfradd taw; gig Cymru, IG Cymru, GIG cymru\n"
+  marked = "cenedlaethol ac lleol, yr \{AC Lleol|AC lleol}; daw ychwanegol, DAW ychwanegol, "
+    + "\{TAW YCHWANEGOL|TAW ychwanegol}\ny \{gyfradd TAW|cyfradd TAW}, y gyfradd taw; "
+    + "gig Cymru, IG Cymru, \{GIG cymru|GIG Cymru}\n"
+  with_tool(() => { _ = expect_marked(terms, text, marked) })
+}
+
+test "one capital doesn't make an acronym in a phrase" with scenarios {
+  terms = "Y Senedd,2\ncangen RhAG,3\ncangen,1\nffurflen Ll,1\n5G,1\n"
+  text = "yn y Senedd; cangen rhag; dwy gangen RhAG; CANGEN RHAG; ffurflen ll; 5g, 5G\n"
+  marked = "yn \{y Senedd|Y Senedd}; \{cangen|cangen} rhag; dwy \{gangen RhAG|cangen RhAG}; "
+    + "\{CANGEN RHAG|cangen RhAG}; \{ffurflen ll|ffurflen Ll}; 5g, \{5G|5G}\n"
+  with_tool(() => { _ = expect_marked(terms, text, marked) })
+}
+
+test "no mark begins after a word processor's hyphen, or a page break in a word" with scenarios {
+  terms = "pwyllgor,1\ntal,1\ncyd,1\n"
+  text = "cyd\u{1e}bwyllgor, cyd-\n\u{c}bwyllgor, cyd-\u{b}bwyllgor, cyd-\u{2028}bwyllgor, "
+    + "cyd-\u{c}bwyllgor, me\u{1f}tal, me\u{1f}\ntal, tal\u{1f}aith, "
+    + "cyd-\n\n\u{c}bwyllgor\n"
+  marked = "cyd\u{1e}bwyllgor, cyd-\n\u{c}bwyllgor, cyd-\u{b}bwyllgor, cyd-\u{2028}bwyllgor, "
+    + "cyd-\u{c}bwyllgor, me\u{1f}tal, me\u{1f}\ntal, tal\u{1f}aith, "
+    + "\{cyd|cyd}-\n\n\u{c}\{bwyllgor|pwyllgor}\n"
+  with_tool(() => { _ = expect_marked(terms, text, marked) })
+}
+
+test "a mark holds the soft hyphens and joiners inside its term, and no others" with scenarios {
+  terms = "cyngor,1\ncyngor sir,3\npwyll\u{ad}gor,1\ntal,1\n"
+  text = "cyn\u{ad}gor, y gyn\u{2060}gor\u{200e} sir, cyn\u{ad}\r\n  gor, "
+    + "\u{ad}cyngor\u{ad}. cyn-\ngor, cyn\u{ad}\n\ngor, pwyllgor, me\u{ad}tal\n"
+  marked = "\{cyn\u{ad}gor|cyngor}, y \{gyn\u{2060}gor\u{200e} sir|cyngor sir}, "
+    + "\{cyn\u{ad}\r\n  gor|cyngor}, \u{ad}\{cyngor|cyngor}\u{ad}. cyn-\ngor, "
+    + "cyn\u{ad}\n\ngor, \{pwyllgor|pwyll\u{ad}gor}, me\u{ad}tal\n"
+  with_tool(() => { _ = expect_marked(terms, text, marked) })
+}
+
+test "white space after a hyphen doesn't hide a term" with scenarios {
+  terms = "cyd-bwyllgor,3\npwyllgor,1\ncyn- ac ôl-ofal,2\n"
+  text = "y cyd-\n  bwyllgor, dau gyd\u{1e}bwyllgor, cyd- bwyllgor, cyd-\n\nbwyllgor, "
+    + "cyn-\nac ôl-ofal\n"
+  marked = "y \{cyd-\n  bwyllgor|cyd-bwyllgor}, dau \{gyd\u{1e}bwyllgor|cyd-bwyllgor}, "
+    + "\{cyd- bwyllgor|cyd-bwyllgor}, cyd-\n\n\{bwyllgor|pwyllgor}, "
+    + "\{cyn-\nac ôl-ofal|cyn- ac ôl-ofal}\n"
+  with_tool(() => { _ = expect_marked(terms, text, marked) })
+}
+
+test "other apostrophes, spaces and line breaks don't hide a term" with scenarios {
+  terms = "Cymru,1\ncyngor sir,3\ntŷ'r cyffredin,2\nch,1\n"
+  text = "yng Nghymru\u{2bc}n, tŷ\u{2bc}r cyffredin, a\u{2bc}ch cyngor\u{2009}sir, "
+    + "cyngor\u{b}sir, cyngor\n\u{c}sir, cyngor\u{b}\u{b}sir\n"
+  marked = "yng \{Nghymru|Cymru}\u{2bc}n, \{tŷ\u{2bc}r cyffredin|tŷ'r cyffredin}, "
+    + "a\u{2bc}ch \{cyngor\u{2009}sir|cyngor sir}, \{cyngor\u{b}sir|cyngor sir}, "
+    + "\{cyngor\n\u{c}sir|cyngor sir}, cyngor\u{b}\u{b}sir\n"
+  with_tool(() => { _ = expect_marked(terms, text, marked) })
+}
+
+test "a report's lines don't end at a vertical tab or a form feed" with scenarios {
+  terms = "gofal,1\ngofal iechyd,3\niechyd meddwl,8\n"
+  text = "Un\u{b}dau\nam\u{c}o\u{ad}fal iech\u{ad}yd medd\u{ad}\nwl\n"
+  marked = "Un\u{b}dau\nam\u{c}\{o\u{ad}fal|gofal} \{iech\u{ad}yd medd\u{ad}\nwl|iechyd meddwl}\n"
+  with_tool(() => {
+    expect expect_marked(terms, text, marked).starts_with("2:4: ")
+  })
+}
