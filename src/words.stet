@@ -1,7 +1,10 @@
 // Where words begin and end, and how text is compared with a form's spelling. The old module has
 // the same rules, and scanner.tests holds both to the model of NOTES.md in model.tests.
+part proofs/words
+
 import unicode
 import ./old_module { Span }
+import ./reading
 
 // Separators are listed, and not looked up by category, since Python and Stet have different
 // versions of Unicode. A character that isn't listed is part of a word.
@@ -260,6 +263,10 @@ pub fn fold_at(text: [Char], at: Size) -> (Char?, Size) {
 
   if is_seen(text[at]) { return (fold_char(text[at]), at + 1) }
   gap = gap_at(text, at)
+  prove every start in 0..=at { folded(text, start, gap.end) == folded(text, start, at + 1) } by {
+    rest_of_gap_adds_nothing(text, start, at + 1, gap.end)
+  }
+
   if gap.breaks > 1 { return ('\n', gap.end) }
   (if is_bridged(text, at) or follows_hyphen(text, at) { none } else { ' ' }, gap.end)
 }

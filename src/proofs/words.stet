@@ -1,0 +1,102 @@
+// Why the rules in words.stet never let a term begin where a reader sees the rest of a word.
+part of words
+
+pub proof fn never_begins_inside(text: [Char], at: Size) {
+  require may_begin(text, at)
+  claim not reading.is_inside_word(text, at)
+
+  prove every last in 0..at {
+    not (reading.is_in_welsh_word(text[last]) and reading.carries_word_on(text, last + 1, at))
+  } by {
+    if reading.is_in_welsh_word(text[last]) { word_is_over(text, last, at) }
+  }
+}
+
+proof fn word_is_over(text: [Char], last: Size, at: Size) {
+  require last < at < text.size and may_begin(text, at) and reading.is_in_welsh_word(text[last])
+  claim not reading.carries_word_on(text, last + 1, at)
+
+  is_joined(text, last, at)
+  prove every joint in last + 1..at {
+    if is_hyphen(text[joint]) or is_apostrophe(text[joint]) {
+      not (reading.is_unread(text, last + 1, joint)
+        and (reading.is_unread(text, joint + 1, at)
+          or (is_hyphen(text[joint]) and reading.is_wrap(text, joint + 1, at))))
+    }
+  } by {
+    is_joined(text, last, joint)
+    is_joined(text, joint, at)
+  }
+}
+
+proof fn is_joined(text: [Char], last: Size, next: Size) {
+  require last < next < text.size and is_seen(text[last]) and is_seen(text[next])
+  claim if reading.is_unread(text, last + 1, next)
+      or (is_hyphen(text[last]) and reading.is_wrap(text, last + 1, next)) {
+    joined_before(text, next) == last
+  }
+
+  start = last + 1
+  if reading.is_wrap(text, start, next) {
+    prove every at in start..next { not is_seen(text[at]) }
+    prove any first in start..next {
+      every at in start..next { begins_break(text, at) == (at == first) }
+    }
+
+    prove every first in start..next {
+      if every at in start..next { begins_break(text, at) == (at == first) } {
+        breaks_from(text, start) == 1
+      }
+    } by {
+      breaks_once(text, start, first, next)
+    }
+
+    prove every soft in start..next {
+      if is_soft_hyphen(text[soft]) and every at in start..soft { is_invisible(text[at]) } {
+        is_soft_from(text, start)
+      }
+    } by {
+      is_soft_before(text, start, soft)
+    }
+  } else if reading.is_unread(text, start, next) {
+    has_no_white(text, start, next)
+  }
+}
+
+proof fn breaks_once(text: [Char], start: Size, first: Size, next: Size) {
+  require start <= next < text.size and first < next and is_seen(text[next])
+  require every at in start..next {
+    not is_seen(text[at]) and begins_break(text, at) == (at == first)
+  }
+
+  decreases next - start
+  claim breaks_from(text, start) == if start <= first { 1 } else { 0 }
+
+  if start < next { breaks_once(text, start + 1, first, next) }
+}
+
+proof fn is_soft_before(text: [Char], start: Size, soft: Size) {
+  require start <= soft < text.size and is_soft_hyphen(text[soft])
+  require every at in start..soft { is_invisible(text[at]) }
+  decreases soft - start
+  claim is_soft_from(text, start)
+
+  if start < soft { is_soft_before(text, start + 1, soft) }
+}
+
+proof fn has_no_white(text: [Char], start: Size, next: Size) {
+  require start <= next < text.size and is_seen(text[next])
+  require every at in start..next { is_invisible(text[at]) }
+  decreases next - start
+  claim not is_white_from(text, start)
+
+  if start < next { has_no_white(text, start + 1, next) }
+}
+
+proof fn rest_of_gap_adds_nothing(text: [Char], start: Size, from: Size, end: Size) {
+  require start <= from <= end <= text.size and every at in from..end { splits_gap(text, at) }
+  decreases end - from
+  claim folded(text, start, end) == folded(text, start, from)
+
+  if from < end { rest_of_gap_adds_nothing(text, start, from, end - 1) }
+}
