@@ -47,7 +47,6 @@ pub fn scan(text: [Char], glossary: Glossary) -> List<Candidate> {
 
     if words.may_begin(text, at) { partials.push(Partial { start: at, node: root }) }
     (char, end) = words.fold_at(text, at)
-    prove are_partials(partials, spellings, text, at + 1, at)
     advance(partials, spellings, char, edit advanced)
     proof partials_advance(partials, advanced, spellings, text, at, end, char)
 

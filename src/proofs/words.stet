@@ -1,4 +1,5 @@
-// Why the rules in words.stet never let a term begin where a reader sees the rest of a word.
+// Why the rules in words.stet never let a term begin where a reader sees the rest of a word, and
+// why a gap is only counted once.
 part of words
 
 pub proof fn never_begins_inside(text: [Char], at: Size) {
@@ -12,6 +13,7 @@ pub proof fn never_begins_inside(text: [Char], at: Size) {
   }
 }
 
+// If a reader saw the word at `last` go on to `at`, `may_begin` would look back to it and refuse.
 proof fn word_is_over(text: [Char], last: Size, at: Size) {
   require last < at < text.size and may_begin(text, at) and reading.is_in_welsh_word(text[last])
   claim not reading.carries_word_on(text, last + 1, at)
@@ -29,6 +31,7 @@ proof fn word_is_over(text: [Char], last: Size, at: Size) {
   }
 }
 
+// Whatever a reader reads across, `joined_before` looks across.
 proof fn is_joined(text: [Char], last: Size, next: Size) {
   require last < next < text.size and is_seen(text[last]) and is_seen(text[next])
   claim if reading.is_unread(text, last + 1, next)
@@ -38,11 +41,6 @@ proof fn is_joined(text: [Char], last: Size, next: Size) {
 
   start = last + 1
   if reading.is_wrap(text, start, next) {
-    prove every at in start..next { not is_seen(text[at]) }
-    prove any first in start..next {
-      every at in start..next { begins_break(text, at) == (at == first) }
-    }
-
     prove every first in start..next {
       if every at in start..next { begins_break(text, at) == (at == first) } {
         breaks_from(text, start) == 1
@@ -55,11 +53,7 @@ proof fn is_joined(text: [Char], last: Size, next: Size) {
       if is_soft_hyphen(text[soft]) and every at in start..soft { is_invisible(text[at]) } {
         is_soft_from(text, start)
       }
-    } by {
-      is_soft_before(text, start, soft)
     }
-  } else if reading.is_unread(text, start, next) {
-    has_no_white(text, start, next)
   }
 }
 
@@ -73,24 +67,6 @@ proof fn breaks_once(text: [Char], start: Size, first: Size, next: Size) {
   claim breaks_from(text, start) == if start <= first { 1 } else { 0 }
 
   if start < next { breaks_once(text, start + 1, first, next) }
-}
-
-proof fn is_soft_before(text: [Char], start: Size, soft: Size) {
-  require start <= soft < text.size and is_soft_hyphen(text[soft])
-  require every at in start..soft { is_invisible(text[at]) }
-  decreases soft - start
-  claim is_soft_from(text, start)
-
-  if start < soft { is_soft_before(text, start + 1, soft) }
-}
-
-proof fn has_no_white(text: [Char], start: Size, next: Size) {
-  require start <= next < text.size and is_seen(text[next])
-  require every at in start..next { is_invisible(text[at]) }
-  decreases next - start
-  claim not is_white_from(text, start)
-
-  if start < next { has_no_white(text, start + 1, next) }
 }
 
 proof fn rest_of_gap_adds_nothing(text: [Char], start: Size, from: Size, end: Size) {
