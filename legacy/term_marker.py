@@ -68,6 +68,8 @@ def fold_gap(gap):
 
     It becomes nothing if it has no white space, or if a soft hyphen ends a line in it.
     """
+    if gap == " ":
+        return gap
     line_breaks = len(LINE_BREAK.findall(gap))
     if line_breaks > 1:
         return "\n"
@@ -203,6 +205,8 @@ def is_one_of(text, at, characters):
 
 def is_bridged(text, start, end):
     """A word goes on over a gap that folds to nothing, or that wraps a line after a hyphen."""
+    if start == end:
+        return True
     gap = text[start:end]
     return not fold_gap(gap) or (is_one_of(text, start - 1, HYPHENS) and len(LINE_BREAK.findall(gap)) == 1)
 
@@ -240,17 +244,16 @@ def find_occurrences(text, forms):
     """Scans the text for each form in turn. The result is leftmost first, and then longest first."""
     folded, origins = fold(text)
 
-    def place(start, end):
-        return origins[start], origins[end - 1] + 1
+    def is_wrong_case(form, at):
+        written = (text[origins[at + word.start] : origins[at + word.end - 1] + 1] for word in form.acronyms)
+        return any(has_small_letter(tidied(word)) for word in written)
 
     found = []
     for index, form in enumerate(forms):
         at = folded.find(form.spelling)
         while at >= 0:
-            start, end = place(at, at + len(form.spelling))
-            acronyms = (place(at + each.start, at + each.end) for each in form.acronyms)
-            is_wrong_case = any(has_small_letter(tidied(text[first:after])) for first, after in acronyms)
-            if may_begin(text, start) and may_end(text, end) and not is_wrong_case:
+            start, end = origins[at], origins[at + len(form.spelling) - 1] + 1
+            if may_begin(text, start) and may_end(text, end) and not is_wrong_case(form, at):
                 found.append(Occurrence(start, end, index))
             at = folded.find(form.spelling, at + 1)
     return sorted(found, key=lambda occurrence: (occurrence.start, -occurrence.end, occurrence.form))
