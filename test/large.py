@@ -49,6 +49,15 @@ def a_national_glossary_marks_a_million_words():
     assert marked.count("{") > 400_000
 
 
+def layout_changes_no_mark_in_a_long_document():
+    terms, text = glossary_and_text(2_000, 20_000)
+    rng = random.Random(2)
+    splits = ["\xad", "\x1f", "\u2060", "\xad\r\n ", "\x1f\n\f"] + [""] * 10
+    laid_out = re.sub(r"(?<=\w)(?=\w)", lambda _: rng.choice(splits), text).replace(", ", ",\u2009")
+    marked, _ = mark(terms, laid_out)
+    assert re.sub("[\xad\x1f](\r\n |\n\f)?|\u2060", "", marked).replace("\u2009", " ") == mark(terms, text)[0]
+
+
 def one_disagreement_runs_through_a_whole_text():
     _, report = mark([("a b", 1), ("b a", 2)], "a b " * 100_000 + "a")
     assert report.endswith("1 disagreement with the old marking. The total weight was 100000, and is now 200000.\n")
@@ -58,6 +67,9 @@ def long_gaps_are_crossed_once():
     gap = "\u200e" * 200_000 + " \u200e" * 100_000
     marked, _ = mark([("x", 1)], f"x-{gap}\n{gap}x{gap}x")
     assert marked.count("{") == 1 and marked.endswith("{x|x}")
+
+    word = "X" + "\xad" * 200_000 + f"{gap}\n" + "\f" * 200_000 + f"{gap}X"
+    assert mark([("XX y", 1)], f"{word} y")[0] == f"{{{word} y|XX y}}"
 
 
 def the_scanners_agree_on_every_character():
@@ -74,6 +86,7 @@ def the_scanners_agree_on_every_letter_that_has_a_case():
 
 a_long_document_is_compared()
 a_national_glossary_marks_a_million_words()
+layout_changes_no_mark_in_a_long_document()
 one_disagreement_runs_through_a_whole_text()
 long_gaps_are_crossed_once()
 the_scanners_agree_on_every_character()
