@@ -1,15 +1,11 @@
 # Notes
 
 ## Open questions
-- **May a term end inside a word?** SPEC.md only says that it never begins inside one. Here it may
-  not, or "tal" would be marked in "talaith". So a plural such as "ysgolion" needs its own entry.
-- **Is a hyphenated compound one word?** Here it is, so "pwyllgor" isn't marked in "cyd-bwyllgor".
-- **Does a change of initial letter have to be grammatical?** Here it doesn't. Every form that the
-  table gives is a candidate, whatever word comes before it. So with the term "bae", every "mae" is
-  marked. To stop that, the table would need the words that cause each change.
-- **Should rarer ways of writing a term match?** Here a term is missed if the text has the ligature
-  ﬀ, accents of both kinds, or a Welsh flag straight before it. So is one in any of the seven Latin
-  capitals that are newer than Unicode 14.
+- **Should a zero-width space after a hyphen end a word?** Here it does, as it does anywhere. Web pages
+  put one there to let a line break, and then "pwyllgor" is marked in "cyd-‹200B›bwyllgor", and
+  "cyd-bwyllgor" isn't. U+0085 and U+2029 do the same, since they aren't among the line breaks.
+- **What should a term mean if its own cell has a blank line in it?** Here it only matches text that
+  has a blank line in the same place. That's the one way for a mark to hold a blank line.
 
 ## Rules that must always hold
 1. The new scanner finds exactly the occurrences that the old one finds.
@@ -39,20 +35,22 @@
   straight after a line break is part of it. Lines in messages only end with LF, CR LF or CR.
 - A word that has a hyphen or a soft hyphen at the end of a line goes on in the next line, so
   neither half is marked by itself.
-- Soft hyphens, joiners and direction marks don't count, in a term or in the text. If a soft hyphen
-  ends a line, nor do that line break and the spaces around it. A space before the soft hyphen does.
+- Soft hyphens, joiners and direction marks don't count, in a term or in the text, and neither join
+  words nor separate them. If a soft hyphen ends a line, that line break and the spaces around it
+  don't count either, though a space before the soft hyphen does.
 - White space after a hyphen, with up to one line break, doesn't count when a term is compared with
   the text. A space there still ends a word, so "cyd- bwyllgor" has "pwyllgor" in it too.
 - A blank line ends any word and any term. A line is blank if it has only spaces, soft hyphens,
   joiners and direction marks.
 - A mark runs from its first visible character to its last, and holds all that's between as written.
+- A term can't end inside a word, and a hyphenated compound is one word.
 - A term can't begin after an apostrophe that follows a word, but can end before one ("Cymru'n").
 - Punctuation, symbols and emoji separate words if they're listed in src/words.stet. Any other
   character is part of a word. The old module has the same list, and the two must change together.
-- Soft hyphens, joiners and direction marks neither join words nor separate them. A zero-width space
-  separates them.
+- A zero-width space separates words.
 - Only a term's first letter mutates, and only once. Ch, dd, ff, ng, ll, ph, rh and th are each one
   letter, so a change for c leaves "chwaraeon" alone.
+- A mutated form counts whatever word comes before it.
 - A change applies to a letter with an accent too, and can't drop a term's whole first word.
 - Terms may share a spelling, or be listed twice. The heavier wins, and then the one listed first.
 - Of equally heavy markings, the leftmost and then the longest wins, as in the old module. So every
