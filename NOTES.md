@@ -1,19 +1,19 @@
 # Notes
 
 ## Open questions
-- **Should a zero-width space after a hyphen end a word?** Here it does, as it does anywhere. Web pages
-  put one there to let a line break, and then "pwyllgor" is marked in "cyd-‹200B›bwyllgor", and
-  "cyd-bwyllgor" isn't. U+0085 and U+2029 do the same, since they aren't among the line breaks.
-- **What should a term mean if its own cell has a blank line in it?** Here it only matches text that
-  has a blank line in the same place. That's the one way for a mark to hold a blank line.
+- **Should a change be refused if its `becomes` has a blank line inside it, as a term is?** Here it's
+  accepted, and its forms only match text that has a blank line in the same place. That's the one way
+  for a mark to hold a blank line.
 
 ## Rules that must always hold
-1. The new scanner finds exactly the occurrences that the old one finds.
+1. The new scanner finds exactly the occurrences that the old one finds, with any triggers.
 2. No two marked terms overlap.
 3. No marked term begins inside a word, however the layout has split that word.
 4. The marked terms never weigh less in total than those that the old module marks.
 5. Removing the annotations gives my text back exactly, with every character that can't be seen.
 6. Wherever the new marking differs from the old one, I'm told where and why.
+7. A form that needs a trigger is never marked without one, and triggers take no other occurrence away.
+8. No choice among the occurrences weighs more than the one that's marked.
 
 ## Other rules
 - Latin letters match in either case, as Unicode 14 pairs them. Accents count, so "tal" doesn't
@@ -30,7 +30,7 @@
   to U+200A are spaces.
 - A space in a term matches any run of spaces, with up to one line break.
 - Spaces and invisible characters don't count at either end of a term, or of a change's letters. A
-  term or an initial that has nothing else is refused.
+  term or an initial that has nothing else is refused, and so is a term with a blank line inside it.
 - In matching, a line break is LF, CR LF, CR, a vertical tab, U+2028 or a form feed. A form feed
   straight after a line break is part of it. Lines in messages only end with LF, CR LF or CR.
 - A word that has a hyphen or a soft hyphen at the end of a line goes on in the next line, so
@@ -47,10 +47,12 @@
 - A term can't begin after an apostrophe that follows a word, but can end before one ("Cymru'n").
 - Punctuation, symbols and emoji separate words if they're listed in src/words.stet. Any other
   character is part of a word. The old module has the same list, and the two must change together.
-- A zero-width space separates words.
+- Zero-width spaces straight after a hyphen are joiners, in a term or in the text. Soft hyphens,
+  joiners and direction marks may come between, but white space may not. Any other zero-width space
+  separates words.
+- U+0085 and U+2029 separate words, even after a hyphen, and are neither spaces nor line breaks.
 - Only a term's first letter mutates, and only once. Ch, dd, ff, ng, ll, ph, rh and th are each one
   letter, so a change for c leaves "chwaraeon" alone.
-- A mutated form counts whatever word comes before it.
 - A change applies to a letter with an accent too, and can't drop a term's whole first word.
 - Terms may share a spelling, or be listed twice. The heavier wins, and then the one listed first.
 - Of equally heavy markings, the leftmost and then the longest wins, as in the old module. So every
@@ -58,3 +60,24 @@
 - Marks that differ and overlap in a chain are reported as one disagreement.
 - If the scanners differ, no text is printed.
 - `strip` refuses a damaged mark or an unknown escape, and prints nothing.
+
+### Triggers
+- A form of a mutation that the table of triggers names is an occurrence only straight after one of
+  that mutation's triggers. Other mutations, and unmutated terms, count anywhere.
+- "Straight after" means that between them stands what a space in a term would match, and then any
+  number of `"`, `“`, `(`, `[` and apostrophes. What doesn't count in a term doesn't count there
+  either, so a trigger that ends in a hyphen needs no space before a bracket.
+- A trigger matches as an unmutated term does, but is never an acronym. It isn't marked for being a
+  trigger, and works from inside another mark.
+- A trigger that begins with an apostrophe is an ending, and only matches if it's joined to a word.
+  Only what doesn't count may come between, so `'u` is in "a'u", but not in "a 'u" or "a-'u".
+- If several mutations give a term the same spelling, that's one occurrence, which counts if any of
+  them counts there. The report names the first that does, in the order of the rows that give that
+  spelling. A spelling that's also the term's own is unmutated.
+- What doesn't count is left out before anything is chosen, in the old module too.
+- Before its last line, the report has a line for each row of the terms that had an occurrence left
+  out. It gives the first one, with the first mutation that spells it so, and how many the row lost.
+  The lines are in order of place, and then of the terms.
+- A trigger's row is refused if its mutation isn't exactly a name in the mutations table, or if its
+  word is blank, is only apostrophes, or has a space or a line break inside it. Its word's ends are
+  trimmed as a term's are. Rows may repeat, and there may be none.
