@@ -59,8 +59,17 @@ GAP = re.compile(f"[{UNSEEN}]+")
 GAP_OR_CHARACTER = re.compile(f"({GAP.pattern})|.", re.DOTALL)
 SOFT_START = re.compile(f"[{INVISIBLES}]*[{SOFT_HYPHENS}]")
 
+AFTER_HYPHEN = re.compile(f"[{HYPHENS}][{INVISIBLES}\u200b]+")
+
 # A word of a tidied term, and what `fold_gap` has left after it.
 WORD = re.compile("([^ \n]+)([ \n]?)")
+
+
+def with_joiners(text):
+    """Puts a joiner for each zero-width space that's straight after a hyphen, so no position changes."""
+    if "\u200b" not in text:
+        return text
+    return AFTER_HYPHEN.sub(lambda match: match[0].replace("\u200b", "\u2060"), text)
 
 
 def fold_gap(gap):
@@ -100,7 +109,7 @@ def fold(text):
 
 def tidied(cell):
     """Returns a term or a letter as a reader sees it, with single spaces between its words."""
-    return GAP.sub(lambda match: fold_gap(match[0]), cell.strip(PADDING))
+    return GAP.sub(lambda match: fold_gap(match[0]), with_joiners(cell).strip(PADDING))
 
 
 def fold_characters(text):
@@ -242,6 +251,7 @@ def may_end(text, at):
 
 def find_occurrences(text, forms):
     """Scans the text for each form in turn. The result is leftmost first, and then longest first."""
+    text = with_joiners(text)
     folded, origins = fold(text)
 
     def is_wrong_case(form, at):

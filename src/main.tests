@@ -184,3 +184,11 @@ test "a report's lines don't end at a vertical tab or a form feed" with scenario
     expect expect_marked(terms, text, marked).starts_with("2:4: ")
   })
 }
+
+test "a zero-width space ends a word, unless it's straight after a hyphen" with scenarios {
+  terms = "cyd-bwyllgor,3\npwyllgor,5\n"
+  text = "cyd-\u{200b}bwyllgor, is-\u{200b}bwyllgor, dau\u{200b}bwyllgor\n"
+  marked = "\{cyd-\u{200b}bwyllgor|cyd-bwyllgor}, is-\u{200b}bwyllgor, "
+    + "dau\u{200b}\{bwyllgor|pwyllgor}\n"
+  with_tool(() => { _ = expect_marked(terms, text, marked) })
+}

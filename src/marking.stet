@@ -23,7 +23,9 @@ pub type Marking {
 
   // **No mark begins inside a word,** or ends inside one.
   claim every mark in @marks {
-    mark.end <= @text.size and words.may_begin(@text, mark.start) and words.may_end(@text, mark.end)
+    mark.end <= @text.size
+      and words.may_begin(words.joined(@text), mark.start)
+      and words.may_end(words.joined(@text), mark.end)
   }
 
   // The same from a reader's side, whatever `may_begin` takes a word to be.

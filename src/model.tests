@@ -53,12 +53,18 @@ fn as_seen(source: Str) -> (List<Char>, List<Int>) {
     }
 
     if at < skip_to or is_invisible(char) or is_rest_of_break(text, at) { continue }
+    if char == '\u{200b}' and ends_with_hyphen(text[..at]) { continue }
 
     seen.push(if line_ends.has(char) { '\n' } else { char })
     origins.push(at)
   }
 
   (seen, origins)
+}
+
+fn ends_with_hyphen(text: [Char]) -> Bool {
+  text.last_where(char => char != '\u{200b}' and not is_invisible(char)) is some(last)
+    and hyphens.has(last)
 }
 
 // The program takes a symbol that it doesn't list for part of a word, so give this only usual ones.

@@ -15,10 +15,19 @@ pub spec fn carries_word_on(text: [Char], start: Int, end: Int) -> Bool {
   is_unread(text, start, end) or any at in start..end {
     is_unread(text, start, at) and match text[at] {
       '\'' | '’' | '\u{2bc}' => is_unread(text, at + 1, end)
-      '-' | '\u{1e}' | '\u{2010}' | '\u{2011}' =>
-        is_unread(text, at + 1, end) or is_wrap(text, at + 1, end)
+      '-' | '\u{1e}' | '\u{2010}' | '\u{2011}' => is_rest_of_hyphen(text, at + 1, end)
       else => false
     }
+  }
+}
+
+// Any zero-width spaces, and then nothing to read, or the end of a line.
+pub spec fn is_rest_of_hyphen(text: [Char], start: Int, end: Int) -> Bool {
+  require 0 <= start <= end <= text.size
+
+  any rest in start..=end {
+    (every at in start..rest { text[at] == '\u{200b}' or is_hidden(text[at]) })
+      and (is_unread(text, rest, end) or is_wrap(text, rest, end))
   }
 }
 

@@ -60,6 +60,7 @@ pub table Layout   | text: Str {
   word_hyphen      | "\u{1e}"
   word_soft_hyphen | "\u{1f}"
   joiner           | "\u{2060}"
+  zero_width_space | "\u{200b}"
 }
 
 pub data Entry { first: Word, second: Word?, third: Word?, weight: SmallWeight }

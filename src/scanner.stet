@@ -10,7 +10,11 @@ import ./trie { Node, Trie, root }
 import ./words { folded, splits_gap }
 
 // The text has this form in this place, as whole words, and the weight is its term's.
-pub spec fn occurs(text: [Char], glossary: Glossary, each: Candidate) -> Bool {
+pub spec fn occurs(written: [Char], glossary: Glossary, each: Candidate) -> Bool {
+  is_match(words.joined(written), glossary, each)
+}
+
+spec fn is_match(text: [Char], glossary: Glossary, each: Candidate) -> Bool {
   each.end <= text.size
     and each.form < glossary.forms.size
     and is_start(text, each.start)
@@ -32,12 +36,13 @@ spec fn is_end(text: [Char], at: Size) -> Bool {
 
 type Partial { start: Size, node: Node }
 
-pub fn scan(text: [Char], glossary: Glossary) -> List<Candidate> {
+pub fn scan(written: [Char], glossary: Glossary) -> List<Candidate> {
   // **Every occurrence is found, once, and nothing else is.**
-  claim every each: Candidate { result.has(each) == occurs(text, glossary, each) }
+  claim every each: Candidate { result.has(each) == occurs(written, glossary, each) }
   claim is_in_order(result)
   claim never panics
 
+  text = words.with_joiners(written)
   spellings = Trie(glossary.forms)
   var found = List<Candidate>(), partials = List<Partial>(), advanced = List<Partial>(), at = 0
   while at < text.size {

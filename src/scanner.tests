@@ -311,6 +311,25 @@ test "each short run of layout between two letters is matched as noted" {
   expect_as_noted(runs.map(run => "x{run}z").join("."), terms)
 }
 
+test "a zero-width space is matched as noted, whatever layout is around it" {
+  layout = ["", " ", "\n", "\u{ad}", "\u{2060}", "\u{200b}", "-", "\u{1e}", "'"]
+  before = each(layout) + each(layout)
+  runs = layout.flat_map(a => layout.map(b => "{before}\u{200b}{a}{b}"))
+  terms: List<Text> = [
+    "x",
+    "z",
+    "x z",
+    "x-z",
+    "x-",
+    "-z",
+    "x\u{200b}z",
+    "x-\u{200b}z",
+    "x- \u{200b}z",
+    "X-\u{200b}Z",
+  ]
+  expect_as_noted(runs.map(run => "x{run}z.X{run}Z").join("."), terms)
+}
+
 test "a term is marked whole, wherever layout splits it in the text or in the list" {
   split = each("\u{ad}", "\u{200d}", "\u{200f}\u{2060}", "\u{ad}\n", "\u{ad}\u{200e} \r\n\t")
   for (term, form) in [

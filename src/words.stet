@@ -40,6 +40,53 @@ fn is_line_end(char: Char) -> Bool { char is '\n' | '\r' | '\u{b}' | '\u{c}' | '
 fn is_white(char: Char) -> Bool { is_space(char) or is_line_end(char) }
 fn is_seen(char: Char) -> Bool { not is_white(char) and not is_invisible(char) }
 
+// Web pages put a zero-width space after a hyphen, to let a line break there. This puts a joiner
+// for each of those, so no position changes. The rules below are for the text that it returns.
+pub fn with_joiners(written: [Char]) -> List<Char> {
+  claim result == joined(written)
+  claim never panics
+
+  var text = copy written, is_after = false
+  for at, char in written {
+    invariant is_after == is_after_hyphen(written, at) and text.size == written.size
+    invariant every i in 0..text.size {
+      text[i] == if i < at { joined_at(written, i) } else { written[i] }
+    }
+
+    if char != '\u{200b}' {
+      is_after = is_hyphen(char) or (is_after and is_invisible(char))
+    } else if is_after {
+      text[at] = '\u{2060}'
+    }
+  }
+
+  text
+}
+
+pub spec fn joined(written: [Char]) -> [Char] {
+  opaque
+
+  claim result.size == written.size
+  claim every at in 0..written.size { result[at] == joined_at(written, at) }
+
+  range_list(0, written.size).map(at => joined_at(written, at))
+}
+
+spec fn joined_at(written: [Char], at: Int) -> Char {
+  require 0 <= at < written.size
+
+  if written[at] == '\u{200b}' and is_after_hyphen(written, at) { '\u{2060}' } else { written[at] }
+}
+
+spec fn is_after_hyphen(written: [Char], at: Int) -> Bool {
+  require 0 <= at <= written.size
+  decreases at
+
+  last = written.get(at - 1) else return false
+  is_hyphen(last)
+    or ((last == '\u{200b}' or is_invisible(last)) and is_after_hyphen(written, at - 1))
+}
+
 // CR LF is one line break, and a form feed is part of any that it follows.
 fn begins_break(text: [Char], at: Size) -> Bool {
   require at < text.size

@@ -56,7 +56,7 @@ spec fn node_after(spellings: Trie, node: Node, char: Char?) -> Node? {
 // These are the occurrences that are over by `at`.
 spec fn are_found(found: [Candidate], text: [Char], glossary: Glossary, at: Int) -> Bool {
   is_by_end(found) and every each: Candidate {
-    found.has(each) == (each.end <= at and occurs(text, glossary, each))
+    found.has(each) == (each.end <= at and is_match(text, glossary, each))
   }
 }
 
@@ -142,7 +142,7 @@ proof fn found_advance(
 
   prove every each: Candidate {
     if each.end == end {
-      occurs(text, glossary, each)
+      is_match(text, glossary, each)
         == (is_end(text, end)
           and any partial in partials { completes(each, partial, spellings, text, glossary, end) })
     }
