@@ -1,9 +1,11 @@
 // The approved terms, and the forms into which the old module expands them.
 import csv
 import ./old_module { Filled, Form, Mutation, OldModule }
+import ./words
 
 pub type Weight = Int where it >= 1, "has to be at least 1"
-pub data Term { term: Filled, weight: Weight }
+pub type Phrase = Filled where not words.has_blank_line_inside(it), "can't have a blank line in it"
+pub data Term { term: Phrase, weight: Weight }
 
 Term is csv.Csv
 

@@ -50,3 +50,21 @@ test "a term or an initial in which nothing can be seen is refused" {
     expect parse_mutations("name,initial,becomes\nsoft,\"{char}\",h\n") fails csv.RecordError { .. }
   }
 }
+
+test "a term is refused if it has a blank line inside it" {
+  line_break = each("\n", "\r\n", "\r", "\u{b}", "\u{2028}", "\n\u{c}")
+  blank = line_break + each("", " \t", "\u{ad}\u{2060}") + line_break
+  for first in ["treth", "cyd-", "cyn\u{ad}"] {
+    expect parse_terms("term,weight\n\"{first}{blank}dir\",1\n") fails csv.RecordError {
+      line: 2,
+      ..,
+    }
+  }
+
+  expect parse_terms("term,weight\n\"{blank}treth{line_break}dir{blank}\u{200b}\",1\n").size == 1
+}
+
+test "U+0085, U+2029 and a zero-width space make no blank line" {
+  gap = each("\u{85}\u{85}", "\u{2029}\u{2029}", "\n\u{200b}\n")
+  expect parse_terms("term,weight\n\"treth{gap}dir\",1\n").size == 1
+}

@@ -87,6 +87,13 @@ test "bad input is refused, with its file and its place" with scenarios {
 
     scenarios.write_file("terms", "term,weight\ntal,0\n")
     expect run_command(mark_command) == refused("terms: weight: has to be at least 1, on line 2")
+
+    scenarios.write_file("terms", "term,weight\n\"treth\n\ndir\",1\n")
+    expect run_command(mark_command)
+      == refused("terms: term: can't have a blank line in it, on line 2")
+
+    scenarios.write_file("terms", "term,weight\n\"\n\n\",1\n")
+    expect run_command(mark_command) == refused("terms: term: can't be blank, on line 2")
   })
 }
 

@@ -45,7 +45,7 @@ test "both scanners agree on generated texts" (entries: List<Entry>, pieces: Lis
 }
 
 test "both scanners agree on terms of any characters" (terms: List<Text>, gap: Text) {
-  filled = terms.filter(term => old_module.Filled.of(term) is not none)
+  filled = terms.filter(term => glossary.Phrase.of(term) is not none)
   expect_agreement(filled.join(gap), samples.welsh(filled.map(term => (term[..], 1))))
 }
 
@@ -366,7 +366,7 @@ fn expect_finds_itself(term: Str) {
 
 test "any term is found in a text that copies it" (term: Text) {
   trimmed = unicode.trim_where(term, samples.is_unseen)
-  if old_module.Filled.of(trimmed) is not none { expect_finds_itself(trimmed) }
+  if glossary.Phrase.of(trimmed) is not none { expect_finds_itself(trimmed) }
 }
 
 test "so is one that has an ohm sign, or accents of both kinds" {

@@ -316,3 +316,12 @@ pub fn fold_at(text: [Char], at: Size) -> (Char?, Size) {
   if gap.breaks > 1 { return ('\n', gap.end) }
   (if is_bridged(text, at) or follows_hyphen(text, at) { none } else { ' ' }, gap.end)
 }
+
+// A table's cell without what can't be seen at either end, which the expansion drops.
+fn unpadded(cell: Str) -> Str {
+  unicode.trim_where(cell, char => char.is_space() or is_invisible(char) or char == '\u{200b}')
+}
+
+pub fn has_blank_line_inside(cell: Str) -> Bool {
+  unpadded(cell).char_list().split_where(is_seen).any(gap => gap_at(gap, 0).breaks > 1)
+}
