@@ -10,9 +10,10 @@ from collections import namedtuple
 
 Mutation = namedtuple("Mutation", "name initial becomes")
 
-# `term` is a position in the list of terms, and `mutation` is a name, or None for the term itself.
-# `acronyms` has a Span for each word of the spelling that only matches in capitals.
-Form = namedtuple("Form", "spelling term mutation acronyms")
+# `term` is a position in the list of terms. `mutations` names each change that gives it this
+# spelling, and is empty for the term itself. `acronyms` has a Span for each word of the spelling
+# that only matches in capitals.
+Form = namedtuple("Form", "spelling term mutations acronyms")
 Span = namedtuple("Span", "start end")
 
 # `form` is a position in the list of forms.
@@ -177,6 +178,12 @@ def acronym_spans(spelling, flags):
     return [span for span, flag in zip(reversed(spans), reversed(flags)) if flag]
 
 
+def own_spellings(term):
+    """A text may write an accented letter as one character or as two, or just as the term is listed."""
+    plain = decomposed(term)
+    return [plain] if term.isascii() else [composed(plain), plain, fold_characters(term)]
+
+
 def expand(terms, mutations):
     """Returns every form of every term, in the order of the terms and then of the mutations."""
     changes = [
@@ -186,21 +193,21 @@ def expand(terms, mutations):
     for index, term in enumerate(map(tidied, terms)):
         plain = decomposed(term)
         flags = acronym_flags(term)
-        variants = [(plain, None)]
+        variants = [(spelling, None) for spelling in own_spellings(term)]
         if not any(flags[:1]):
-            variants += [(mutated(plain, initial, becomes), name) for name, initial, becomes in changes]
+            for name, initial, becomes in changes:
+                if changed := mutated(plain, initial, becomes):
+                    variants += [(composed(changed), name), (changed, name)]
 
-        # A text may write an accented letter as one character or as two.
-        spellings = {}
-        for spelling, name in variants:
-            if spelling:
-                spellings.setdefault(composed(spelling), name)
-                spellings.setdefault(spelling, name)
-
-        # The term itself may be written in neither way.
-        if not term.isascii():
-            spellings.setdefault(fold_characters(term), None)
-        forms += [Form(as_compared(each), index, name, acronym_spans(each, flags)) for each, name in spellings.items()]
+        by_spelling = {}
+        for written, name in variants:
+            spelling = as_compared(written)
+            form = by_spelling.get(spelling)
+            if not form:
+                by_spelling[spelling] = Form(spelling, index, [name] if name else [], acronym_spans(written, flags))
+            elif form.mutations and name not in form.mutations:
+                form.mutations.append(name)
+        forms += by_spelling.values()
     return forms
 
 

@@ -2,10 +2,18 @@ import ./samples
 
 test "Python expands each term, and each form leads back to its term" {
   welsh = samples.welsh([("Cymru", 3), ("gofal", 5)])
-  expect welsh.forms.map(form => "{form.spelling} {form.mutation else "-"}").join(", ")
+  expect welsh.forms.map(form => "{form.spelling} {form.mutations.first() else "-"}").join(", ")
     == "cymru -, gymru soft, nghymru nasal, chymru aspirate, gofal -, ofal soft, ngofal nasal"
   expect welsh.term_of(3) == Term { term: "Cymru", weight: 3 }
   expect welsh.term_of(4) == Term { term: "gofal", weight: 5 }
+}
+
+test "mutations that give one spelling share a form, unless it's the term's own" {
+  rows = "mixed,p,ph\naspirate,t,th\nsame,t,T\nmixed,t,TH\naspirate,t,th\nn,t,n-t\nspaced,t,n- t\n"
+  changes = parse_mutations("name,initial,becomes\n{rows}")
+  forms = Glossary([Term { term: "tal", weight: 1 }], changes).forms
+  expect forms.map(form => "{form.spelling}:{form.mutations.join("+")}").join(" ")
+    == "tal: thal:aspirate+mixed n-tal:n+spaced"
 }
 
 test "a spreadsheet's export is read, whatever other columns it has" {

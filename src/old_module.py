@@ -7,8 +7,8 @@ from stet import Form, Occurrence, OldScan, Span
 def expand(terms, mutations):
     table = [term_marker.Mutation(each.name, each.initial, each.becomes) for each in mutations]
     return [
-        Form(spelling, term, mutation, [Span(*each) for each in acronyms])
-        for spelling, term, mutation, acronyms in term_marker.expand(terms, table)
+        Form(spelling, term, mutations, [Span(*each) for each in acronyms])
+        for spelling, term, mutations, acronyms in term_marker.expand(terms, table)
     ]
 
 

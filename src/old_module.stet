@@ -18,10 +18,10 @@ pub type Spelling = Text where not it.is_empty()
 
 // One way in which a term can appear in a text.
 pub data Form {
-  spelling: Spelling,    // as it's compared: in small letters, with single spaces
-  term: Size,            // a position in the list of terms
-  mutation: Text?,       // the name of the change that made it
-  acronyms: List<Span>,  // the words that only match in capitals
+  spelling: Spelling,     // as it's compared: in small letters, with single spaces
+  term: Size,             // a position in the list of terms
+  mutations: List<Text>,  // the changes that spell it so, or none if it's the term itself
+  acronyms: List<Span>,   // the words that only match in capitals
 }
 
 // Part of a spelling. Positions count characters.

@@ -53,7 +53,7 @@ fn excerpt(marking: Marking, start: Size, end: Size) -> Text {
 
 fn describe(marking: Marking, mark: Candidate) -> Text {
   term = marking.glossary.term_of(mark.form).term
-  source = match marking.glossary.forms[mark.form].mutation {
+  source = match marking.glossary.forms[mark.form].mutations.first() {
     some(name) => "{name} form of {term}"
     none => term
   }
