@@ -1,7 +1,8 @@
 """The old term marker.
 
 It expands each term by a table of Welsh initial-letter changes, scans the text once for each form,
-and keeps the leftmost-longest occurrences. It knows nothing of weights. Positions count characters.
+leaves out those that lack a trigger, and keeps the leftmost-longest occurrences. It knows nothing of
+weights. Positions count characters.
 """
 
 import re
@@ -9,6 +10,7 @@ import unicodedata
 from collections import namedtuple
 
 Mutation = namedtuple("Mutation", "name initial becomes")
+Trigger = namedtuple("Trigger", "mutation word")
 
 # `term` is a position in the list of terms. `mutations` names each change that gives it this
 # spelling, and is empty for the term itself. `acronyms` has a Span for each word of the spelling
@@ -38,6 +40,7 @@ LATIN = re.compile(
 )
 HYPHENS = "-\x1e\u2010\u2011"
 APOSTROPHES = "'\u2018\u2019\u02bc"
+OPENERS = "\"\u201c([" + APOSTROPHES
 SOFT_HYPHENS = "\xad\x1f"
 
 # Soft hyphens, joiners, direction marks and the like, which neither join words nor separate them.
@@ -211,6 +214,17 @@ def expand(terms, mutations):
     return forms
 
 
+def expand_triggers(triggers):
+    """Returns a form for each spelling of a trigger, with its first row and the mutations that it causes."""
+    by_spelling = {}
+    for index, (name, word) in enumerate(triggers):
+        for spelling in own_spellings(tidied(word)):
+            form = by_spelling.setdefault(spelling, Form(spelling, index, [], []))
+            if name not in form.mutations:
+                form.mutations.append(name)
+    return list(by_spelling.values())
+
+
 def is_word_character(text, at):
     return 0 <= at < len(text) and not SEPARATOR.match(text, at)
 
@@ -256,10 +270,44 @@ def may_end(text, at):
     return not is_word_character(text, after)
 
 
-def find_occurrences(text, forms):
-    """Scans the text for each form in turn. The result is leftmost first, and then longest first."""
+def trigger_may_begin(text, at):
+    """One that begins with an apostrophe is an ending, as in "a'u"."""
+    if text[at] in APOSTROPHES:
+        return is_word_character(text, joined_before(text, at))
+    return may_begin(text, at)
+
+
+def triggered_places(text, folded, origins, triggers):
+    """Returns, for each mutation that has triggers, the places in `folded` that are straight after one."""
+    places = {name: set() for trigger in triggers for name in trigger.mutations}
+    for trigger in triggers:
+        spaced = as_compared(trigger.spelling + " ")
+        at = folded.find(spaced)
+        while at >= 0:
+            start, end = origins[at], origins[at + len(trigger.spelling) - 1] + 1
+            if trigger_may_begin(text, start) and may_end(text, end):
+                first = last = at + len(spaced)
+                while is_one_of(folded, last, OPENERS):
+                    last += 1
+                for name in trigger.mutations:
+                    places[name].update(range(first, last + 1))
+            at = folded.find(spaced, at + 1)
+    return places
+
+
+def find_occurrences(text, forms, triggers=()):
+    """Scans the text for each form in turn. The result is leftmost first, and then longest first.
+
+    `triggers` are the forms that `expand_triggers` returned.
+    """
     text = with_joiners(text)
     folded, origins = fold(text)
+    places = triggered_places(text, folded, origins, triggers)
+
+    def counts(form, at):
+        if not places or not form.mutations:
+            return True
+        return any(name not in places or at in places[name] for name in form.mutations)
 
     def is_wrong_case(form, at):
         written = (text[origins[at + word.start] : origins[at + word.end - 1] + 1] for word in form.acronyms)
@@ -270,7 +318,7 @@ def find_occurrences(text, forms):
         at = folded.find(form.spelling)
         while at >= 0:
             start, end = origins[at], origins[at + len(form.spelling) - 1] + 1
-            if may_begin(text, start) and may_end(text, end) and not is_wrong_case(form, at):
+            if may_begin(text, start) and may_end(text, end) and not is_wrong_case(form, at) and counts(form, at):
                 found.append(Occurrence(start, end, index))
             at = folded.find(form.spelling, at + 1)
     return sorted(found, key=lambda occurrence: (occurrence.start, -occurrence.end, occurrence.form))

@@ -7,7 +7,7 @@ from pathlib import Path
 
 sys.dont_write_bytecode = True
 sys.path.insert(0, str(Path(__file__).resolve().parent.parent / "legacy"))
-from term_marker import Mutation, expand, find_occurrences, leftmost_longest
+from term_marker import Mutation, Trigger, expand, expand_triggers, find_occurrences, leftmost_longest
 
 MUTATIONS = [
     Mutation("soft", "c", "g"),
@@ -24,8 +24,8 @@ def spellings(term):
     return [form.spelling for form in expand([term], MUTATIONS)]
 
 
-def marked(text, *terms):
-    found = find_occurrences(text, expand(terms, MUTATIONS))
+def marked(text, *terms, triggers=()):
+    found = find_occurrences(text, expand(terms, MUTATIONS), expand_triggers(triggers))
     return [text[found[at].start : found[at].end] for at in leftmost_longest(found)]
 
 
@@ -65,6 +65,23 @@ class Marking(unittest.TestCase):
 
     def test_an_acronym_matches_only_in_capitals(self):
         self.assertEqual(marked("ac AC Ac", "AC"), ["AC"])
+
+
+class Triggers(unittest.TestCase):
+    def marked(self, text, *terms):
+        return marked(text, *terms, triggers=[Trigger("nasal", "YNG"), Trigger("h", "'u")])
+
+    def test_only_a_mutation_that_has_triggers_needs_one(self):
+        self.assertEqual(self.marked("NGHWM, gwm, cwm, yng nghwm, a'u Nghwm", "cwm"), ["gwm", "cwm", "nghwm"])
+
+    def test_only_a_space_and_opening_marks_may_come_between(self):
+        self.assertEqual(self.marked("yng\n (\u201cNghwm, yng, nghwm, yng(nghwm, yng\n\nnghwm", "cwm"), ["Nghwm"])
+
+    def test_a_trigger_is_a_whole_word_or_else_an_ending(self):
+        self.assertEqual(self.marked("rhyng nghwm, 'u hardal, o\u2019u HARDAL", "cwm", "ardal"), ["HARDAL"])
+
+    def test_what_is_left_out_hides_nothing(self):
+        self.assertEqual(self.marked("nghwm du", "cwm du", "du"), ["du"])
 
 
 unittest.main()
