@@ -1,6 +1,6 @@
 // The approved terms, and the forms into which the old module expands them.
 import csv
-import ./old_module { Filled, Form, Mutation, OldModule }
+import ./old_module { Filled, Form, Mutation, OldModule, Trigger }
 import ./words
 
 pub type Weight = Int where it >= 1, "has to be at least 1"
@@ -36,3 +36,19 @@ const trimmed = csv.RecordOptions { trim_cells: true }
 
 pub fn parse_terms(text: Str) -> List<Term> { csv.decode<Term>(text, ',', trimmed) }
 pub fn parse_mutations(text: Str) -> List<Mutation> { csv.decode<Mutation>(text, ',', trimmed) }
+
+pub data UnknownMutation { name: Text }
+
+pub UnknownMutation is Shown {
+  fn text(self) -> Text { "mutation: \"{@name}\" isn't a name in the mutations table" }
+}
+
+pub fn parse_triggers(text: Str, mutations: [Mutation]) -> List<Trigger> {
+  names = Set.of(mutations.map(each => each.name))
+  rows = csv.decode<Trigger>(text, ',', trimmed)
+  for row in rows {
+    if not names.has(row.mutation) { fail UnknownMutation { name: row.mutation } }
+  }
+
+  rows
+}

@@ -76,3 +76,37 @@ test "U+0085, U+2029 and a zero-width space make no blank line" {
   gap = each("\u{85}\u{85}", "\u{2029}\u{2029}", "\n\u{200b}\n")
   expect parse_terms("term,weight\n\"treth{gap}dir\",1\n").size == 1
 }
+
+fn triggers_in(text: Str) -> List<Trigger> {
+  parse_triggers(text, parse_mutations(samples.mutations_csv))
+}
+
+test "triggers are read like the other tables, and may repeat, and there may be none" {
+  fy = Trigger { mutation: "nasal", word: "fy" }
+  expect triggers_in("\u{feff}word,note,mutation\r\n fy ,my, nasal\r\n,,\r\nfy,,nasal\r\n")
+    == [fy, fy]
+  expect triggers_in("mutation,word\n") == []
+  expect triggers_in(samples.triggers_csv).size == 23
+  expect triggers_in("name,word\n") fails csv.RecordError { column: "mutation", .. }
+}
+
+test "a trigger's mutation has to be exactly a name in the table" {
+  name = each("Nasal", "nasa", "nasal\u{200b}", "nasal\u{a0}")
+  expect triggers_in("mutation,word\nnasal,fy\n{name},ym\n") fails UnknownMutation { .. }
+  expect triggers_in("mutation,word\n,ym\n") fails csv.RecordError { line: 2, .. }
+}
+
+test "a trigger is refused if it's blank, only apostrophes, or more than one word" {
+  blank = ["", "\u{a0}", "\u{1f}\u{200b}"]
+  apostrophes = ["'", "‘’\u{2bc}", "\u{a0}'\u{2060}'\u{200b}"]
+  split = ["yn fy", "yn\u{2009}fy", "yn\nfy", "y\u{ad}\nn", "ar- yn", "yn\u{c}fy", "' u"]
+  for word in blank[..] + apostrophes + split {
+    expect triggers_in("mutation,word\nnasal,\"{word}\"\n") fails csv.RecordError { line: 2, .. }
+  }
+}
+
+test "nothing that can't be seen at either end gets a trigger refused" {
+  for char in unseen_chars() {
+    expect triggers_in("mutation,word\nnasal,\"{char} {char}'u{char} {char}\"\n").size == 1
+  }
+}

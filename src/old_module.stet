@@ -1,6 +1,7 @@
 // The old Python module, legacy/term_marker.py. old_module.py answers this port by calling it.
 import csv
 import unicode
+import ./words
 
 pub type Filled = Text where it.chars.any(is_visible), "can't be blank"
 
@@ -13,6 +14,16 @@ fn is_visible(char: Char) -> Bool {
 pub data Mutation { name: Filled, initial: Filled, becomes: Text }
 
 pub Mutation is csv.Csv
+
+// A word that causes a mutation in the next one, as "fy" causes the nasal.
+pub data Trigger { mutation: Filled, word: TriggerWord }
+
+pub Trigger is csv.Csv
+
+pub type OneWord = Filled
+  where not words.has_white_inside(it), "can't have a space or a line break in it"
+
+pub type TriggerWord = OneWord where not words.is_only_apostrophes(it), "can't be only apostrophes"
 
 pub type Spelling = Text where not it.is_empty()
 

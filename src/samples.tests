@@ -3,6 +3,7 @@ import unicode
 import ./glossary { Glossary, Term }
 
 pub const mutations_csv: Str = embed "../example/mutations.csv"
+pub const triggers_csv: Str = embed "../example/triggers.csv"
 
 // Expands the terms, each with its weight, by the usual table.
 pub fn welsh(terms: [(Str, Int)]) -> Glossary {

@@ -325,3 +325,9 @@ fn unpadded(cell: Str) -> Str {
 pub fn has_blank_line_inside(cell: Str) -> Bool {
   unpadded(cell).char_list().split_where(is_seen).any(gap => gap_at(gap, 0).breaks > 1)
 }
+
+pub fn has_white_inside(cell: Str) -> Bool { unpadded(cell).chars.any(is_white) }
+
+pub fn is_only_apostrophes(cell: Str) -> Bool {
+  unpadded(cell).chars.all(char => is_apostrophe(char) or is_invisible(char))
+}
