@@ -20,17 +20,20 @@ pub fn old_marks(marking: Marking) -> List<Candidate> {
   claim if succeeds { weight_of(result) <= weight_of(marking.marks) }
   claim if succeeds { is_leftmost_longest(result, marking.found) }
 
-  // **Both scanners found the same occurrences,** of the same forms in the same text.
+  // **Both scanners found the same occurrences,** with the same forms, triggers and text.
   claim if succeeds {
-    any OldModule.scan(text, forms) returned scan {
+    any OldModule.scan(text, forms, triggers) returned scan {
       text.char_list() == marking.text
         and forms == marking.glossary.forms
+        and triggers == marking.triggers.glossary.forms
         and scan.occurrences == marking.found.map(occurrence_of)
         and result == scan.marked.map(position => marking.found[position])
     }
   }
 
-  checked(marking.found, OldModule.scan(Text.from_chars(marking.text), marking.glossary.forms))
+  source = Text.from_chars(marking.text)
+  answer = OldModule.scan(source, marking.glossary.forms, marking.triggers.glossary.forms)
+  checked(marking.found, answer)
 }
 
 fn occurrence_of(candidate: Candidate) -> Occurrence {

@@ -1,4 +1,5 @@
 import ./samples { Entry, Gap, Word }
+import ./triggers { Triggers }
 
 fn overlap(a: Candidate, b: Candidate) -> Bool { a.start < b.end and b.start < a.end }
 fn total(marks: [Candidate]) -> Int { marks.sum(mark => mark.weight) }
@@ -30,16 +31,16 @@ test "every changed mark is in one disagreement, which gains weight" (
   entries: List<Entry>,
   pieces: List<(Word, Gap?)>,
 ) {
-  expect_explained(Marking(samples.text_of(pieces), samples.glossary_of(entries)))
+  expect_explained(Marking(samples.text_of(pieces), samples.glossary_of(entries), Triggers([])))
 }
 
 test "so it is for every small weighting of phrases that overlap in a chain" {
   terms = ["a", "a b", "b a", "a b c", "c a"].map(term => (term, each(1..=3)))
-  expect_explained(Marking("a b a b c a b. c a b a", samples.welsh(terms)))
+  expect_explained(Marking("a b a b c a b. c a b a", samples.welsh(terms), Triggers([])))
 }
 
 fn two_terms() -> Marking {
-  Marking("y tal da", samples.welsh([("tal", 1), ("tal da", 1)]))
+  Marking("y tal da", samples.welsh([("tal", 1), ("tal da", 1)]), Triggers([]))
 }
 
 const longer = Occurrence { start: 2, end: 8, form: 4 }

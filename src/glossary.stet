@@ -24,6 +24,12 @@ pub fn Glossary.new(take terms: List<Term>, mutations: [Mutation]) -> Glossary {
   Glossary { terms, forms }
 }
 
+// Triggers are scanned for as terms are. They're never chosen among, so their weight isn't used.
+pub fn Glossary.of_triggers(rows: [Trigger]) -> Glossary {
+  terms = rows.map(row => Term { term: row.word, weight: 1 })
+  Glossary { terms, forms: OldModule.expand_triggers(rows) }
+}
+
 // Takes a position in `forms`.
 pub fn Glossary.term_of(self, form: Size) -> read Term {
   require form < @forms.size

@@ -1,4 +1,4 @@
-// termau mark --terms FILE --mutations FILE [--no-compare] [TEXT]
+// termau mark --terms FILE --mutations FILE [--triggers FILE] [--no-compare] [TEXT]
 // termau strip [TEXT]
 import cli
 import io
@@ -6,8 +6,10 @@ import system
 import ./comparison
 import ./glossary { Glossary }
 import ./marking { Marking }
+import ./old_module { Trigger }
 import ./positions { Lines }
 import ./report
+import ./triggers { Triggers }
 
 // So the claims on `mark` and `strip` cover all that's printed, apart from the help.
 claim never uses Stdout except [mark, strip, cli.read, cli.report]
@@ -21,11 +23,15 @@ type Command =
 data MarkOptions {
   terms: cli.File,      // a CSV file with the columns term and weight
   mutations: cli.File,  // a CSV file with the columns name, initial and becomes
+  triggers: cli.File?,  // a CSV file with the columns mutation and word
   no_compare: Bool,     // skip the old scan, which is slow, and the report on standard error
 }
 
 Command is cli.Cli
-MarkOptions is cli.Cli { terms as "--terms FILE", mutations as "--mutations FILE" }
+
+MarkOptions is cli.Cli {
+  terms as "--terms FILE", mutations as "--mutations FILE", triggers as "--triggers FILE"
+}
 
 table Problem | exit_code: u8 {
   mismatch    | 1
@@ -52,7 +58,7 @@ fn read_text(file: cli.File?) -> Text {
   bytes.into_text() else fail bad_input(file, "it isn't UTF-8")
 }
 
-fn read_glossary(options: MarkOptions) -> Glossary {
+fn read_tables(options: MarkOptions) -> (Glossary, Triggers) {
   terms_csv = read_text(options.terms)
   terms = glossary.parse_terms(terms_csv) catch e { fail bad_input(options.terms, "{e}") }
   mutations_csv = read_text(options.mutations)
@@ -60,7 +66,13 @@ fn read_glossary(options: MarkOptions) -> Glossary {
     fail bad_input(options.mutations, "{e}")
   }
 
-  Glossary(terms, mutations)
+  var rows = List<Trigger>()
+  if options.triggers is some(file) {
+    triggers_csv = read_text(file)
+    rows = glossary.parse_triggers(triggers_csv, mutations) catch e { fail bad_input(file, "{e}") }
+  }
+
+  (Glossary(terms, mutations), Triggers(rows))
 }
 
 fn print(text: Str) {
@@ -89,11 +101,11 @@ fn mark(file: cli.File?, options: MarkOptions) {
   claim if succeeds { print.calls.size == 1 }
   claim Marking.new.calls.size <= 1
   claim before print(output) {
-    any Marking.new(source, terms) returned chosen {
+    any Marking.new(source, terms, causes) returned chosen {
       chosen.is_shown_by(output.char_list())
         and marking.is_harmless(output.char_list(), source.char_list())
         and read_text(file) returned source
-        and read_glossary(options) returned terms
+        and read_tables(options) returned (terms, causes)
     }
   }
 
@@ -103,8 +115,8 @@ fn mark(file: cli.File?, options: MarkOptions) {
     any report.explain(_, _) returned explained { Stderr.write(explained) returned :done }
   }
 
-  approved = read_glossary(options)
-  marked = Marking(read_text(file), approved)
+  (approved, listed_triggers) = read_tables(options)
+  marked = Marking(read_text(file), approved, listed_triggers)
   if options.no_compare { return print(marked.annotated()) }
 
   // This comes first, so that nothing is printed if the scanners differ.

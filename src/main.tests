@@ -108,17 +108,21 @@ test "a byte-order mark is kept, and changes no mark or message" (before: Text) 
   })
 }
 
-// Checks that the text is marked so, with or without the old scan, and that it can be got back.
-// Returns the report.
 fn expect_marked(terms: Str, text: Str, marked: Str) -> Text {
   scenarios.write_file("terms", "term,weight\n{terms}")
   scenarios.write_file(
     "mutations",
     "name,initial,becomes\nsoft,p,b\nsoft,t,d\nsoft,c,g\nsoft,g,\nnasal,c,ngh\n",
   )
-  compared = run_command(mark_command, input: text)
+  expect_marked_by(mark_command, text, marked)
+}
+
+// Checks that the text is marked so, with or without the old scan, and that it can be got back.
+// Returns the report.
+fn expect_marked_by(command: Str, text: Str, marked: Str) -> Text {
+  compared = run_command(command, input: text)
   expect compared.exit_code == 0 and compared.stdout == marked
-  expect run_command("{mark_command} --no-compare", input: text) == CommandResult { stdout: marked }
+  expect run_command("{command} --no-compare", input: text) == CommandResult { stdout: marked }
   expect run_command("strip", input: marked) == CommandResult { stdout: text }
   compared.stderr
 }
@@ -198,4 +202,66 @@ test "a zero-width space ends a word, unless it's straight after a hyphen" with 
   marked = "\{cyd-\u{200b}bwyllgor|cyd-bwyllgor}, is-\u{200b}bwyllgor, "
     + "dau\u{200b}\{bwyllgor|pwyllgor}\n"
   with_tool(() => { _ = expect_marked(terms, text, marked) })
+}
+
+const triggers_command = "{mark_command} --triggers triggers"
+
+const some_mutations = "name,initial,becomes\nsoft,p,b\nsoft,t,d\nsoft,c,g\nsoft,b,f\nnasal,c,ngh\n"
+  + "nasal,t,nh\nnasal,b,m\naspirate,t,th\nh-prothesis,i,hi\n"
+
+const some_triggers = "mutation,word\nnasal,fy\nnasal,yn\nnasal,ym\nnasal,YNG\naspirate,â\n"
+  + "aspirate,ei\nh-prothesis,ei\nh-prothesis,eu\nh-prothesis,'u\n"
+
+fn expect_triggered(
+  terms: Str,
+  text: Str,
+  marked: Str,
+  mutations: Str = some_mutations,
+  rows: Str = some_triggers,
+) -> Text {
+  scenarios.write_file("terms", "term,weight\n{terms}")
+  scenarios.write_file("mutations", mutations)
+  scenarios.write_file("triggers", rows)
+  expect_marked_by(triggers_command, text, marked)
+}
+
+test "only a space, opening quotation marks and brackets may follow a trigger" with scenarios {
+  cut_off = "yng, Nghymru; yng ( Nghymru; yng(Nghymru); yng\n\nNghymru; hyn nhreth; ar-yn nhreth; "
+  text = "Yng\r\n  Nghymru; y\u{ad}ng\u{a0}(“Nghymru”); 'yng ‘Nghymru’; {cut_off}"
+    + "a\u{302} threth; a threth; fy threth\n"
+  marked = "Yng\r\n  \{Nghymru|Cymru}; y\u{ad}ng\u{a0}(“\{Nghymru|Cymru}”); "
+    + "'yng ‘\{Nghymru|Cymru}’; {cut_off}a\u{302} \{threth|treth}; a threth; fy threth\n"
+  with_tool(() => { _ = expect_triggered("Cymru,1\ntreth,2\n", text, marked) })
+}
+
+test "a trigger that begins with an apostrophe is only found as an ending" with scenarios {
+  text = "eu hincwm a'u hincwm, O’U HINCWM; 'u hincwm; neu hincwm; "
+    + "ei hincwm, ei threth, eu threth\n"
+  marked = "eu \{hincwm|incwm} a'u \{hincwm|incwm}, O’U \{HINCWM|incwm}; 'u hincwm; neu hincwm; "
+    + "ei \{hincwm|incwm}, ei \{threth|treth}, eu threth\n"
+  with_tool(() => { _ = expect_triggered("incwm,2\ntreth,2\n", text, marked) })
+}
+
+test "with no triggers, or an empty table, a mutated form counts anywhere" with scenarios {
+  (text, marked) = ("Mae bae", `{Mae|bae} {bae|bae}`)
+  with_tool(() => {
+    expect expect_triggered("bae,1\n", text, marked, rows: "mutation,word\n")
+      == expect_marked_by(mark_command, text, marked)
+  })
+}
+
+test "a bad table of triggers is refused, with its line or its cell" with scenarios {
+  with_tool(() => {
+    expect run_command(triggers_command) == refused("triggers: no such file or folder")
+    for (row, message) in [
+      ("Nasal,ym", "mutation: \"Nasal\" isn't a name in the mutations table"),
+      ("nasal,yn fy", "word: can't have a space or a line break in it, on line 3"),
+      ("nasal,", "word: can't be blank, on line 3"),
+      ("nasal,'’", "word: can't be only apostrophes, on line 3"),
+    ] {
+      scenarios.write_file("triggers", "mutation,word\nnasal,fy\n{row}\n")
+      expect run_command(triggers_command, input: "ym Mae Colwyn\n")
+        == refused("triggers: {message}")
+    }
+  })
 }

@@ -6,16 +6,20 @@ import ./glossary { Glossary }
 import ./reading { is_inside_word, is_layout }
 import ./scanner
 import ./selection
+import ./triggers { Triggers }
 import ./words
 
 pub type Marking {
   pub readonly glossary: Glossary,
+  pub readonly triggers: Triggers,
   pub readonly text: List<Char>,
   pub readonly found: List<Candidate>,
   pub readonly marks: List<Candidate>,
 }
   // **What was found is every occurrence of every form,** and nothing else.
-  claim every each: Candidate { @found.has(each) == scanner.occurs(@text, @glossary, each) }
+  claim every each: Candidate {
+    @found.has(each) == counts(@text, @glossary, @triggers, each)
+  }
   claim is_in_order(@found)
 
   // **No two marks overlap,** and each is an occurrence.
@@ -38,7 +42,7 @@ pub type Marking {
 
   // **No other choice weighs more.**
   claim every other: List<Candidate> {
-    if are_apart(other) and every mark in other { scanner.occurs(@text, @glossary, mark) } {
+    if are_apart(other) and every mark in other { counts(@text, @glossary, @triggers, mark) } {
       weight_of(other) <= weight_of(@marks)
     }
   }
@@ -46,17 +50,30 @@ pub type Marking {
   // Of equally heavy choices, it's the leftmost, then the longest, and then the first listed.
   claim wins_ties(@marks, @found)
 
-pub fn Marking.new(source: Str, take glossary: Glossary) -> Marking {
-  claim result.text == source.char_list() and result.glossary == glossary
+// The text has this form in this place, with any trigger that it needs.
+spec fn counts(text: [Char], glossary: Glossary, triggers: Triggers, each: Candidate) -> Bool {
+  scanner.occurs(text, glossary, :terms, each)
+    and triggers.allow(text, glossary.forms[each.form], each.start)
+}
+
+pub fn Marking.new(source: Str, take glossary: Glossary, take triggers: Triggers) -> Marking {
+  claim result.text == source.char_list()
+  claim result.glossary == glossary and result.triggers == triggers
 
   text = source.char_list()
-  found = scanner.scan(text, glossary)
+  triggered = triggers.places_in(text)
+  var found = scanner.scan(text, glossary)
+  found.retain(each => {
+    names = glossary.forms[each.form].mutations
+    names.is_empty() or names.any(name => triggers.is_caused(triggered, name, each.start))
+  })
+
   marks = selection.heaviest(found)
   prove every mark in marks { not is_inside_word(text, mark.start) } by {
     words.never_begins_inside(text, mark.start)
   }
 
-  Marking { glossary, text, found, marks }
+  Marking { glossary, triggers, text, found, marks }
 }
 
 // The output is the text with braces around just the chosen marks, each labeled with its term.
@@ -114,8 +131,8 @@ pub fn unannotated(annotated: Str) -> Text {
 }
 
 // **Removing the annotations restores the text,** byte for byte.
-pub proof fn text_is_restored(source: Str, glossary: Glossary) {
-  claim if Marking(source, glossary) returns marking {
+pub proof fn text_is_restored(source: Str, glossary: Glossary, triggers: Triggers) {
+  claim if Marking(source, glossary, triggers) returns marking {
     if marking.annotated() returns annotated { unannotated(annotated) == source }
   }
 }

@@ -1,7 +1,7 @@
 import ./samples
 
 fn marked(text: Str, terms: [(Str, Int)]) -> Text {
-  Marking(text, samples.welsh(terms)).annotated()
+  Marking(text, samples.welsh(terms), Triggers([])).annotated()
 }
 
 // The proof is about the order of the forms, and it's Python that keeps those in the terms' order.
@@ -38,7 +38,7 @@ test "the acronym RhAG isn't found in the word rhag" {
 test "a table may put an apostrophe for a dropped g" {
   changes = glossary.parse_mutations("name,initial,becomes\nsoft,g,'\n")
   approved = Glossary(glossary.parse_terms("term,weight\ngardd,1\n"), changes)
-  expect Marking("yr 'ardd", approved).annotated() == `yr {'ardd|gardd}`
+  expect Marking("yr 'ardd", approved, Triggers([])).annotated() == `yr {'ardd|gardd}`
 }
 
 test "the apostrophe U+02BC and a thin space hide no term" {

@@ -48,5 +48,9 @@ pub data OldScan {
 
 pub port OldModule {
   expand(terms: [Text], mutations: [Mutation]) readonly -> List<Form>
-  scan(text: Str, forms: [Form]) readonly -> OldScan
+
+  // A form for each spelling, whose `term` is its first row, and whose `mutations` are all it
+  // causes.
+  expand_triggers(triggers: [Trigger]) readonly -> List<Form>
+  scan(text: Str, forms: [Form], triggers: [Form]) readonly -> OldScan
 }

@@ -1,7 +1,8 @@
 import ./samples { Entry, Gap, Word }
+import ./triggers { Triggers }
 
 fn report_on(text: Str, terms: [(Str, Int)]) -> Text {
-  marking = Marking(text, samples.welsh(terms))
+  marking = Marking(text, samples.welsh(terms), Triggers([]))
   explain(marking, comparison.old_marks(marking))
 }
 
@@ -102,12 +103,14 @@ test "the report has each change's place, words and weights" (
   entries: List<Entry>,
   pieces: List<(Word, Gap?)>,
 ) {
-  expect_reported(Marking(samples.text_of(pieces), samples.glossary_of(entries)))
+  expect_reported(Marking(samples.text_of(pieces), samples.glossary_of(entries), Triggers([])))
 }
 
 test "so it has for every small weighting of phrases that overlap in a chain" {
   terms = ["â", "â b", "b â", "â b c", "c â"].map(term => (term, each(1..=3)))
-  expect_reported(Marking("â b hâ\r\n b c â b.\n\nŵ c â b â, â b", samples.welsh(terms)))
+  expect_reported(
+    Marking("â b hâ\r\n b c â b.\n\nŵ c â b â, â b", samples.welsh(terms), Triggers([]))
+  )
 }
 
 test "a byte-order mark isn't a column" {

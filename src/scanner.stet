@@ -9,24 +9,27 @@ import ./glossary { Glossary }
 import ./trie { Node, Trie, root }
 import ./words { folded, splits_gap }
 
+// They only differ in where they may begin.
+pub type Sought = terms | triggers
+
 // The text has this form in this place, as whole words, and the weight is its term's.
-pub spec fn occurs(written: [Char], glossary: Glossary, each: Candidate) -> Bool {
-  is_match(words.joined(written), glossary, each)
+pub spec fn occurs(written: [Char], glossary: Glossary, sought: Sought, each: Candidate) -> Bool {
+  is_match(words.joined(written), glossary, sought, each)
 }
 
-spec fn is_match(text: [Char], glossary: Glossary, each: Candidate) -> Bool {
+spec fn is_match(text: [Char], glossary: Glossary, sought: Sought, each: Candidate) -> Bool {
   each.end <= text.size
     and each.form < glossary.forms.size
-    and is_start(text, each.start)
+    and is_start(text, sought, each.start)
     and is_end(text, each.end)
     and glossary.forms[each.form].spelling.char_list() == folded(text, each.start, each.end)
     and not words.is_wrong_case(text[each.start..each.end], glossary.forms[each.form].acronyms)
     and each.weight == glossary.term_of(each.form).weight
 }
 
-spec fn is_start(text: [Char], at: Size) -> Bool {
+spec fn is_start(text: [Char], sought: Sought, at: Size) -> Bool {
   opaque
-  words.may_begin(text, at)
+  may_begin(text, sought, at)
 }
 
 spec fn is_end(text: [Char], at: Size) -> Bool {
@@ -34,11 +37,18 @@ spec fn is_end(text: [Char], at: Size) -> Bool {
   words.may_end(text, at)
 }
 
+fn may_begin(text: [Char], sought: Sought, at: Size) -> Bool {
+  match sought {
+    :terms => words.may_begin(text, at)
+    :triggers => words.trigger_may_begin(text, at)
+  }
+}
+
 type Partial { start: Size, node: Node }
 
-pub fn scan(written: [Char], glossary: Glossary) -> List<Candidate> {
+pub fn scan(written: [Char], glossary: Glossary, sought: Sought = :terms) -> List<Candidate> {
   // **Every occurrence is found, once, and nothing else is.**
-  claim every each: Candidate { result.has(each) == occurs(written, glossary, each) }
+  claim every each: Candidate { result.has(each) == occurs(written, glossary, sought, each) }
   claim is_in_order(result)
   claim never panics
 
@@ -47,20 +57,20 @@ pub fn scan(written: [Char], glossary: Glossary) -> List<Candidate> {
   var found = List<Candidate>(), partials = List<Partial>(), advanced = List<Partial>(), at = 0
   while at < text.size {
     invariant not splits_gap(text, at) and advanced.is_empty()
-    invariant are_partials(partials, spellings, text, at, at)
-    invariant are_found(found, text, glossary, at)
+    invariant are_partials(partials, spellings, text, sought, at, at)
+    invariant are_found(found, text, glossary, sought, at)
 
-    if words.may_begin(text, at) { partials.push(Partial { start: at, node: root }) }
+    if may_begin(text, sought, at) { partials.push(Partial { start: at, node: root }) }
     (char, end) = words.fold_at(text, at)
     advance(partials, spellings, char, edit advanced)
-    proof partials_advance(partials, advanced, spellings, text, at, end, char)
+    proof partials_advance(partials, advanced, spellings, text, sought, at, end, char)
 
     spec had = found
     if not advanced.is_empty() and words.may_end(text, end) {
       add_complete(edit found, advanced, spellings, text, glossary, end)
     }
 
-    proof found_advance(had, found, advanced, spellings, text, glossary, at, end)
+    proof found_advance(had, found, advanced, spellings, text, glossary, sought, at, end)
     swap(edit partials, edit advanced)
     advanced.clear()
     at = end

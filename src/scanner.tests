@@ -13,7 +13,7 @@ fn found(text: Str, terms: [(Str, Int)]) -> Text {
 fn expect_agreement(text: Str, glossary: Glossary) {
   expect scan(text.char_list(), glossary)
       .map(each => Occurrence { start: each.start, end: each.end, form: each.form })
-    == OldModule.scan(text, glossary.forms).occurrences
+    == OldModule.scan(text, glossary.forms, []).occurrences
 }
 
 test "overlapping and nested occurrences are all found" {

@@ -178,6 +178,12 @@ pub fn may_end(text: [Char], at: Size) -> Bool {
   is_separator(text[after])
 }
 
+// A trigger that begins with an apostrophe is an ending, as in "a'u".
+pub fn trigger_may_begin(text: [Char], at: Size) -> Bool {
+  if not (text.get(at) is some(first) and is_apostrophe(first)) { return may_begin(text, at) }
+  joined_before(text, at) is some(last) and not is_separator(text[last])
+}
+
 // These hold every Latin letter that has two cases in Unicode 14, which is Python 3.11's.
 fn is_latin(char: Char) -> Bool {
   match char {
@@ -315,6 +321,40 @@ pub fn fold_at(text: [Char], at: Size) -> (Char?, Size) {
 
   if gap.breaks > 1 { return ('\n', gap.end) }
   (if is_bridged(text, at) or follows_hyphen(text, at) { none } else { ' ' }, gap.end)
+}
+
+// Between a trigger's end and this start there's what a space in a term would match, and then any
+// opening quotation marks and brackets.
+pub spec fn is_straight_after(text: [Char], end: Int, start: Int) -> Bool {
+  opaque
+
+  if not (0 <= end <= start < text.size and is_seen(text[start])) { return false }
+  between = folded(text, end, start)
+  if end > 0 and is_hyphen(text[end - 1]) { return between.all(is_opener) }
+  between.first() == ' ' and between[1..].all(is_opener)
+}
+
+fn is_opener(char: Char) -> Bool { char is '"' | '“' | '(' | '[' or is_apostrophe(char) }
+
+// There may be several, since a form can itself begin with an apostrophe or a bracket.
+pub fn starts_after(text: [Char], end: Size) -> List<Size> {
+  proved require not splits_gap(text, end)
+  claim every start: Size { result.has(start) == is_straight_after(text, end, start) }
+  claim never panics
+
+  var starts = List<Size>(), at = end, is_spaced = follows_hyphen(text, end)
+  while at < text.size {
+    if is_spaced and is_seen(text[at]) { starts.push(at) }
+    (counted, next) = fold_at(text, at)
+    if counted is some(char) {
+      if not (if is_spaced { is_opener(char) } else { char == ' ' }) { break }
+      is_spaced = true
+    }
+
+    at = next
+  }
+
+  starts
 }
 
 // A table's cell without what can't be seen at either end, which the expansion drops.

@@ -6,6 +6,7 @@ spec fn are_partials(
   partials: [Partial],
   spellings: Trie,
   text: [Char],
+  sought: Sought,
   limit: Size,
   at: Size,
 ) -> Bool {
@@ -14,11 +15,12 @@ spec fn are_partials(
     and are_rising(partials)
     and (every each in partials {
       each.start < limit
-        and is_start(text, each.start)
+        and is_start(text, sought, each.start)
         and spellings.node_of(folded(text, each.start, at)) == each.node
     })
     and every start in 0..limit {
-      if is_start(text, start) and spellings.node_of(folded(text, start, at)) is some(node) {
+      if is_start(text, sought, start)
+          and spellings.node_of(folded(text, start, at)) is some(node) {
         partials.has(Partial { start, node })
       }
     }
@@ -54,9 +56,15 @@ spec fn node_after(spellings: Trie, node: Node, char: Char?) -> Node? {
 }
 
 // These are the occurrences that are over by `at`.
-spec fn are_found(found: [Candidate], text: [Char], glossary: Glossary, at: Int) -> Bool {
+spec fn are_found(
+  found: [Candidate],
+  text: [Char],
+  glossary: Glossary,
+  sought: Sought,
+  at: Int,
+) -> Bool {
   is_by_end(found) and every each: Candidate {
-    found.has(each) == (each.end <= at and is_match(text, glossary, each))
+    found.has(each) == (each.end <= at and is_match(text, glossary, sought, each))
   }
 }
 
@@ -104,6 +112,7 @@ proof fn partials_advance(
   advanced: [Partial],
   spellings: Trie,
   text: [Char],
+  sought: Sought,
   at: Size,
   end: Size,
   char: Char?,
@@ -113,9 +122,9 @@ proof fn partials_advance(
     folded(text, start, end) == folded(text, start, at) + words.listed(char)
   }
 
-  require are_partials(partials, spellings, text, at + 1, at)
+  require are_partials(partials, spellings, text, sought, at + 1, at)
   require are_advanced(advanced, partials, spellings, char)
-  claim are_partials(advanced, spellings, text, end, end)
+  claim are_partials(advanced, spellings, text, sought, end, end)
 }
 
 proof fn found_advance(
@@ -125,12 +134,14 @@ proof fn found_advance(
   spellings: Trie,
   text: [Char],
   glossary: Glossary,
+  sought: Sought,
   at: Size,
   end: Size,
 ) {
   require at < end <= text.size and every inside in at + 1..end { splits_gap(text, inside) }
-  require spellings.holds(glossary.forms) and are_partials(partials, spellings, text, end, end)
-  require are_found(had, text, glossary, at) and is_by_end(found)
+  require spellings.holds(glossary.forms)
+    and are_partials(partials, spellings, text, sought, end, end)
+  require are_found(had, text, glossary, sought, at) and is_by_end(found)
   require every each: Candidate {
     found.has(each)
       == (had.has(each)
@@ -138,11 +149,11 @@ proof fn found_advance(
           and any partial in partials { completes(each, partial, spellings, text, glossary, end) }))
   }
 
-  claim are_found(found, text, glossary, end)
+  claim are_found(found, text, glossary, sought, end)
 
   prove every each: Candidate {
     if each.end == end {
-      is_match(text, glossary, each)
+      is_match(text, glossary, sought, each)
         == (is_end(text, end)
           and any partial in partials { completes(each, partial, spellings, text, glossary, end) })
     }

@@ -1,0 +1,68 @@
+// The words that cause mutations, and where in a text they let a mutated form count.
+import ./candidates { Candidate }
+import ./glossary { Glossary }
+import ./old_module { Form, Trigger }
+import ./scanner
+import ./words
+
+pub type Triggers {
+  pub readonly named: Set<Text>,  // the mutations that need a trigger
+  pub readonly glossary: Glossary,
+}
+
+pub fn Triggers.new(rows: [Trigger]) -> Triggers {
+  claim every name: Text {
+    result.named.has(name) == any row in rows { row.mutation == name }
+  }
+
+  Triggers { named: Set.of(rows.map(row => row.mutation)), glossary: Glossary.of_triggers(rows) }
+}
+
+// The form is the term itself, or one of the mutations that give it counts here.
+pub spec fn Triggers.allow(self, text: [Char], form: Form, start: Size) -> Bool {
+  form.mutations.is_empty() or any name in form.mutations { @allow_mutation(text, name, start) }
+}
+
+pub spec fn Triggers.allow_mutation(self, text: [Char], name: Text, start: Size) -> Bool {
+  not @named.has(name) or any trigger: Candidate {
+    @has_at(text, name, trigger) and words.is_straight_after(words.joined(text), trigger.end, start)
+  }
+}
+
+// The text has this trigger here, and it causes the named mutation.
+pub spec fn Triggers.has_at(self, text: [Char], name: Text, trigger: Candidate) -> Bool {
+  scanner.occurs(text, @glossary, :triggers, trigger)
+    and @glossary.forms[trigger.form].mutations.has(name)
+}
+
+// Each place that's straight after a trigger, with each mutation that the trigger causes.
+pub type Places = Set<(Size, Text)>
+
+pub fn Triggers.places_in(self, written: [Char]) -> Places {
+  claim @are_places(result, written)
+  claim never panics
+
+  var places: Places = Set()
+  if @named.is_empty() { return places }
+
+  text = words.with_joiners(written)
+  for trigger in scanner.scan(written, @glossary, :triggers) {
+    for start in words.starts_after(text, trigger.end) {
+      for name in @glossary.forms[trigger.form].mutations { places.add((start, name)) }
+    }
+  }
+
+  places
+}
+
+pub fn Triggers.is_caused(self, places: Places, name: Text, start: Size) -> Bool {
+  not @named.has(name) or places.has((start, name))
+}
+
+pub spec fn Triggers.are_places(self, places: Places, text: [Char]) -> Bool {
+  every name: Text {
+    every start: Size {
+      @is_caused(places, name, start) == @allow_mutation(text, name, start)
+    }
+  }
+}
