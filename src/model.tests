@@ -2,7 +2,7 @@
 // listed, and shares no code with the expansion or either scanner. Keep it that way, or a mistake
 // that they all make would pass.
 import unicode
-import ./old_module { Mutation }
+import ./old_module { Mutation, Trigger }
 
 // Returns each occurrence's start, its end and its term's position, in ascending order.
 pub fn occurrences(source: Str, terms: [Text], mutations: [Mutation]) -> List<(Int, Int, Int)> {
@@ -25,6 +25,58 @@ pub fn occurrences(source: Str, terms: [Text], mutations: [Mutation]) -> List<(I
   found.sort()
   found.dedup()
   found
+}
+
+// The same, but with only those that are unmutated, or whose mutation counts where they are.
+pub fn triggered_occurrences(
+  source: Str,
+  terms: [Text],
+  mutations: [Mutation],
+  triggers: [Trigger],
+) -> List<(Int, Int, Int)> {
+  var found = occurrences(source, terms, [])
+  for mutation in mutations {
+    causes = triggers.filter(each => each.mutation == mutation.name)
+    starts = causes.flat_map(each => places_after(source, each.word))
+    found += occurrences(source, terms, [mutation])
+      .filter(each => causes.is_empty() or starts.has(each.0))
+  }
+
+  found.sort()
+  found.dedup()
+  found
+}
+
+fn places_after(source: Str, listed: Str) -> List<Int> {
+  (text, origins) = as_seen(source)
+  kinds = shape(text)
+  word = as_seen(listed).0
+  var places = List<Int>()
+  for spelling in spellings(Text.from_chars(word), []) {
+    for start in 0..text.size {
+      end = match_end(text, start, spelling) else continue
+      is_whole = if apostrophes.has(word[0]) {
+        start > 0 and is_in_word(text[start - 1])
+      } else {
+        not continues_word(kinds[..start])
+      }
+
+      if not is_whole or is_rest_of_word(kinds[end..]) { continue }
+
+      // A term of the trigger, a space and the next character that's seen would match here.
+      next = end + blank_run(text, end).size
+      if next == text.size or match_end(text, start, spelling + [' ', text[next]]) is none {
+        continue
+      }
+
+      for at in next..text.size {
+        places.push(origins[at])
+        if text[at] is not '"' | '“' | '(' | '[' and not apostrophes.has(text[at]) { break }
+      }
+    }
+  }
+
+  places
 }
 
 const hyphens = ['-', '\u{1e}', '\u{2010}', '\u{2011}']

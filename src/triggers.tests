@@ -1,0 +1,90 @@
+import unicode
+import ./comparison
+import ./glossary { Term }
+import ./marking { Marking }
+import ./model
+import ./samples { Entry, Gap, Layout, Word }
+
+// Two of these spell "gwm" alike, and one begins its form with an apostrophe.
+const mutations_csv = "name,initial,becomes\nsoft,c,g\nsoft,t,d\nsoft,g,\nmixed,c,g\nelided,g,'\n"
+
+// Holds both scanners to the model, and returns how many occurrences count.
+fn expect_as_noted(text: Str, terms: [Text], listed: [(Str, Str)]) -> Int {
+  mutations = glossary.parse_mutations(mutations_csv)
+  rows = listed.map(((mutation, word)) => Trigger { mutation, word })
+  approved = Glossary(terms.map(term => Term { term, weight: 1 }), mutations)
+  marked = Marking(text, approved, Triggers(rows))
+  actual: List<(Int, Int, Int)> =
+    marked.found.map(each => (each.start, each.end, approved.forms[each.form].term))
+  expect actual.sorted() == model.triggered_occurrences(text, terms, mutations, rows)
+  _ = comparison.old_marks(marked)
+  actual.size
+}
+
+type Name = soft | mixed | elided
+
+test "generated triggers are followed as noted" (
+  entries: List<Entry>,
+  rows: List<(Name, Bool, Word)>,
+  pieces: List<(Word, Gap?)>,
+  laid_out: List<(Word, List<Layout>)>,
+) {
+  listed =
+    rows.map(((name, is_ending, word)) => (name, "{if is_ending { "'" } else { "" }}{word.text}"))
+  rest = laid_out.map(((word, gap)) => "{word.text}{gap.map(each => each.text).join("")}")
+  _ = expect_as_noted(
+    samples.text_of(pieces) + rest.join(""),
+    entries.map(entry => entry.term()),
+    listed.map(each => (each.0.name, each.1[..])),
+  )
+}
+
+const between = ["", " ", "\n", "\u{c}", "\u{ad}", "\u{2060}", "\u{200b}", "-", "’", "(", ","]
+
+test "each short run between a trigger and a form is taken as noted" {
+  first = each(between) + each(between)
+  runs = between.flat_map(a => between.map(b => "{first}{a}{b}"))
+  text = runs.map(run => "i{run}gwm.o{run}gwm.i{run}'wm.").join("")
+  _ = expect_as_noted(text, ["cwm", "gwm"], [("soft", "i"), ("mixed", "o-"), ("elided", "i")])
+}
+
+test "each short run before a trigger or an ending is taken as noted" {
+  first = each(between)
+  runs = between.flat_map(a => between.map(b => "{first}{a}{b}"))
+  text = runs.map(run => "a{run}i dŷ.a{run}w dŷ.{run}w dŷ.").join("")
+  _ = expect_as_noted(text, ["tŷ"], [("soft", "i"), ("soft", "'w")])
+}
+
+test "just the listed quotation marks and brackets may come before a form" {
+  chars = List.filled_by(95, code => Char(u8(code + 33))) + "“”„«»‹›‘’\u{2bc}–—…".char_list()
+  allowed = chars.filter(char => expect_as_noted("i {char}dŷ", ["tŷ"], [("soft", "i")]) == 1)
+  expect Text.from_chars(allowed) == "\"'([“‘’\u{2bc}"
+}
+
+test "a trigger matches as a term does, but never mutates and is never an acronym" {
+  for (word, same, other) in [
+    ("AM", "am", "âm"),
+    ("tros", "TROS", "dros"),
+    ("ŵâ", "W\u{302}a\u{302}", "ŵa\u{302}"),
+    ("ŵa\u{302}", "ŵa\u{302}", "w\u{302}â"),
+    ("a’i", "a\u{2bc}i", "ma'i"),
+    ("\u{2060}‘W", "i\u{ad}\n'w", "i 'w"),
+    ("h\u{ad}eb", "he\u{ad}\r\n b", "he b"),
+    ("ar-\u{200b}y", "ar\u{2011} y", "ar y"),
+  ] {
+    expect expect_as_noted("{same} dŷ", ["tŷ"], [("soft", word)]) == 1
+    expect expect_as_noted("{other} dŷ", ["tŷ"], [("soft", word)]) == 0
+  }
+}
+
+test "any word that's accepted triggers a form in a text that copies it" (
+  word: old_module.TriggerWord,
+) {
+  seen = unicode.trim_where(word, samples.is_unseen)
+  stem = if seen.chars.first() is some('\'' | '‘' | '’' | '\u{2bc}') { "a" } else { "" }
+  rows = [Trigger { mutation: "soft", word }]
+  marked = Marking("dŷ\n\n{stem}{seen} dŷ", samples.welsh([("tŷ", 1)]), Triggers(rows))
+  mutated =
+    comparison.old_marks(marked).filter(mark => marked.glossary.forms[mark.form].mutations != [])
+  expect mutated.map(mark => mark.end) == [marked.text.size]
+}
