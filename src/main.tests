@@ -197,11 +197,13 @@ test "a report's lines don't end at a vertical tab or a form feed" with scenario
 }
 
 test "a zero-width space ends a word, unless it's straight after a hyphen" with scenarios {
-  terms = "cyd-bwyllgor,3\npwyllgor,5\n"
-  text = "cyd-\u{200b}bwyllgor, is-\u{200b}bwyllgor, dau\u{200b}bwyllgor\n"
-  marked = "\{cyd-\u{200b}bwyllgor|cyd-bwyllgor}, is-\u{200b}bwyllgor, "
+  text = "Mae cyd-\u{200b}bwyllgor, is-\u{200b}bwyllgor, dau\u{200b}bwyllgor\n"
+  marked = "\{Mae|bae} \{cyd-\u{200b}bwyllgor|cyd-bwyllgor}, is-\u{200b}bwyllgor, "
     + "dau\u{200b}\{bwyllgor|pwyllgor}\n"
-  with_tool(() => { _ = expect_marked(terms, text, marked) })
+  with_tool(() => {
+    scenarios.write_file("terms", "term,weight\nbae,1\ncyd-bwyllgor,3\npwyllgor,5\n")
+    _ = expect_marked_by(mark_command, text, marked)
+  })
 }
 
 const triggers_command = "{mark_command} --triggers triggers"
@@ -225,13 +227,69 @@ fn expect_triggered(
   expect_marked_by(triggers_command, text, marked)
 }
 
+test "everyday words aren't marked as nasal forms, and the report says what was left out"
+    with scenarios {
+  text = "Mae mil o bunnoedd yn fy mil, ac mae'r bil am fae arall ym Mae Colwyn.\n"
+  marked = "Mae \{mil|mil} o bunnoedd yn fy \{mil|bil}, ac mae'r \{bil|bil} am \{fae|bae} "
+    + "arall ym \{Mae|bae} Colwyn.\n"
+  with_tool(() => {
+    expect expect_triggered("bil,5\nbae,1\nmil,1\n", text, marked) == """
+      1:1: no trigger before "Mae" (nasal form of bae), 2 in all
+      1:5: no trigger before "mil" (nasal form of bil), 1 in all
+      0 disagreements with the old marking. The total weight was 13, and is now 13.
+
+      """
+  })
+}
+
+test "what's left out hides no term, and a trigger works from inside a mark" with scenarios {
+  terms = "Bae Caerdydd,9\nCaerdydd,1\nCaerdydd Canolog,2\ncanolog,3\nbuddsoddi yng,2\n"
+  text = "Mae Caerdydd Canolog am fuddsoddi yng Nghaerdydd ac ym Mae Caerdydd.\n"
+  marked = "Mae \{Caerdydd|Caerdydd} \{Canolog|canolog} am \{fuddsoddi yng|buddsoddi yng} "
+    + "\{Nghaerdydd|Caerdydd} ac ym \{Mae Caerdydd|Bae Caerdydd}.\n"
+  ending = """
+    where 4 was possible.
+    1:1: no trigger before "Mae Caerdydd" (nasal form of Bae Caerdydd), 1 in all
+    1 disagreement with the old marking. The total weight was 14, and is now 16.
+
+    """
+  with_tool(() => {
+    expect expect_triggered(terms, text, marked).ends_with(ending)
+  })
+}
+
+test "a spelling counts if any of its mutations does, and the report names the first"
+    with scenarios {
+  mutations = "{some_mutations}mixed,t,th\n"
+  rows = "mutation,word\nmixed,ni\nmixed,na\naspirate,a\naspirate,na\naspirate,a\n"
+  text = "Ni thelir grant; na thelir; a thelir; pan thelir; pan delir\n"
+  marked = "Ni \{thelir|telir} grant; na \{thelir|telir}; a \{thelir|telir}; pan thelir; "
+    + "pan \{delir|telir}\n"
+  ending = """
+      new: "thelir" (mixed form of telir, weight 2)
+      why: The old rule chose "telir grant" over "telir" because it is longer. That gave a weight of 1, where 2 was possible.
+    1:43: no trigger before "thelir" (aspirate form of telir), 1 in all
+    1 disagreement with the old marking. The total weight was 7, and is now 8.
+
+    """
+  with_tool(() => {
+    expect expect_triggered("telir grant,1\ntelir,2\n", text, marked, mutations, rows)
+      .ends_with(ending)
+    expect run_command(triggers_command, input: "na thelir grant").stderr
+      .contains(`new: "thelir" (aspirate form`)
+  })
+}
+
 test "only a space, opening quotation marks and brackets may follow a trigger" with scenarios {
   cut_off = "yng, Nghymru; yng ( Nghymru; yng(Nghymru); yng\n\nNghymru; hyn nhreth; ar-yn nhreth; "
   text = "Yng\r\n  Nghymru; y\u{ad}ng\u{a0}(“Nghymru”); 'yng ‘Nghymru’; {cut_off}"
     + "a\u{302} threth; a threth; fy threth\n"
   marked = "Yng\r\n  \{Nghymru|Cymru}; y\u{ad}ng\u{a0}(“\{Nghymru|Cymru}”); "
     + "'yng ‘\{Nghymru|Cymru}’; {cut_off}a\u{302} \{threth|treth}; a threth; fy threth\n"
-  with_tool(() => { _ = expect_triggered("Cymru,1\ntreth,2\n", text, marked) })
+  with_tool(() => {
+    expect expect_triggered("Cymru,1\ntreth,2\n", text, marked)
+      .contains("(nasal form of treth), 4 in all\n0 disagreements")
+  })
 }
 
 test "a trigger that begins with an apostrophe is only found as an ending" with scenarios {

@@ -6,14 +6,16 @@ import ./glossary { Glossary }
 import ./reading { is_inside_word, is_layout }
 import ./scanner
 import ./selection
-import ./triggers { Triggers }
+import ./triggers { Places, Triggers }
 import ./words
 
 pub type Marking {
   pub readonly glossary: Glossary,
   pub readonly triggers: Triggers,
   pub readonly text: List<Char>,
+  triggered: Places,
   pub readonly found: List<Candidate>,
+  pub readonly left_out: List<Candidate>,
   pub readonly marks: List<Candidate>,
 }
   // **What was found is every occurrence of every form,** and nothing else.
@@ -21,6 +23,14 @@ pub type Marking {
     @found.has(each) == counts(@text, @glossary, @triggers, each)
   }
   claim is_in_order(@found)
+
+  // What was left out is just what lacked a trigger.
+  claim every each: Candidate {
+    @left_out.has(each) == (scanner.occurs(@text, @glossary, :terms, each) and not @found.has(each))
+  }
+
+  claim is_in_order(@left_out)
+  claim @triggers.are_places(@triggered, @text)
 
   // **No two marks overlap,** and each is an occurrence.
   claim is_marking(@marks, @found)
@@ -62,18 +72,25 @@ pub fn Marking.new(source: Str, take glossary: Glossary, take triggers: Triggers
 
   text = source.char_list()
   triggered = triggers.places_in(text)
-  var found = scanner.scan(text, glossary)
-  found.retain(each => {
-    names = glossary.forms[each.form].mutations
-    names.is_empty() or names.any(name => triggers.is_caused(triggered, name, each.start))
-  })
-
+  (found, left_out) = triggers.sift(triggered, glossary.forms, scanner.scan(text, glossary))
   marks = selection.heaviest(found)
   prove every mark in marks { not is_inside_word(text, mark.start) } by {
     words.never_begins_inside(text, mark.start)
   }
 
-  Marking { glossary, triggers, text, found, marks }
+  Marking { glossary, triggers, text, triggered, found, left_out, marks }
+}
+
+// The first of the mutations that give a form to count in its place, if any does.
+pub fn Marking.mutation_of(self, each: Candidate) -> Text? {
+  require each.form < @glossary.forms.size
+  claim result == @glossary.forms[each.form].mutations.first_where(
+    name => @triggers.allow_mutation(@text, name, each.start)
+  )
+  claim never panics
+
+  names = @glossary.forms[each.form].mutations
+  names.first_where(name => @triggers.is_caused(@triggered, name, each.start))
 }
 
 // The output is the text with braces around just the chosen marks, each labeled with its term.

@@ -1,4 +1,5 @@
-// Explains each disagreement with the old marking, in words for a terminologist.
+// Explains each disagreement with the old marking, and what was left out for want of a trigger, in
+// words for a terminologist.
 import printf
 import unicode
 import ./candidates { Candidate, is_leftmost_longest, precedes, weight_of }
@@ -20,6 +21,7 @@ pub fn explain(marking: Marking, old_marks: [Candidate]) -> Text {
   proof comparison.each_gains(marking, old_marks, passages)
   var report = ""
   for passage in passages { report.add(entry(marking, lines, passage)) }
+  for loss in losses(marking) { report.add(loss_line(marking, lines, loss)) }
 
   noun = if passages.size == 1 { "disagreement" } else { "disagreements" }
   report.add("{passages.size} {noun} with the old marking. ")
@@ -38,6 +40,26 @@ fn entry(marking: Marking, lines: Lines, passage: Disagreement) -> Text {
   out
 }
 
+// What one row of the terms had left out.
+data Loss { term: Size, first: Candidate, count: Size }
+
+fn losses(marking: Marking) -> List<Loss> {
+  var by_term = Map<Size, Loss>()
+  for each in marking.left_out {
+    term = marking.glossary.forms[each.form].term
+    by_term.get_or_insert(term, Loss { term, first: each, count: 0 }).count += 1
+  }
+
+  by_term.values().sorted_by(loss => (loss.first.start, loss.term))
+}
+
+fn loss_line(marking: Marking, lines: Lines, loss: Loss) -> Text {
+  Candidate { start, end, form, .. } = loss.first
+  source = source_of(marking, form, marking.glossary.forms[form].mutations.first())
+  "{lines.locate(start)}: no trigger before {excerpt(marking, start, end)} ({source}), "
+    + "{loss.count} in all\n"
+}
+
 fn total(marks: [Candidate]) -> i128 {
   claim result == weight_of(marks)
 
@@ -52,13 +74,13 @@ fn excerpt(marking: Marking, start: Size, end: Size) -> Text {
 }
 
 fn describe(marking: Marking, mark: Candidate) -> Text {
-  term = marking.glossary.term_of(mark.form).term
-  source = match marking.glossary.forms[mark.form].mutations.first() {
-    some(name) => "{name} form of {term}"
-    none => term
-  }
+  source = source_of(marking, mark.form, marking.mutation_of(mark))
+  "{excerpt(marking, mark.start, mark.end)} ({source}, weight {mark.weight})"
+}
 
-  "{excerpt(marking, mark.start, mark.end)} ({one_line(source)}, weight {mark.weight})"
+fn source_of(marking: Marking, form: Size, mutation: Text?) -> Text {
+  term = marking.glossary.term_of(form).term
+  one_line(if mutation is some(name) { "{name} form of {term}" } else { term })
 }
 
 // The markings part at a passage's first marks, and the rest follows from that choice.

@@ -1,3 +1,4 @@
+import ./glossary
 import ./samples { Entry, Gap, Word }
 import ./triggers { Triggers }
 
@@ -115,4 +116,29 @@ test "so it has for every small weighting of phrases that overlap in a chain" {
 
 test "a byte-order mark isn't a column" {
   expect report_on("\u{feff}a b c", [("a b", 1), ("b c", 2)]).starts_with("1:1: ")
+}
+
+fn triggered_report(text: Str, terms: [Str]) -> Text {
+  rows =
+    glossary.parse_triggers(samples.triggers_csv, glossary.parse_mutations(samples.mutations_csv))
+  marking = Marking(text, samples.welsh(terms.map(term => (term, 1))), Triggers(rows))
+  explain(marking, comparison.old_marks(marking))
+}
+
+test "each row that lost anything has a line, in order of place and then of the terms" {
+  terms = ["tŷ", "bae", "Bae Colwyn", "bil", "bae"]
+  expect triggered_report("\u{feff}Mae\r\n Colwyn, fy mil, nhŷ, ym mae nhy\u{302} mae", terms)
+    == """
+      1:1: no trigger before "Mae" (nasal form of bae), 2 in all
+      1:1: no trigger before "Mae Colwyn" (nasal form of Bae Colwyn), 1 in all
+      1:1: no trigger before "Mae" (nasal form of bae), 2 in all
+      2:18: no trigger before "nhŷ" (nasal form of tŷ), 2 in all
+      0 disagreements with the old marking. The total weight was 2, and is now 2.
+
+      """
+}
+
+test "what wouldn't have been an occurrence anyway isn't reported as left out" {
+  expect triggered_report("maes, is-mae, mil taw", ["bae", "bil TAW"])
+    .starts_with("0 disagreements")
 }

@@ -1,5 +1,5 @@
 // The words that cause mutations, and where in a text they let a mutated form count.
-import ./candidates { Candidate }
+import ./candidates { Candidate, is_in_order }
 import ./glossary { Glossary }
 import ./old_module { Form, Trigger }
 import ./scanner
@@ -53,6 +53,36 @@ pub fn Triggers.places_in(self, written: [Char]) -> Places {
   }
 
   places
+}
+
+// Returns the candidates that count, and then those that are left out.
+pub fn Triggers.sift(
+  self,
+  places: Places,
+  forms: [Form],
+  all: [Candidate],
+) -> (List<Candidate>, List<Candidate>) {
+  proved require is_in_order(all) and every each in all { each.form < forms.size }
+  claim is_in_order(result.0) and is_in_order(result.1)
+  claim every each: Candidate {
+    result.0.has(each) == (all.has(each) and @counts(places, forms[each.form], each.start))
+      and result.1.has(each) == (all.has(each) and not result.0.has(each))
+  }
+
+  var kept = List<Candidate>(), left_out = List<Candidate>()
+  for each in all {
+    if @counts(places, forms[each.form], each.start) {
+      kept.push(each)
+    } else {
+      left_out.push(each)
+    }
+  }
+
+  (kept, left_out)
+}
+
+fn Triggers.counts(self, places: Places, form: Form, start: Size) -> Bool {
+  form.mutations.is_empty() or form.mutations.any(name => @is_caused(places, name, start))
 }
 
 pub fn Triggers.is_caused(self, places: Places, name: Text, start: Size) -> Bool {
