@@ -26,6 +26,12 @@ def mark(terms, text, *options):
     return done.stdout.decode(), done.stderr.decode()
 
 
+def with_triggers(triggers):
+    rows = "".join(f"{mutation},{word}\n" for mutation, word in triggers)
+    Path("triggers.csv").write_text("mutation,word\n" + rows, encoding="utf-8")
+    return "--triggers", "triggers.csv"
+
+
 def glossary_and_text(term_count, word_count):
     rng = random.Random(1)
     onsets = "p t c b d g m ll rh ch f dd s n h".split() + [""]
@@ -72,6 +78,26 @@ def long_gaps_are_crossed_once():
     assert mark([("XX y", 1)], f"{word} y")[0] == f"{{{word} y|XX y}}"
 
 
+def long_runs_of_zero_width_spaces_are_crossed_once():
+    spaces = "\u200b" * 200_000
+    assert mark([("x", 1), ("x-x", 1)], f"x-{spaces}x{spaces}x")[0] == f"{{x-{spaces}x|x-x}}{spaces}{{x|x}}"
+
+
+def many_triggers_are_followed_through_a_million_words():
+    options = with_triggers([("nasal", f"gair{number}") for number in range(2_000)] + [("nasal", "ym")] * 50_000)
+    text = "".join(f"Mae ym Mae gair{number} mae.\n" for number in range(4_000))
+    marked, report = mark([("bae", 1)], text, *options)
+    assert marked.count("{") == 6_000
+    assert report.startswith('1:1: no trigger before "Mae" (nasal form of bae), 6000 in all\n0 disagreements')
+    assert mark([("bae", 1)], text * 50, *options, "--no-compare") == (marked * 50, "")
+
+
+def long_runs_after_a_trigger_are_crossed_once():
+    between = " \u200e" * 100_000 + "(\u2060'" * 100_000
+    marked, _ = mark([("bae", 1)], f"ym{between}Mae", *with_triggers([("nasal", "ym"), ("nasal", "(")]))
+    assert marked == f"ym{between}{{Mae|bae}}"
+
+
 def the_scanners_agree_on_every_character():
     characters = [chr(code) for code in range(sys.maxunicode + 1) if not 0xD800 <= code <= 0xDFFF]
     mark([("x", 1), ("x y", 1), ("x-y", 1), ("x'y", 1)], "".join(f"x{each}y " for each in characters))
@@ -89,5 +115,8 @@ a_national_glossary_marks_a_million_words()
 layout_changes_no_mark_in_a_long_document()
 one_disagreement_runs_through_a_whole_text()
 long_gaps_are_crossed_once()
+long_runs_of_zero_width_spaces_are_crossed_once()
+many_triggers_are_followed_through_a_million_words()
+long_runs_after_a_trigger_are_crossed_once()
 the_scanners_agree_on_every_character()
 the_scanners_agree_on_every_letter_that_has_a_case()

@@ -23,6 +23,14 @@ END
 
 "$PROGRAM" strip marked | cmp - text.txt
 
+echo 'yng Nghymru, ond nid i Nghymru' |
+  "$PROGRAM" mark --terms terms.csv --mutations mutations.csv --triggers triggers.csv > both 2>&1
+diff - both <<'END'
+yng {Nghymru|Cymru}, ond nid i Nghymru
+1:24: no trigger before "Nghymru" (nasal form of Cymru), 1 in all
+0 disagreements with the old marking. The total weight was 1, and is now 1.
+END
+
 code=0
 "$PROGRAM" strip marked > /dev/full 2> error || code=$?
 test "$code" = 3
