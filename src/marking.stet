@@ -84,9 +84,17 @@ pub fn Marking.new(source: Str, take glossary: Glossary, take triggers: Triggers
 // The first of the mutations that give a form to count in its place, if any does.
 pub fn Marking.mutation_of(self, each: Candidate) -> Text? {
   require each.form < @glossary.forms.size
-  claim result == @glossary.forms[each.form].mutations.first_where(
-    name => @triggers.allow_mutation(@text, name, each.start)
-  )
+  spec given = @glossary.forms[each.form].mutations
+  claim if result is some(name) {
+    any at in 0..given.size {
+      given[at] == name and every i in 0..=at {
+        @triggers.allow_mutation(@text, given[i], each.start) == (i == at)
+      }
+    }
+  } else {
+    every name in given { not @triggers.allow_mutation(@text, name, each.start) }
+  }
+
   claim never panics
 
   names = @glossary.forms[each.form].mutations

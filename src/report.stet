@@ -44,8 +44,13 @@ fn entry(marking: Marking, lines: Lines, passage: Disagreement) -> Text {
 data Loss { term: Size, first: Candidate, count: Size }
 
 fn losses(marking: Marking) -> List<Loss> {
+  claim every loss in result { marking.left_out.has(loss.first) }
+  claim never panics
+
   var by_term = Map<Size, Loss>()
-  for each in marking.left_out {
+  for at, each in marking.left_out {
+    invariant every _, loss in by_term { marking.left_out.has(loss.first) and loss.count <= at }
+
     term = marking.glossary.forms[each.form].term
     by_term.get_or_insert(term, Loss { term, first: each, count: 0 }).count += 1
   }
@@ -54,6 +59,9 @@ fn losses(marking: Marking) -> List<Loss> {
 }
 
 fn loss_line(marking: Marking, lines: Lines, loss: Loss) -> Text {
+  proved require marking.left_out.has(loss.first)
+  claim never panics
+
   Candidate { start, end, form, .. } = loss.first
   source = source_of(marking, form, marking.glossary.forms[form].mutations.first())
   "{lines.locate(start)}: no trigger before {excerpt(marking, start, end)} ({source}), "

@@ -46,13 +46,36 @@ pub fn Triggers.places_in(self, written: [Char]) -> Places {
   if @named.is_empty() { return places }
 
   text = words.with_joiners(written)
-  for trigger in scanner.scan(written, @glossary, :triggers) {
-    for start in words.starts_after(text, trigger.end) {
-      for name in @glossary.forms[trigger.form].mutations { places.add((start, name)) }
+  found = scanner.scan(written, @glossary, :triggers)
+  for at, trigger in found {
+    invariant every name: Text {
+      every start: Size {
+        places.has((start, name)) == any each in found[..at] {
+          @glossary.forms[each.form].mutations.has(name)
+            and words.is_straight_after(text, each.end, start)
+        }
+      }
     }
+
+    add_pairs(
+      edit places,
+      words.starts_after(text, trigger.end),
+      @glossary.forms[trigger.form].mutations,
+    )
   }
 
   places
+}
+
+fn add_pairs(edit places: Places, starts: [Size], names: [Text]) {
+  claim every name: Text {
+    every start: Size {
+      places.has((start, name))
+        == ((old places).has((start, name)) or (starts.has(start) and names.has(name)))
+    }
+  }
+
+  for start in starts { places.extend(names.map(name => (start, name))) }
 }
 
 // Returns the candidates that count, and then those that are left out.

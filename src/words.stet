@@ -328,7 +328,12 @@ pub fn fold_at(text: [Char], at: Size) -> (Char?, Size) {
 pub spec fn is_straight_after(text: [Char], end: Int, start: Int) -> Bool {
   opaque
 
-  if not (0 <= end <= start < text.size and is_seen(text[start])) { return false }
+  0 <= end <= start < text.size and is_seen(text[start]) and is_lead_in(text, end, start)
+}
+
+spec fn is_lead_in(text: [Char], end: Int, start: Int) -> Bool {
+  require 0 <= end <= start <= text.size
+
   between = folded(text, end, start)
   if end > 0 and is_hyphen(text[end - 1]) { return between.all(is_opener) }
   between.first() == ' ' and between[1..].all(is_opener)
@@ -338,16 +343,30 @@ fn is_opener(char: Char) -> Bool { char is '"' | '“' | '(' | '[' or is_apostro
 
 // There may be several, since a form can itself begin with an apostrophe or a bracket.
 pub fn starts_after(text: [Char], end: Size) -> List<Size> {
-  proved require not splits_gap(text, end)
+  proved require end <= text.size and not splits_gap(text, end)
   claim every start: Size { result.has(start) == is_straight_after(text, end, start) }
   claim never panics
 
   var starts = List<Size>(), at = end, is_spaced = follows_hyphen(text, end)
   while at < text.size {
+    invariant end <= at <= text.size and not splits_gap(text, at)
+    invariant is_spaced == is_lead_in(text, end, at)
+    invariant is_spaced or folded(text, end, at).is_empty()
+    invariant every start: Size {
+      starts.has(start) == (start < at and is_straight_after(text, end, start))
+    }
+
     if is_spaced and is_seen(text[at]) { starts.push(at) }
     (counted, next) = fold_at(text, at)
     if counted is some(char) {
-      if not (if is_spaced { is_opener(char) } else { char == ' ' }) { break }
+      if not (if is_spaced { is_opener(char) } else { char == ' ' }) {
+        prove every start in next..text.size { not is_lead_in(text, end, start) } by {
+          stays_cut_off(text, end, next, start)
+        }
+
+        break
+      }
+
       is_spaced = true
     }
 

@@ -2,33 +2,67 @@
 // why a gap is only counted once.
 part of words
 
-pub proof fn never_begins_inside(text: [Char], at: Size) {
-  require may_begin(text, at)
-  claim not reading.is_inside_word(text, at)
+pub proof fn never_begins_inside(written: [Char], at: Size) {
+  require may_begin(joined(written), at)
+  claim not reading.is_inside_word(written, at)
 
   prove every last in 0..at {
-    not (reading.is_in_welsh_word(text[last]) and reading.carries_word_on(text, last + 1, at))
+    not (reading.is_in_welsh_word(written[last]) and reading.carries_word_on(written, last + 1, at))
   } by {
-    if reading.is_in_welsh_word(text[last]) { word_is_over(text, last, at) }
+    if reading.is_in_welsh_word(written[last]) { word_is_over(written, joined(written), last, at) }
   }
 }
 
 // If a reader saw the word at `last` go on to `at`, `may_begin` would look back to it and refuse.
-proof fn word_is_over(text: [Char], last: Size, at: Size) {
+proof fn word_is_over(written: [Char], text: [Char], last: Size, at: Size) {
+  require text == joined(written)
   require last < at < text.size and may_begin(text, at) and reading.is_in_welsh_word(text[last])
-  claim not reading.carries_word_on(text, last + 1, at)
+  claim not reading.carries_word_on(written, last + 1, at)
 
+  unread_is_kept(written, text, last + 1, at)
   is_joined(text, last, at)
   prove every joint in last + 1..at {
-    if is_hyphen(text[joint]) or is_apostrophe(text[joint]) {
-      not (reading.is_unread(text, last + 1, joint)
-        and (reading.is_unread(text, joint + 1, at)
-          or (is_hyphen(text[joint]) and reading.is_wrap(text, joint + 1, at))))
+    if is_hyphen(written[joint]) or is_apostrophe(written[joint]) {
+      not (reading.is_unread(written, last + 1, joint)
+        and (reading.is_unread(written, joint + 1, at)
+          or (is_hyphen(written[joint]) and reading.is_rest_of_hyphen(written, joint + 1, at))))
     }
   } by {
+    unread_is_kept(written, text, last + 1, joint)
+    unread_is_kept(written, text, joint + 1, at)
+    if is_hyphen(written[joint]) { rest_of_hyphen_is_layout(written, text, joint, at) }
     is_joined(text, last, joint)
     is_joined(text, joint, at)
   }
+}
+
+proof fn unread_is_kept(written: [Char], text: [Char], start: Size, end: Size) {
+  require text == joined(written) and start <= end <= written.size
+  claim if reading.is_unread(written, start, end) { reading.is_unread(text, start, end) }
+}
+
+proof fn rest_of_hyphen_is_layout(written: [Char], text: [Char], hyphen: Size, end: Size) {
+  require text == joined(written) and hyphen < end <= written.size and is_hyphen(written[hyphen])
+  claim if reading.is_rest_of_hyphen(written, hyphen + 1, end) {
+    reading.is_unread(text, hyphen + 1, end) or reading.is_wrap(text, hyphen + 1, end)
+  }
+
+  prove every rest in hyphen + 1..=end {
+    if every at in hyphen + 1..rest { written[at] == '\u{200b}' or is_invisible(written[at]) } {
+      is_after_hyphen(written, rest)
+    }
+  } by {
+    run_is_after_hyphen(written, hyphen, rest)
+  }
+}
+
+proof fn run_is_after_hyphen(written: [Char], hyphen: Size, end: Size) {
+  require hyphen < end <= written.size and is_hyphen(written[hyphen])
+  require every at in hyphen + 1..end { written[at] == '\u{200b}' or is_invisible(written[at]) }
+  decreases end
+  claim is_after_hyphen(written, end)
+
+  if end > hyphen + 1 { run_is_after_hyphen(written, hyphen, end - 1) }
 }
 
 // Whatever a reader reads across, `joined_before` looks across.
@@ -75,4 +109,14 @@ proof fn rest_of_gap_adds_nothing(text: [Char], start: Size, from: Size, end: Si
   claim folded(text, start, end) == folded(text, start, from)
 
   if from < end { rest_of_gap_adds_nothing(text, start, from, end - 1) }
+}
+
+// Once something has cut a trigger off, nothing that follows can mend that.
+proof fn stays_cut_off(text: [Char], end: Size, cut: Size, start: Size) {
+  require end <= cut <= start <= text.size
+  require not folded(text, end, cut).is_empty() and not is_lead_in(text, end, cut)
+  decreases start
+  claim not folded(text, end, start).is_empty() and not is_lead_in(text, end, start)
+
+  if cut < start { stays_cut_off(text, end, cut, start - 1) }
 }
