@@ -3,7 +3,7 @@ import unicode
 import ./annotations { Annotation }
 import ./candidates { Candidate, are_apart, is_in_order, is_marking, weight_of, wins_ties }
 import ./glossary { Glossary }
-import ./reading { is_inside_word, is_layout }
+import ./reading { has_nothing_between, is_inside_word, is_layout }
 import ./scanner
 import ./selection
 import ./triggers { Places, Triggers }
@@ -159,5 +159,31 @@ pub fn unannotated(annotated: Str) -> Text {
 pub proof fn text_is_restored(source: Str, glossary: Glossary, triggers: Triggers) {
   claim if Marking(source, glossary, triggers) returns marking {
     if marking.annotated() returns annotated { unannotated(annotated) == source }
+  }
+}
+
+pub proof fn triggers_do_no_harm(marking: Marking) {
+  spec forms = marking.glossary.forms
+
+  // **A form that needs a trigger is never marked without one.**
+  claim every mark in marking.marks {
+    if marking.triggers.are_needed_by(forms[mark.form]) {
+      marking.triggers.lead_to(marking.text, forms[mark.form], mark.start)
+    }
+  } by {
+    prove every end: Size {
+      if words.is_straight_after(words.joined(marking.text), end, mark.start) {
+        has_nothing_between(marking.text, end, mark.start)
+      }
+    } by {
+      words.nothing_comes_between(marking.text, words.joined(marking.text), end, mark.start)
+    }
+  }
+
+  // **Triggers take no other occurrence away.**
+  claim every each: Candidate {
+    if scanner.occurs(marking.text, marking.glossary, :terms, each) {
+      marking.found.has(each) or marking.triggers.are_needed_by(forms[each.form])
+    }
   }
 }

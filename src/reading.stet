@@ -1,5 +1,5 @@
-// What a reader takes for one word, for the claims on Marking. It shares nothing with words.stet,
-// so that a slip there can't change both.
+// What a reader takes for one word, and for the next, for the claims on Marking. It shares nothing
+// with words.stet, so that a slip there can't change both.
 
 // A word has begun, and nothing since has ended it.
 pub spec fn is_inside_word(text: [Char], at: Int) -> Bool {
@@ -52,6 +52,15 @@ pub spec fn is_wrap(text: [Char], start: Int, end: Int) -> Bool {
         or (at == first + 1 and text[first] == '\r' and text[at] == '\n')
         or (at > first and text[at] == '\u{c}' and is_new_line(text[at - 1]))
     }
+  }
+}
+
+// No word or stop is here, but only layout, apostrophes, and opening quotation marks and brackets.
+pub spec fn has_nothing_between(text: [Char], start: Int, end: Int) -> Bool {
+  0 <= start <= end <= text.size and every at in start..end {
+    is_layout(text[at])
+      or text[at] is '\u{180e}' | '\u{200b}' | '\u{206a}'..='\u{206f}'
+      or text[at] is '"' | '“' | '(' | '[' | '\'' | '‘' | '’' | '\u{2bc}'
   }
 }
 

@@ -2,6 +2,7 @@
 import ./candidates { Candidate, is_in_order }
 import ./glossary { Glossary }
 import ./old_module { Form, Trigger }
+import ./reading
 import ./scanner
 import ./words
 
@@ -116,6 +117,20 @@ pub spec fn Triggers.are_places(self, places: Places, text: [Char]) -> Bool {
   every name: Text {
     every start: Size {
       @is_caused(places, name, start) == @allow_mutation(text, name, start)
+    }
+  }
+}
+
+// Only mutations give this form, and the table names them all.
+pub spec fn Triggers.are_needed_by(self, form: Form) -> Bool {
+  form.mutations.size > 0 and every name in form.mutations { @named.has(name) }
+}
+
+// The last thing that a reader sees before this place is a trigger of one of the form's mutations.
+pub spec fn Triggers.lead_to(self, text: [Char], form: Form, start: Size) -> Bool {
+  any name in form.mutations {
+    any trigger: Candidate {
+      @has_at(text, name, trigger) and reading.has_nothing_between(text, trigger.end, start)
     }
   }
 }

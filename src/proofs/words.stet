@@ -120,3 +120,23 @@ proof fn stays_cut_off(text: [Char], end: Size, cut: Size, start: Size) {
 
   if cut < start { stays_cut_off(text, end, cut, start - 1) }
 }
+
+pub proof fn nothing_comes_between(written: [Char], text: [Char], end: Size, start: Size) {
+  require text == joined(written) and is_straight_after(text, end, start)
+  claim reading.has_nothing_between(written, end, start)
+
+  prove every at in end..start { not is_seen(text[at]) or is_opener(text[at]) } by {
+    if is_seen(text[at]) and not is_opener(text[at]) {
+      prove counts_as(text, at) == fold_char(text[at])
+      if is_latin(text[at]) { case_makes_no_opener(u16(Int(text[at]))) }
+      stays_cut_off(text, end, at + 1, start)
+    }
+  }
+}
+
+// This takes a code, since there are few enough of those for the prover to try each.
+proof fn case_makes_no_opener(code: u16) {
+  claim if Char.of(code) is some(char) and is_seen(char) and not is_opener(char) {
+    fold_char(char) != ' ' and not is_opener(fold_char(char))
+  }
+}
