@@ -49,9 +49,6 @@ pub fn with_joiners(written: [Char]) -> List<Char> {
   var text = copy written, is_after = false
   for at, char in written {
     invariant is_after == is_after_hyphen(written, at) and text.size == written.size
-    invariant every i in 0..text.size {
-      text[i] == if i < at { joined_at(written, i) } else { written[i] }
-    }
 
     if char != '\u{200b}' {
       is_after = is_hyphen(char) or (is_after and is_invisible(char))

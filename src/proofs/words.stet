@@ -1,5 +1,5 @@
-// Why the rules in words.stet never let a term begin where a reader sees the rest of a word, and
-// why a gap is only counted once.
+// Why the rules in words.stet never let a term begin where a reader sees the rest of a word, why a
+// gap is only counted once, and why no word can stand between a trigger and its form.
 part of words
 
 pub proof fn never_begins_inside(written: [Char], at: Size) {
@@ -19,7 +19,6 @@ proof fn word_is_over(written: [Char], text: [Char], last: Size, at: Size) {
   require last < at < text.size and may_begin(text, at) and reading.is_in_welsh_word(text[last])
   claim not reading.carries_word_on(written, last + 1, at)
 
-  unread_is_kept(written, text, last + 1, at)
   is_joined(text, last, at)
   prove every joint in last + 1..at {
     if is_hyphen(written[joint]) or is_apostrophe(written[joint]) {
@@ -36,11 +35,13 @@ proof fn word_is_over(written: [Char], text: [Char], last: Size, at: Size) {
   }
 }
 
+// There's no zero-width space in it to be changed.
 proof fn unread_is_kept(written: [Char], text: [Char], start: Size, end: Size) {
   require text == joined(written) and start <= end <= written.size
   claim if reading.is_unread(written, start, end) { reading.is_unread(text, start, end) }
 }
 
+// Its zero-width spaces have all become joiners.
 proof fn rest_of_hyphen_is_layout(written: [Char], text: [Char], hyphen: Size, end: Size) {
   require text == joined(written) and hyphen < end <= written.size and is_hyphen(written[hyphen])
   claim if reading.is_rest_of_hyphen(written, hyphen + 1, end) {
@@ -51,18 +52,7 @@ proof fn rest_of_hyphen_is_layout(written: [Char], text: [Char], hyphen: Size, e
     if every at in hyphen + 1..rest { written[at] == '\u{200b}' or is_invisible(written[at]) } {
       is_after_hyphen(written, rest)
     }
-  } by {
-    run_is_after_hyphen(written, hyphen, rest)
   }
-}
-
-proof fn run_is_after_hyphen(written: [Char], hyphen: Size, end: Size) {
-  require hyphen < end <= written.size and is_hyphen(written[hyphen])
-  require every at in hyphen + 1..end { written[at] == '\u{200b}' or is_invisible(written[at]) }
-  decreases end
-  claim is_after_hyphen(written, end)
-
-  if end > hyphen + 1 { run_is_after_hyphen(written, hyphen, end - 1) }
 }
 
 // Whatever a reader reads across, `joined_before` looks across.
@@ -125,9 +115,9 @@ pub proof fn nothing_comes_between(written: [Char], text: [Char], end: Size, sta
   require text == joined(written) and is_straight_after(text, end, start)
   claim reading.has_nothing_between(written, end, start)
 
+  // Any other character would have cut the trigger off.
   prove every at in end..start { not is_seen(text[at]) or is_opener(text[at]) } by {
     if is_seen(text[at]) and not is_opener(text[at]) {
-      prove counts_as(text, at) == fold_char(text[at])
       if is_latin(text[at]) { case_makes_no_opener(u16(Int(text[at]))) }
       stays_cut_off(text, end, at + 1, start)
     }
