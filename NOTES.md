@@ -1,9 +1,11 @@
 # Notes
 
 ## Open questions
-- **Should a change be refused if its `becomes` has a blank line inside it, as a term is?** Here it's
-  accepted, and its forms only match text that has a blank line in the same place. That's the one way
-  for a mark to hold a blank line.
+- **With `--include-triggers`, should a mark take in the whole word that an ending is joined to?** A
+  mark that began at the `'u` of "a'u hincwm" would begin inside a word, against rule 3. Here it stays
+  `a'u {hincwm|incwm}`. Listing "a'u" as a trigger too gives `{a'u hincwm|incwm}`.
+- **Is it right that a trigger in another mark stays there?** Taking it in would break rule 2 or 9, so
+  `--include-triggers` leaves `{fuddsoddi yng|buddsoddi yng} {Nghaerdydd|Caerdydd}` as it is.
 
 ## Rules that must always hold
 1. The new scanner finds exactly the occurrences that the old one finds, with any triggers.
@@ -14,6 +16,8 @@
 6. Wherever the new marking differs from the old one, I'm told where and why.
 7. A form that needs a trigger is never marked without one, and triggers take no other occurrence away.
 8. No choice among the occurrences weighs more than the one that's marked.
+9. `--include-triggers` never changes which terms are marked, or where a mark ends.
+10. `--include-triggers` never changes the mark of a form that needs no trigger.
 
 ## Other rules
 - Latin letters match in either case, as Unicode 14 pairs them. Accents count, so "tal" doesn't
@@ -30,7 +34,8 @@
   to U+200A are spaces.
 - A space in a term matches any run of spaces, with up to one line break.
 - Spaces and invisible characters don't count at either end of a term, or of a change's letters. A
-  term or an initial that has nothing else is refused, and so is a term with a blank line inside it.
+  term or an initial that has nothing else is refused, and so is a term or a `becomes` with a blank
+  line inside it.
 - In matching, a line break is LF, CR LF, CR, a vertical tab, U+2028 or a form feed. A form feed
   straight after a line break is part of it. Lines in messages only end with LF, CR LF or CR.
 - A word that has a hyphen or a soft hyphen at the end of a line goes on in the next line, so
@@ -81,3 +86,11 @@
 - A trigger's row is refused if its mutation isn't exactly a name in the mutations table, or if its
   word is blank, is only apostrophes, or has a space or a line break inside it. Its word's ends are
   trimmed as a term's are. Rows may repeat, and there may be none.
+
+### With `--include-triggers`
+- A form needs a trigger if it's mutated, and the table names every mutation that gives its term that
+  spelling. Its mark begins at a trigger of any of those mutations that it's straight after.
+- A trigger isn't taken in if it's an ending, or if an earlier mark ends after the trigger begins. Of
+  several that can be taken in, the longest is. If none can, the mark is as it is without the option.
+- The report gives the forms' own places and words, without their triggers.
+- Without `--triggers`, the option is refused before any file is read.
