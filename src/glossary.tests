@@ -72,6 +72,18 @@ test "a term is refused if it has a blank line inside it" {
   expect parse_terms("term,weight\n\"{blank}treth{line_break}dir{blank}\u{200b}\",1\n").size == 1
 }
 
+test "a change is refused if what its initial becomes has a blank line inside it" {
+  line_break = each("\n", "\r\n", "\r", "\u{b}", "\u{2028}", "\n\u{c}")
+  blank = line_break + each("", " \t", "\u{ad}\u{2060}") + line_break
+  rows = "name,initial,becomes\nsoft,b,f\nnasal,b,"
+  for first in ["m", "m-", "m\u{ad}"] {
+    expect parse_mutations("{rows}\"{first}{blank}h\"\n") fails csv.RecordError { line: 3, .. }
+  }
+
+  expect parse_mutations("{rows}\"{blank}m{line_break}h{blank}\u{200b}\"\n").size == 2
+  expect parse_mutations("{rows}\"{blank}\"\n").size == 2
+}
+
 test "U+0085, U+2029 and a zero-width space make no blank line" {
   gap = each("\u{85}\u{85}", "\u{2029}\u{2029}", "\n\u{200b}\n")
   expect parse_terms("term,weight\n\"treth{gap}dir\",1\n").size == 1

@@ -85,6 +85,10 @@ test "bad input is refused, with its file and its place" with scenarios {
     scenarios.write_file("mutations", "name,initial,becomes\nsoft,,g\n")
     expect run_command(mark_command) == refused("mutations: initial: can't be blank, on line 2")
 
+    scenarios.write_file("mutations", "name,initial,becomes\nsoft,b,f\nnasal,b,\"m\n\nh\"\n")
+    expect run_command(mark_command, input: "y bae\n")
+      == refused("mutations: becomes: can't have a blank line in it, on line 3")
+
     scenarios.write_file("terms", "term,weight\ntal,0\n")
     expect run_command(mark_command) == refused("terms: weight: has to be at least 1, on line 2")
 

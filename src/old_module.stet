@@ -10,8 +10,10 @@ fn is_visible(char: Char) -> Bool {
   not char.is_space() and not unicode.is_default_ignorable(char) and char != '\u{1f}'
 }
 
+pub type Unbroken = Text where not words.has_blank_line_inside(it), "can't have a blank line in it"
+
 // A change of initial letter, such as the soft one from c to g. `becomes` may be empty.
-pub data Mutation { name: Filled, initial: Filled, becomes: Text }
+pub data Mutation { name: Filled, initial: Filled, becomes: Unbroken }
 
 pub Mutation is csv.Csv
 
