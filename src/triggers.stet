@@ -36,48 +36,44 @@ pub spec fn Triggers.has_at(self, text: [Char], name: Text, trigger: Candidate) 
     and @glossary.forms[trigger.form].mutations.has(name)
 }
 
-// Each place that's straight after a trigger, with each mutation that the trigger causes.
-pub type Places = Set<(Size, Text)>
+// Each place that's straight after any triggers, with those triggers.
+pub type Places = Map<Size, List<Candidate>>
 
 pub fn Triggers.places_in(self, written: [Char]) -> Places {
   claim @are_places(result, written)
   claim never panics
 
-  var places: Places = Set()
-  if @named.is_empty() { return places }
+  var places: Places = Map()
+  if @glossary.forms.is_empty() { return places }
 
   text = words.with_joiners(written)
   found = scanner.scan(written, @glossary, :triggers)
   for at, trigger in found {
-    invariant every name: Text {
+    invariant every each: Candidate {
       every start: Size {
-        places.has((start, name)) == any each in found[..at] {
-          @glossary.forms[each.form].mutations.has(name)
-            and words.is_straight_after(text, each.end, start)
-        }
+        triggers_before(places, start).has(each)
+          == (found[..at].has(each) and words.is_straight_after(text, each.end, start))
       }
     }
 
-    add_pairs(
-      edit places,
-      words.starts_after(text, trigger.end),
-      @glossary.forms[trigger.form].mutations,
-    )
+    add_trigger(edit places, words.starts_after(text, trigger.end), trigger)
   }
 
   places
 }
 
-fn add_pairs(edit places: Places, starts: [Size], names: [Text]) {
-  claim every name: Text {
+fn add_trigger(edit places: Places, starts: [Size], trigger: Candidate) {
+  claim every each: Candidate {
     every start: Size {
-      places.has((start, name))
-        == ((old places).has((start, name)) or (starts.has(start) and names.has(name)))
+      triggers_before(places, start).has(each)
+        == (triggers_before(old places, start).has(each) or (starts.has(start) and each == trigger))
     }
   }
 
-  for start in starts { places.extend(names.map(name => (start, name))) }
+  for start in starts { places.get_or_insert(start, []).push(trigger) }
 }
+
+fn triggers_before(places: Places, start: Size) -> [Candidate] { places.get(start) else [] }
 
 // Returns the candidates that count, and then those that are left out.
 pub fn Triggers.sift(
@@ -110,13 +106,19 @@ fn Triggers.counts(self, places: Places, form: Form, start: Size) -> Bool {
 }
 
 pub fn Triggers.is_caused(self, places: Places, name: Text, start: Size) -> Bool {
-  not @named.has(name) or places.has((start, name))
+  not @named.has(name) or triggers_before(places, start).any(trigger => @causes(trigger, name))
+}
+
+fn Triggers.causes(self, trigger: Candidate, name: Text) -> Bool {
+  @glossary.forms[trigger.form].mutations.has(name)
 }
 
 pub spec fn Triggers.are_places(self, places: Places, text: [Char]) -> Bool {
-  every name: Text {
+  every trigger: Candidate {
     every start: Size {
-      @is_caused(places, name, start) == @allow_mutation(text, name, start)
+      triggers_before(places, start).has(trigger)
+        == (scanner.occurs(text, @glossary, :triggers, trigger)
+          and words.is_straight_after(words.joined(text), trigger.end, start))
     }
   }
 }
