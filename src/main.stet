@@ -1,4 +1,5 @@
-// termau mark --terms FILE --mutations FILE [--triggers FILE] [--no-compare] [TEXT]
+// termau mark --terms FILE --mutations FILE [--triggers FILE [--include-triggers]]
+//             [--no-compare] [TEXT]
 // termau strip [TEXT]
 import cli
 import io
@@ -21,11 +22,12 @@ type Command =
   | strip(text: cli.File?)              // print a marked text without its marks
 
 data MarkOptions {
-  terms: cli.File,      // a CSV file with the columns term and weight
-  mutations: cli.File,  // a CSV file with the columns name, initial and becomes
-  triggers: cli.File?,  // a CSV file with the columns mutation and word
-  no_compare: Bool,     // skip the old scan, which is slow, and the report on standard error
-}
+  terms: cli.File,         // a CSV file with the columns term and weight
+  mutations: cli.File,     // a CSV file with the columns name, initial and becomes
+  triggers: cli.File?,     // a CSV file with the columns mutation and word
+  include_triggers: Bool,  // begin a mark at the trigger that its form needs
+  no_compare: Bool,        // skip the old scan, which is slow, and the report on standard error
+} where triggers is not none or not include_triggers, "--include-triggers needs --triggers"
 
 Command is cli.Cli
 
@@ -102,7 +104,7 @@ fn mark(file: cli.File?, options: MarkOptions) {
   claim Marking.new.calls.size <= 1
   claim before print(output) {
     any Marking.new(source, terms, causes) returned chosen {
-      chosen.is_shown_by(output.char_list())
+      chosen.is_shown_by(output.char_list(), options.include_triggers)
         and marking.is_harmless(output.char_list(), source.char_list())
         and read_text(file) returned source
         and read_tables(options) returned (terms, causes)
@@ -117,11 +119,11 @@ fn mark(file: cli.File?, options: MarkOptions) {
 
   (approved, listed_triggers) = read_tables(options)
   marked = Marking(read_text(file), approved, listed_triggers)
-  if options.no_compare { return print(marked.annotated()) }
+  if options.no_compare { return print(marked.annotated(options.include_triggers)) }
 
   // This comes first, so that nothing is printed if the scanners differ.
   explanation = compare(marked)
-  print(marked.annotated())
+  print(marked.annotated(options.include_triggers))
   if Stderr.write(explanation) is not :done {
     fail Failure { problem: :lost_output, message: "the report is incomplete" }
   }

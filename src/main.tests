@@ -218,6 +218,12 @@ const some_mutations = "name,initial,becomes\nsoft,p,b\nsoft,t,d\nsoft,c,g\nsoft
 const some_triggers = "mutation,word\nnasal,fy\nnasal,yn\nnasal,ym\nnasal,YNG\naspirate,â\n"
   + "aspirate,ei\nh-prothesis,ei\nh-prothesis,eu\nh-prothesis,'u\n"
 
+fn write_tables(terms: Str, mutations: Str, rows: Str) {
+  scenarios.write_file("terms", "term,weight\n{terms}")
+  scenarios.write_file("mutations", mutations)
+  scenarios.write_file("triggers", rows)
+}
+
 fn expect_triggered(
   terms: Str,
   text: Str,
@@ -225,9 +231,7 @@ fn expect_triggered(
   mutations: Str = some_mutations,
   rows: Str = some_triggers,
 ) -> Text {
-  scenarios.write_file("terms", "term,weight\n{terms}")
-  scenarios.write_file("mutations", mutations)
-  scenarios.write_file("triggers", rows)
+  write_tables(terms, mutations, rows)
   expect_marked_by(triggers_command, text, marked)
 }
 
@@ -325,5 +329,108 @@ test "a bad table of triggers is refused, with its line or its cell" with scenar
       expect run_command(triggers_command, input: "ym Mae Colwyn\n")
         == refused("triggers: {message}")
     }
+  })
+}
+
+// Also checks that the report is what it is without the option, and returns it.
+fn expect_included(
+  terms: Str,
+  text: Str,
+  marked: Str,
+  mutations: Str = some_mutations,
+  rows: Str = some_triggers,
+) -> Text {
+  write_tables(terms, mutations, rows)
+  explained = expect_marked_by("{triggers_command} --include-triggers", text, marked)
+  expect explained == run_command(triggers_command, input: text).stderr
+  explained
+}
+
+test "--include-triggers begins a mark at the trigger that its form needs" with scenarios {
+  terms = "Cymru,1\nBae Caerdydd,4\ntreth,2\nincwm,2\n"
+  text = "Yng Nghymru, ym Mae Caerdydd: ei threth, eu hincwm, ei dreth, fy incwm, i Nghymru.\n"
+  marked = "\{Yng Nghymru|Cymru}, \{ym Mae Caerdydd|Bae Caerdydd}: \{ei threth|treth}, "
+    + "\{eu hincwm|incwm}, ei \{dreth|treth}, fy \{incwm|incwm}, i Nghymru.\n"
+  with_tool(() => {
+    expect expect_included(terms, text, marked) == """
+      1:75: no trigger before "Nghymru" (nasal form of Cymru), 1 in all
+      0 disagreements with the old marking. The total weight was 13, and is now 13.
+
+      """
+  })
+}
+
+test "a mark holds all that's between its trigger and its form, as written" with scenarios {
+  text = "YNG\r\n  NGHYMRU; y\u{ad}ng\u{a0}(“Nghymru”); 'yng Nghymru'; \{a\u{302} threth}\n"
+  marked = "\{YNG\r\n  NGHYMRU|Cymru}; \{y\u{ad}ng\u{a0}(“Nghymru|Cymru}”); "
+    + "'\{yng Nghymru|Cymru}'; \\\{\{a\u{302} threth|treth}\\}\n"
+  with_tool(() => { _ = expect_included("Cymru,1\ntreth,2\n", text, marked) })
+}
+
+test "a trigger that's taken in adds no weight, and moves no place in the report" with scenarios {
+  terms = "treth,3\ntreth incwm,4\nincwm,2\n"
+  marked = "Dyma \{fy nhreth|treth} \{incwm|incwm}.\n"
+  with_tool(() => {
+    expect expect_included(terms, "Dyma fy nhreth incwm.\n", marked) == """
+      1:9: "nhreth incwm"
+        old: "nhreth incwm" (nasal form of treth incwm, weight 4)
+        new: "nhreth" (nasal form of treth, weight 3)
+        new: "incwm" (incwm, weight 2)
+        why: The old rule chose "treth incwm" over "treth" because it is longer. That gave a weight of 4, where 5 was possible.
+      1 disagreement with the old marking. The total weight was 4, and is now 5.
+
+      """
+  })
+}
+
+test "a form that needs no trigger takes none in" with scenarios {
+  terms = "treth,2\nbil,1\nmil,5\nbae,1\n"
+  text = "ei threth; fy nhreth; fy mil; fy mae\n"
+  marked = "ei \{threth|treth}; \{fy nhreth|treth}; fy \{mil|mil}; \{fy mae|bae}\n"
+  with_tool(() => {
+    _ = expect_included(terms, text, marked, "{some_mutations}mixed,t,th\n")
+  })
+}
+
+test "a trigger isn't taken in from another mark, or across one" with scenarios {
+  with_tool(() => {
+    for (term, text, marked) in [
+      ("buddsoddi yng", "fuddsoddi yng Nghymru", `{fuddsoddi yng|buddsoddi yng} {Nghymru|Cymru}`),
+      ("yng", "yng Nghymru", `{yng|yng} {Nghymru|Cymru}`),
+      ("(", "yng (“Nghymru", `yng {(|(}“{Nghymru|Cymru}`),
+      ("byw", "byw yng Nghymru", `{byw|byw} {yng Nghymru|Cymru}`),
+    ] {
+      _ = expect_included("Cymru,1\n{term},1\n", text, marked)
+    }
+  })
+}
+
+test "an ending isn't taken in, but a trigger that's its whole word is" with scenarios {
+  text = "a'u hincwm, o’u hincwm, i\u{ad}\n'u hincwm"
+  marked = "a'u \{hincwm|incwm}, \{o’u hincwm|incwm}, i\u{ad}\n'u \{hincwm|incwm}"
+  with_tool(() => {
+    _ = expect_included("incwm,1\n", text, marked, rows: "{some_triggers}h-prothesis,o'u\n")
+  })
+}
+
+test "of a form's own triggers, the longest that's in no other mark is taken in" with scenarios {
+  rows = "{some_triggers}aspirate,eu/ei\n"
+  text = "eu/ei threth, eu/ei hincwm, am eu/ei threth"
+  marked = `{eu/ei threth|treth}, eu/{ei hincwm|incwm}, {am eu|am eu}/{ei threth|treth}`
+  with_tool(() => {
+    _ = expect_included("treth,1\nincwm,1\nam eu,1\n", text, marked, rows: rows)
+  })
+}
+
+test "--include-triggers needs a table of triggers, which may have no rows" with scenarios {
+  (text, marked) = ("yng Nghymru\n", "yng \{Nghymru|Cymru}\n")
+  with_tool(() => {
+    _ = expect_included("Cymru,1\n", text, marked, rows: "mutation,word\n")
+    for command in [mark_command, "mark --terms lost --mutations lost"] {
+      expect run_command("{command} --include-triggers", input: text)
+        == refused("--include-triggers needs --triggers (see --help)")
+    }
+
+    expect run_command("mark --help").stdout.contains("--include-triggers")
   })
 }

@@ -101,13 +101,59 @@ pub fn Marking.mutation_of(self, each: Candidate) -> Text? {
   names.first_where(name => @triggers.is_caused(@triggered, name, each.start))
 }
 
+// Where the mark at this position in `marks` is printed from, if it takes in its trigger.
+fn Marking.start_with_trigger(self, at: Size) -> Size {
+  require at < @marks.size
+  claim @is_start_with_trigger(at, result)
+
+  mark = @marks[at]
+  form = @glossary.forms[mark.form]
+  if not @triggers.is_one_needed(form) { return mark.start }
+
+  // Even for its trigger, a mark can't overlap another or begin inside a word.
+  free_from = if at == 0 { 0 } else { @marks[at - 1].end }
+  starts = @triggers.causes_of(@triggered, form, mark.start).map(trigger => trigger.start)
+  starts.filter(start => start >= free_from and not words.is_ending(@text, start)).min()
+    else mark.start
+}
+
+// The mark begins at the longest trigger that it may take in, or at its form if there's none.
+spec fn Marking.is_start_with_trigger(self, at: Int, start: Int) -> Bool {
+  require 0 <= at < @marks.size
+
+  if any trigger: Candidate { @may_take_in(at, trigger) } {
+    (any trigger: Candidate { @may_take_in(at, trigger) and start == trigger.start })
+      and every trigger: Candidate {
+        if @may_take_in(at, trigger) { start <= trigger.start }
+      }
+  } else {
+    start == @marks[at].start
+  }
+}
+
+// The mark's form needs a trigger and has this one, which begins a word after every earlier mark.
+spec fn Marking.may_take_in(self, at: Int, trigger: Candidate) -> Bool {
+  require 0 <= at < @marks.size
+
+  form = @glossary.forms[@marks[at].form]
+  @triggers.are_needed_by(form)
+    and (any name in form.mutations { @triggers.has_at(@text, name, trigger) })
+    and words.is_straight_after(words.joined(@text), trigger.end, @marks[at].start)
+    and words.may_begin(words.joined(@text), trigger.start)
+    and every i in 0..at { @marks[i].end <= trigger.start }
+}
+
 // The output is the text with braces around just the chosen marks, each labeled with its term.
-pub spec fn Marking.is_shown_by(self, output: [Char]) -> Bool {
+pub spec fn Marking.is_shown_by(self, output: [Char], include_triggers: Bool) -> Bool {
   shown = annotations.marks_in(output)
   annotations.strips_to(output, @text) and shown.size == @marks.size and every at, mark in @marks {
-    shown[at].start == mark.start
-      and shown[at].end == mark.end
+    shown[at].end == mark.end
       and shown[at].label == @glossary.term_of(mark.form).term.char_list()
+      and if include_triggers {
+        @is_start_with_trigger(at, shown[at].start)
+      } else {
+        shown[at].start == mark.start
+      }
   }
 }
 
@@ -121,13 +167,15 @@ pub spec fn is_harmless(output: [Char], text: [Char]) -> Bool {
   }
 }
 
-pub fn Marking.annotated(self) -> Text {
-  claim @is_shown_by(result.char_list())
+pub fn Marking.annotated(self, include_triggers: Bool = false) -> Text {
+  claim @is_shown_by(result.char_list(), include_triggers)
   claim is_harmless(result.char_list(), @text)
   claim never panics
 
-  labeled = @marks.map(mark => {
-    Annotation { start: mark.start, end: mark.end, label: @glossary.term_of(mark.form).term }
+  labeled = List.filled_by(@marks.size, at => {
+    mark = @marks[at]
+    start = if include_triggers { @start_with_trigger(at) } else { mark.start }
+    Annotation { start, end: mark.end, label: @glossary.term_of(mark.form).term }
   })
 
   Text.from_chars(annotations.annotate(@text, labeled))
@@ -156,9 +204,14 @@ pub fn unannotated(annotated: Str) -> Text {
 }
 
 // **Removing the annotations restores the text,** byte for byte.
-pub proof fn text_is_restored(source: Str, glossary: Glossary, triggers: Triggers) {
+pub proof fn text_is_restored(
+  source: Str,
+  glossary: Glossary,
+  triggers: Triggers,
+  include_triggers: Bool,
+) {
   claim if Marking(source, glossary, triggers) returns marking {
-    if marking.annotated() returns annotated { unannotated(annotated) == source }
+    if marking.annotated(include_triggers) returns annotated { unannotated(annotated) == source }
   }
 }
 

@@ -109,6 +109,12 @@ pub fn Triggers.is_caused(self, places: Places, name: Text, start: Size) -> Bool
   not @named.has(name) or triggers_before(places, start).any(trigger => @causes(trigger, name))
 }
 
+// The triggers straight before a place that cause one of a form's mutations.
+pub fn Triggers.causes_of(self, places: Places, form: Form, start: Size) -> List<Candidate> {
+  triggers_before(places, start)
+    .filter(trigger => form.mutations.any(name => @causes(trigger, name)))
+}
+
 fn Triggers.causes(self, trigger: Candidate, name: Text) -> Bool {
   @glossary.forms[trigger.form].mutations.has(name)
 }
@@ -121,6 +127,12 @@ pub spec fn Triggers.are_places(self, places: Places, text: [Char]) -> Bool {
           and words.is_straight_after(words.joined(text), trigger.end, start))
     }
   }
+}
+
+pub fn Triggers.is_one_needed(self, form: Form) -> Bool {
+  claim result == @are_needed_by(form)
+
+  not form.mutations.is_empty() and form.mutations.all(name => @named.has(name))
 }
 
 // Only mutations give this form, and the table names them all.

@@ -176,8 +176,12 @@ pub fn may_end(text: [Char], at: Size) -> Bool {
 }
 
 // A trigger that begins with an apostrophe is an ending, as in "a'u".
+pub fn is_ending(text: [Char], at: Size) -> Bool {
+  text.get(at) is some(first) and is_apostrophe(first)
+}
+
 pub fn trigger_may_begin(text: [Char], at: Size) -> Bool {
-  if not (text.get(at) is some(first) and is_apostrophe(first)) { return may_begin(text, at) }
+  if not is_ending(text, at) { return may_begin(text, at) }
   joined_before(text, at) is some(last) and not is_separator(text[last])
 }
 
