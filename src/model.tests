@@ -37,7 +37,7 @@ pub fn triggered_occurrences(
   var found = occurrences(source, terms, [])
   for mutation in mutations {
     causes = triggers.filter(each => each.mutation == mutation.name)
-    starts = causes.flat_map(each => places_after(source, each.word))
+    starts = causes.flat_map(each => places_after(source, each.word)).map(each => each.place)
     found += occurrences(source, terms, [mutation])
       .filter(each => causes.is_empty() or starts.has(each.0))
   }
@@ -47,11 +47,39 @@ pub fn triggered_occurrences(
   found
 }
 
-fn places_after(source: Str, listed: Str) -> List<Int> {
+// Where each of these marks begins with --include-triggers. They're given as occurrences are.
+pub fn starts_with_triggers(
+  source: Str,
+  marks: [(Int, Int, Int)],
+  terms: [Text],
+  mutations: [Mutation],
+  triggers: [Trigger],
+) -> List<Int> {
+  unnamed = mutations.filter(each => triggers.all(trigger => trigger.mutation != each.name))
+  needing_none = occurrences(source, terms, unnamed)
+  var starts = marks.map(mark => mark.0)
+  for trigger in triggers {
+    if apostrophes.has(as_seen(trigger.word).0[0]) { continue }
+
+    caused = occurrences(source, terms, mutations.filter(each => each.name == trigger.mutation))
+    for After { trigger_start, place } in places_after(source, trigger.word) {
+      at = marks.find_where(mark => mark.0 == place) else continue
+      if needing_none.has(marks[at]) or not caused.has(marks[at]) { continue }
+      if marks.any(other => other.0 < place and other.1 > trigger_start) { continue }
+      starts[at] = min(starts[at], trigger_start)
+    }
+  }
+
+  starts
+}
+
+data After { trigger_start: Int, place: Int }
+
+fn places_after(source: Str, listed: Str) -> List<After> {
   (text, origins) = as_seen(source)
   kinds = shape(text)
   word = as_seen(listed).0
-  var places = List<Int>()
+  var places = List<After>()
   for spelling in spellings(Text.from_chars(word), []) {
     for start in 0..text.size {
       end = match_end(text, start, spelling) else continue
@@ -70,7 +98,7 @@ fn places_after(source: Str, listed: Str) -> List<Int> {
       }
 
       for at in next..text.size {
-        places.push(origins[at])
+        places.push(After { trigger_start: origins[start], place: origins[at] })
         if text[at] is not '"' | '“' | '(' | '[' and not apostrophes.has(text[at]) { break }
       }
     }

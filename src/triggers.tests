@@ -1,4 +1,5 @@
 import unicode
+import ./annotations { Annotation }
 import ./comparison
 import ./glossary { Term }
 import ./marking { Marking }
@@ -8,7 +9,7 @@ import ./samples { Entry, Gap, Layout, Word }
 // Two of these spell "gwm" alike, and one begins its form with an apostrophe.
 const mutations_csv = "name,initial,becomes\nsoft,c,g\nsoft,t,d\nsoft,g,\nmixed,c,g\nelided,g,'\n"
 
-// Holds both scanners to the model, and returns how many occurrences count.
+// Holds both scanners and --include-triggers to the model, and returns how many occurrences count.
 fn expect_as_noted(text: Str, terms: [Text], listed: [(Str, Str)]) -> Int {
   mutations = glossary.parse_mutations(mutations_csv)
   rows = listed.map(((mutation, word)) => Trigger { mutation, word })
@@ -18,6 +19,16 @@ fn expect_as_noted(text: Str, terms: [Text], listed: [(Str, Str)]) -> Int {
     marked.found.map(each => (each.start, each.end, approved.forms[each.form].term))
   expect actual.sorted() == model.triggered_occurrences(text, terms, mutations, rows)
   _ = comparison.old_marks(marked)
+
+  marks: List<(Int, Int, Int)> =
+    marked.marks.map(each => (each.start, each.end, approved.forms[each.form].term))
+  starts = model.starts_with_triggers(text, marks, terms, mutations, rows)
+  widened = List.filled_by(marks.size, at => {
+    Annotation { start: starts[at], end: marks[at].1, label: terms[marks[at].2] }
+  })
+
+  expect marked.annotated(include_triggers: true)
+    == Text.from_chars(annotations.annotate(marked.text, widened))
   actual.size
 }
 
@@ -53,6 +64,15 @@ test "each short run before a trigger or an ending is taken as noted" {
   runs = between.flat_map(a => between.map(b => "{first}{a}{b}"))
   text = runs.map(run => "a{run}i dŷ.a{run}w dŷ.{run}w dŷ.").join("")
   _ = expect_as_noted(text, ["tŷ"], [("soft", "i"), ("soft", "'w")])
+}
+
+test "triggers are taken in as noted, however they overlap terms and each other" {
+  pieces = ["i", "dŷ", "gwm", "'wm"].flat_map(word => [" ", "/", "’", " ("].map(gap => word + gap))
+  first = each(pieces)
+  text = pieces.flat_map(second => pieces.map(third => "{first}{second}{third}.")).join("")
+  rows = [("soft", "i"), ("soft", "'i"), ("soft", "dŷ"), ("soft", "gwm'i"), ("elided", "i")]
+  terms: List<Text> = ["tŷ", "cwm", "gwm", each("tŷ i", "(")]
+  _ = expect_as_noted(text, terms, rows[..] + [(each("soft", "mixed"), "dŷ/i")])
 }
 
 test "just the listed quotation marks and brackets may come before a form" {
