@@ -6,7 +6,7 @@ import ./glossary { Glossary }
 import ./reading { has_nothing_between, is_inside_word, is_layout }
 import ./scanner
 import ./selection
-import ./triggers { Places, Triggers }
+import ./triggers { Places, Triggers, causes_are_found, places_say_what_counts }
 import ./words
 
 pub type Marking {
@@ -73,6 +73,12 @@ pub fn Marking.new(source: Str, take glossary: Glossary, take triggers: Triggers
   text = source.char_list()
   triggered = triggers.places_in(text)
   (found, left_out) = triggers.sift(triggered, glossary.forms, scanner.scan(text, glossary))
+  prove every each: Candidate { found.has(each) == counts(text, glossary, triggers, each) } by {
+    if glossary.forms.get(each.form) is some(form) {
+      places_say_what_counts(triggers, triggered, text, form, each.start)
+    }
+  }
+
   marks = selection.heaviest(found)
   prove every mark in marks { not is_inside_word(text, mark.start) } by {
     words.never_begins_inside(text, mark.start)
@@ -105,16 +111,21 @@ pub fn Marking.mutation_of(self, each: Candidate) -> Text? {
 fn Marking.start_with_trigger(self, at: Size) -> Size {
   require at < @marks.size
   claim @is_start_with_trigger(at, result)
+  claim result <= @marks[at].start and words.may_begin(words.joined(@text), result)
 
   mark = @marks[at]
   form = @glossary.forms[mark.form]
   if not @triggers.is_one_needed(form) { return mark.start }
+  proof causes_are_found(@triggers, @triggered, @text, form, mark.start)
 
   // Even for its trigger, a mark can't overlap another or begin inside a word.
   free_from = if at == 0 { 0 } else { @marks[at - 1].end }
-  starts = @triggers.causes_of(@triggered, form, mark.start).map(trigger => trigger.start)
-  starts.filter(start => start >= free_from and not words.is_ending(@text, start)).min()
-    else mark.start
+  free = @triggers.causes_of(@triggered, form, mark.start).filter(trigger => {
+    trigger.start >= free_from and not words.is_ending(@text, trigger.start)
+  })
+
+  prove every trigger: Candidate { free.has(trigger) == @may_take_in(at, trigger) }
+  free.min_by(trigger => trigger.start)?.start else mark.start
 }
 
 // The mark begins at the longest trigger that it may take in, or at its form if there's none.
@@ -137,8 +148,7 @@ spec fn Marking.may_take_in(self, at: Int, trigger: Candidate) -> Bool {
 
   form = @glossary.forms[@marks[at].form]
   @triggers.are_needed_by(form)
-    and (any name in form.mutations { @triggers.has_at(@text, name, trigger) })
-    and words.is_straight_after(words.joined(@text), trigger.end, @marks[at].start)
+    and @triggers.is_cause(@text, trigger, form, @marks[at].start)
     and words.may_begin(words.joined(@text), trigger.start)
     and every i in 0..at { @marks[i].end <= trigger.start }
 }
@@ -157,12 +167,15 @@ pub spec fn Marking.is_shown_by(self, output: [Char], include_triggers: Bool) ->
   }
 }
 
-// What must never be printed, whatever was chosen: marks that overlap, or begin inside a word.
+// What must never be printed, whatever was chosen: marks that overlap, begin inside a word, or have
+// layout at either end.
 pub spec fn is_harmless(output: [Char], text: [Char]) -> Bool {
   shown = annotations.marks_in(output)
   annotations.strips_to(output, text) and every j, mark in shown {
     0 <= mark.start < mark.end <= text.size
       and not is_inside_word(text, mark.start)
+      and not is_layout(text[mark.start])
+      and not is_layout(text[mark.end - 1])
       and every i in 0..j { shown[i].end <= mark.start }
   }
 }
@@ -177,6 +190,10 @@ pub fn Marking.annotated(self, include_triggers: Bool = false) -> Text {
     start = if include_triggers { @start_with_trigger(at) } else { mark.start }
     Annotation { start, end: mark.end, label: @glossary.term_of(mark.form).term }
   })
+
+  prove every mark in labeled { not is_inside_word(@text, mark.start) } by {
+    words.never_begins_inside(@text, mark.start)
+  }
 
   Text.from_chars(annotations.annotate(@text, labeled))
 }
@@ -238,5 +255,22 @@ pub proof fn triggers_do_no_harm(marking: Marking) {
     if scanner.occurs(marking.text, marking.glossary, :terms, each) {
       marking.found.has(each) or marking.triggers.are_needed_by(forms[each.form])
     }
+  }
+}
+
+pub proof fn including_triggers_does_no_harm(marking: Marking) {
+  spec plain = annotations.marks_in(marking.annotated().char_list())
+  spec widened = annotations.marks_in(marking.annotated(include_triggers: true).char_list())
+
+  // **The same terms are marked, and each mark still holds its form and ends where it did.**
+  claim widened.size == plain.size and every at, mark in plain {
+    widened[at].label == mark.label
+      and widened[at].start <= mark.start
+      and widened[at].end == mark.end
+  }
+
+  // **The mark of a form that needs no trigger doesn't change.**
+  claim every at, mark in marking.marks {
+    marking.triggers.are_needed_by(marking.glossary.forms[mark.form]) or widened[at] == plain[at]
   }
 }

@@ -21,6 +21,8 @@ pub fn Triggers.new(rows: [Trigger]) -> Triggers {
 
 // The form is the term itself, or one of the mutations that give it counts here.
 pub spec fn Triggers.allow(self, text: [Char], form: Form, start: Size) -> Bool {
+  opaque
+
   form.mutations.is_empty() or any name in form.mutations { @allow_mutation(text, name, start) }
 }
 
@@ -82,6 +84,7 @@ pub fn Triggers.sift(
   forms: [Form],
   all: [Candidate],
 ) -> (List<Candidate>, List<Candidate>) {
+  proved require @are_own(places)
   proved require is_in_order(all) and every each in all { each.form < forms.size }
   claim is_in_order(result.0) and is_in_order(result.1)
   claim every each: Candidate {
@@ -102,15 +105,26 @@ pub fn Triggers.sift(
 }
 
 fn Triggers.counts(self, places: Places, form: Form, start: Size) -> Bool {
+  proved require @are_own(places)
+  claim result
+    == (form.mutations.is_empty() or any name in form.mutations { @is_caused(places, name, start) })
+  claim never panics
+
   form.mutations.is_empty() or form.mutations.any(name => @is_caused(places, name, start))
 }
 
 pub fn Triggers.is_caused(self, places: Places, name: Text, start: Size) -> Bool {
+  proved require @are_own(places)
+  claim never panics
+
   not @named.has(name) or triggers_before(places, start).any(trigger => @causes(trigger, name))
 }
 
 // The triggers straight before a place that cause one of a form's mutations.
 pub fn Triggers.causes_of(self, places: Places, form: Form, start: Size) -> List<Candidate> {
+  proved require @are_own(places)
+  claim never panics
+
   triggers_before(places, start)
     .filter(trigger => form.mutations.any(name => @causes(trigger, name)))
 }
@@ -119,12 +133,69 @@ fn Triggers.causes(self, trigger: Candidate, name: Text) -> Bool {
   @glossary.forms[trigger.form].mutations.has(name)
 }
 
+// Each trigger is a form in this glossary.
+pub spec fn Triggers.are_own(self, places: Places) -> Bool {
+  every start: Size {
+    every trigger in triggers_before(places, start) { trigger.form < @glossary.forms.size }
+  }
+}
+
 pub spec fn Triggers.are_places(self, places: Places, text: [Char]) -> Bool {
-  every trigger: Candidate {
+  @are_own(places) and every trigger: Candidate {
     every start: Size {
       triggers_before(places, start).has(trigger)
         == (scanner.occurs(text, @glossary, :triggers, trigger)
           and words.is_straight_after(words.joined(text), trigger.end, start))
+    }
+  }
+}
+
+pub proof fn places_say_what_counts(
+  triggers: Triggers,
+  places: Places,
+  text: [Char],
+  form: Form,
+  start: Size,
+) {
+  require text.size <= Size.max_items() and triggers.are_places(places, text)
+  claim triggers.counts(places, form, start) == triggers.allow(text, form, start)
+
+  prove every name in form.mutations {
+    triggers.is_caused(places, name, start) == triggers.allow_mutation(text, name, start)
+  }
+}
+
+// The text has this trigger straight before this place, and it causes one of the form's mutations.
+pub spec fn Triggers.is_cause(
+  self,
+  text: [Char],
+  trigger: Candidate,
+  form: Form,
+  start: Size,
+) -> Bool {
+  opaque
+
+  words.is_straight_after(words.joined(text), trigger.end, start)
+    and any name in form.mutations { @has_at(text, name, trigger) }
+}
+
+pub proof fn causes_are_found(
+  triggers: Triggers,
+  places: Places,
+  text: [Char],
+  form: Form,
+  start: Size,
+) {
+  require text.size <= Size.max_items() and triggers.are_places(places, text)
+  claim every each: Candidate {
+    triggers.causes_of(places, form, start).has(each) == triggers.is_cause(text, each, form, start)
+  }
+
+  // Just the endings begin inside a word.
+  claim every each: Candidate {
+    if triggers.is_cause(text, each, form, start) {
+      each.start < start
+        and words.may_begin(words.joined(text), each.start) != words.is_ending(text, each.start)
     }
   }
 }
