@@ -150,6 +150,7 @@ pub spec fn Triggers.are_places(self, places: Places, text: [Char]) -> Bool {
   }
 }
 
+// Looking a form up in the places gives the answer that the text does.
 pub proof fn places_say_what_counts(
   triggers: Triggers,
   places: Places,
@@ -179,6 +180,7 @@ pub spec fn Triggers.is_cause(
     and any name in form.mutations { @has_at(text, name, trigger) }
 }
 
+// `causes_of` finds just the triggers that the text has for a form.
 pub proof fn causes_are_found(
   triggers: Triggers,
   places: Places,

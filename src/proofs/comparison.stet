@@ -83,7 +83,7 @@ proof fn others_are_outside(
   prove every mark in after {
     passage.after.has(mark) or mark.end <= passage.start or passage.end <= mark.start
   } by {
-    chain_has_no_gap(passage, mark)
+    chain_has_no_gap(passage, mark)  // So the mark can't fit between the passage's own.
   }
 }
 

@@ -119,7 +119,7 @@ pub proof fn nothing_comes_between(written: [Char], text: [Char], end: Size, sta
   prove every at in end..start { not is_seen(text[at]) or is_opener(text[at]) } by {
     if is_seen(text[at]) and not is_opener(text[at]) {
       if is_latin(text[at]) { case_makes_no_opener(u16(Int(text[at]))) }
-      stays_cut_off(text, end, at + 1, start)
+      stays_cut_off(text, end, at + 1, start)  // Nothing after it can mend that.
     }
   }
 }
