@@ -91,11 +91,16 @@ def many_triggers_are_followed_through_a_million_words():
     assert report.startswith('1:1: no trigger before "Mae" (nasal form of bae), 6000 in all\n0 disagreements')
     assert mark([("bae", 1)], text * 50, *options, "--no-compare") == (marked * 50, "")
 
+    widened = re.sub(r"(\w+) \{", r"{\1 ", marked)
+    assert mark([("bae", 1)], text, *options, "--include-triggers") == (widened, report)
+    assert mark([("bae", 1)], text * 50, *options, "--include-triggers", "--no-compare") == (widened * 50, "")
+
 
 def long_runs_after_a_trigger_are_crossed_once():
     between = " \u200e" * 100_000 + "(\u2060'" * 100_000
-    marked, _ = mark([("bae", 1)], f"ym{between}Mae", *with_triggers([("nasal", "ym"), ("nasal", "(")]))
-    assert marked == f"ym{between}{{Mae|bae}}"
+    text, options = f"ym{between}Mae", with_triggers([("nasal", "ym"), ("nasal", "(")])
+    assert mark([("bae", 1)], text, *options)[0] == f"ym{between}{{Mae|bae}}"
+    assert mark([("bae", 1)], text, *options, "--include-triggers")[0] == f"{{{text}|bae}}"
 
 
 def the_scanners_agree_on_every_character():

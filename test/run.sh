@@ -31,6 +31,11 @@ yng {Nghymru|Cymru}, ond nid i Nghymru
 0 disagreements with the old marking. The total weight was 1, and is now 1.
 END
 
+echo 'Dwi am fyw yng Nghymru' |
+  "$PROGRAM" mark --terms terms.csv --mutations mutations.csv --triggers triggers.csv \
+    --include-triggers --no-compare > widened
+echo 'Dwi am fyw {yng Nghymru|Cymru}' | diff - widened
+
 code=0
 "$PROGRAM" strip marked > /dev/full 2> error || code=$?
 test "$code" = 3
