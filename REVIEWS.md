@@ -54,3 +54,59 @@ The report:
     README.md's 42-minute case.
 13. **Should it show Word's hyphens?** It quotes U+001E, U+001F and direction marks as U+FFFD. The
     marked text keeps them.
+
+## 2027-01-08, a second review, at c8806ae
+No bug found. I tried these through the released program, where the first review hadn't looked:
+- The whole report, word for word, against a model of my own that tries every choice of marks. All
+  2,000 random cases agreed, with 937 disagreements and 592 lines on missing triggers. They had
+  ties, shuffled and shared mutations, byte-order marks and mixed line breaks.
+- 1,500 random texts through `strip`, against a grammar of my own. It refused just the 856 damaged
+  ones, and stripped the rest rightly.
+- Weights and headers as spreadsheets write them, stray quotes, cells of several lines, wrong
+  encodings, and mistaken options.
+- The program moved, linked, run with an empty or hostile environment, and run 24 at a time.
+- Killing it, pausing it, killing its Python and replacing its text, all in mid-scan, and readers
+  that wait 40 s. Each run gave the whole right answer, or failed and printed no text.
+- With the report: the example's terms on 9 million words, with 900,000 disagreements (182 s), and
+  500,000 terms on a page (73 s). The largest process took 1.4 GB in each.
+
+### For the owner to decide
+I saw each of these, with the example's mutations and triggers. The numbers go on from the first
+review's, and ‹200B› is the character with that code.
+
+Something is lost, with no warning:
+
+14. **Should a row be able to swallow others?** With a lone `"` as a ditto mark in an ignored column,
+    `cyngor,1,"⏎Cymru,1,x⏎treth,1,"` is one row of valid CSV. Cymru and treth are never marked.
+15. **Should `strip` warn of a text that was never marked?** It can't tell, so `{Mr|Ms} \\gweinydd`
+    becomes `Mr \gweinydd`, and it exits with 0.
+
+A wrong mark, with no warning:
+
+16. **Should mutations' names that look alike be refused?** If just the row `nasal,b,m` has "Nasal",
+    or a no-break space after "nasal", it needs no trigger. "Mae hi" then gives `{Mae|bae} hi`.
+17. **Is an acronym with an ending still an acronym?** The term "TAW'r cwmni" (the company's VAT)
+    marks "Daw'r cwmni" (the company will come). "GWh" mutates too, and marks "Wh".
+18. **Should case count for more?** With the terms senedd and Senedd, in that order and equally
+    heavy, "Senedd" is labeled senedd. "Mai" (May) marks "mai" (that). "AC" marks the "and" of a
+    heading in capitals, as in "IECHYD AC ADDYSG".
+19. **Should a word go on over these?** "bwyllgor" is marked in "cyd-⏎⏎‹000C›bwyllgor", where a page
+    ends with a blank line, and in a quoted email's "cyd-⏎> bwyllgor". So it is in HTML's
+    `cyd&#8209;bwyllgor`, and "tal" is marked in `me&shy;tal`.
+20. **Should a label be tidied?** A term's cell that ends with a line break gives
+    `y {dreth|treth⏎} hon`, so later lines no longer have the report's numbers. A no-break space or a
+    direction mark stays in the label too.
+
+A term that's missed, with no warning:
+
+21. **Should "Y DU" mark "yn y DU"?** The term is all in capitals, so its "Y" has to be a capital too.
+22. **Should a zero-width space beside a space break a phrase?** "treth‹200B› gyngor" looks just like
+    "treth gyngor", but is marked as two lighter terms.
+23. **Should a word processor's dashes and double quotes match plain ones?** "Cyllideb 2024-25" misses
+    "Cyllideb 2024–25", and `Rhaglen "Dechrau'n Deg"` misses `Rhaglen “Dechrau’n Deg”`.
+
+Messages:
+
+24. **Should a lone CR end a line in a table too?** NOTES.md lists it among the ends of lines in
+    messages, and in a text it is one. In a quoted cell it isn't, so a bad row after
+    `cyngor,1,"a‹000D›b"` is said to be on line 3, and not 4. That's the line that `grep -n` gives.
