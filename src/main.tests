@@ -434,3 +434,27 @@ test "--include-triggers needs a table of triggers, which may have no rows" with
     expect run_command("mark --help").stdout.contains("--include-triggers")
   })
 }
+
+test "a term keeps its own spelling from another's mutated form that's no heavier" with scenarios {
+  marked = `pwll {glo|glo}; y {clo|clo}; y {Bil|bil}; dau {fil|bil}`
+  with_tool(() => {
+    write_tables("clo,1\nglo,1\npil,2\nbil,2\n", some_mutations, some_triggers)
+    expect expect_marked_by(mark_command, "pwll glo; y clo; y Bil; dau fil", marked)
+      == "0 disagreements with the old marking. The total weight was 6, and is now 6.\n"
+  })
+}
+
+test "a heavier mutated form wins, though the old rule takes the unmutated one" with scenarios {
+  with_tool(() => {
+    for terms in ["clo,3\nglo,1\n", "glo,1\nclo,3\n"] {
+      expect expect_marked(terms, "dan glo\n", "dan \{glo|clo}\n") == """
+        1:5: "glo"
+          old: "glo" (glo, weight 1)
+          new: "glo" (soft form of clo, weight 3)
+          why: The old rule chose "glo" over "clo" because it is unmutated. That gave a weight of 1, where 3 was possible.
+        1 disagreement with the old marking. The total weight was 1, and is now 3.
+
+        """
+    }
+  })
+}
