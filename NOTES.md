@@ -18,6 +18,8 @@
 8. No choice among the occurrences weighs more than the one that's marked.
 9. `--include-triggers` never changes which terms are marked, or where a mark ends.
 10. `--include-triggers` never changes the mark of a form that needs no trigger.
+11. Words are never marked as a mutated form if they're also an unmutated occurrence of a term that's
+    at least as heavy.
 
 ## Other rules
 - Latin letters match in either case, as Unicode 14 pairs them. Accents count, so "tal" doesn't

@@ -232,6 +232,22 @@ pub proof fn text_is_restored(
   }
 }
 
+// **Words are never marked as a mutated form if they're also an unmutated occurrence of a term
+// that's at least as heavy,** whether or not they're counted with a trigger that the mark takes in.
+pub proof fn own_spelling_is_kept(marking: Marking, include_triggers: Bool, own: Candidate) {
+  spec forms = marking.glossary.forms
+  spec shown = annotations.marks_in(marking.annotated(include_triggers).char_list())
+
+  require scanner.occurs(marking.text, marking.glossary, :terms, own)
+  require forms[own.form].mutations.is_empty()
+
+  claim every at, mark in marking.marks {
+    if shown[at].start <= own.start <= mark.start and own.end == mark.end {
+      forms[mark.form].mutations.is_empty() or mark.weight > own.weight
+    }
+  }
+}
+
 pub proof fn triggers_do_no_harm(marking: Marking) {
   spec forms = marking.glossary.forms
 
