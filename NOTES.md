@@ -61,7 +61,10 @@
 - Only a term's first letter mutates, and only once. Ch, dd, ff, ng, ll, ph, rh and th are each one
   letter, so a change for c leaves "chwaraeon" alone.
 - A change applies to a letter with an accent too, and can't drop a term's whole first word.
-- Terms may share a spelling, or be listed twice. The heavier wins, and then the one listed first.
+- Terms may share a spelling, or be listed twice. The heavier wins, then an unmutated one, and then
+  the one listed first. The old module does the same, but for the weights.
+- Where the old module took an unmutated form, and the same words are now marked as a mutated one,
+  the report's reason is "because it is unmutated", whichever is listed first.
 - Of equally heavy markings, the leftmost and then the longest wins, as in the old module. So every
   disagreement gains weight.
 - Marks that differ and overlap in a chain are reported as one disagreement.

@@ -296,7 +296,7 @@ def triggered_places(text, folded, origins, triggers):
 
 
 def find_occurrences(text, forms, triggers=()):
-    """Scans the text for each form in turn. The result is leftmost first, and then longest first.
+    """Scans the text for each form in turn. The result is leftmost first, then longest, then unmutated.
 
     `triggers` are the forms that `expand_triggers` returned.
     """
@@ -321,7 +321,7 @@ def find_occurrences(text, forms, triggers=()):
             if may_begin(text, start) and may_end(text, end) and not is_wrong_case(form, at) and counts(form, at):
                 found.append(Occurrence(start, end, index))
             at = folded.find(form.spelling, at + 1)
-    return sorted(found, key=lambda occurrence: (occurrence.start, -occurrence.end, occurrence.form))
+    return sorted(found, key=lambda each: (each.start, -each.end, bool(forms[each.form].mutations), each.form))
 
 
 def leftmost_longest(occurrences):

@@ -2,7 +2,8 @@
 import ./glossary { Weight }
 
 // Positions count characters, and `form` is a position in the glossary's forms.
-pub data Candidate { start: Size, end: Size, form: Size, weight: Weight } where start < end
+pub data Candidate { start: Size, end: Size, form: Size, weight: Weight, is_mutated: Bool }
+  where start < end
 
 // Each mark is over before the next one begins.
 pub spec fn are_apart(marks: [Candidate]) -> Bool {
@@ -16,12 +17,14 @@ pub spec fn is_marking(marks: [Candidate], found: [Candidate]) -> Bool {
   are_apart(marks) and every mark in marks { found.has(mark) }
 }
 
-// Leftmost first, then longest first, and then in the glossary's order.
+// Leftmost first, then longest first, then unmutated first, and then in the glossary's order.
 pub spec fn precedes(a: Candidate, b: Candidate) -> Bool {
   if a.start != b.start {
     a.start < b.start
   } else if a.end != b.end {
     a.end > b.end
+  } else if a.is_mutated != b.is_mutated {
+    b.is_mutated
   } else {
     a.form < b.form
   }
@@ -71,4 +74,22 @@ pub spec fn wins_ties(marks: [Candidate], found: [Candidate]) -> Bool {
       }
     }
   }
+}
+
+pub proof fn loses_tie(found: [Candidate], other: Choice, marks: [Candidate], common: Int) {
+  require wins_ties(marks, found)
+  require is_marking(other.marks, found) and parts_earlier(other.marks, marks, common)
+  claim weight_of(other.marks) < weight_of(marks)
+}
+
+// What the old rule prefers to a mark, and could stand in that mark's place, has to be lighter.
+pub proof fn rival_is_lighter(found: [Candidate], marks: [Candidate], at: Int, rival: Candidate) {
+  require is_marking(marks, found) and wins_ties(marks, found) and 0 <= at < marks.size
+  require found.has(rival) and precedes(rival, marks[at])
+  require rival.end == marks[at].end and every i in 0..at { marks[i].end <= rival.start }
+  claim rival.weight < marks[at].weight
+
+  prove marks == marks[..at] + [marks[at]] + marks[at + 1..]
+
+  loses_tie(found, Choice { marks: marks[..at] + [rival] + marks[at + 1..] }, marks, at)
 }

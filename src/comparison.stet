@@ -3,8 +3,8 @@
 part proofs/comparison
 
 import ./candidates {
-  Candidate, Choice, are_apart, is_in_order, is_leftmost_longest, is_marking, parts_earlier,
-  precedes, weight_of, wins_ties,
+  Candidate, Choice, are_apart, is_in_order, is_leftmost_longest, is_marking, loses_tie, precedes,
+  weight_of, wins_ties,
 }
 import ./marking { Marking }
 import ./old_module { Occurrence, OldModule, OldScan }

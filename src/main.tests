@@ -242,9 +242,13 @@ test "everyday words aren't marked as nasal forms, and the report says what was 
     + "arall ym \{Mae|bae} Colwyn.\n"
   with_tool(() => {
     expect expect_triggered("bil,5\nbae,1\nmil,1\n", text, marked) == """
+      1:26: "mil"
+        old: "mil" (mil, weight 1)
+        new: "mil" (nasal form of bil, weight 5)
+        why: The old rule chose "mil" over "bil" because it is unmutated. That gave a weight of 1, where 5 was possible.
       1:1: no trigger before "Mae" (nasal form of bae), 2 in all
       1:5: no trigger before "mil" (nasal form of bil), 1 in all
-      0 disagreements with the old marking. The total weight was 13, and is now 13.
+      1 disagreement with the old marking. The total weight was 9, and is now 13.
 
       """
   })

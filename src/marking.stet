@@ -57,7 +57,7 @@ pub type Marking {
     }
   }
 
-  // Of equally heavy choices, it's the leftmost, then the longest, and then the first listed.
+  // A tie goes to the leftmost, then the longest, then an unmutated one, and then the first listed.
   claim wins_ties(@marks, @found)
 
 // The text has this form in this place, with any trigger that it needs.
@@ -244,6 +244,10 @@ pub proof fn own_spelling_is_kept(marking: Marking, include_triggers: Bool, own:
   claim every at, mark in marking.marks {
     if shown[at].start <= own.start <= mark.start and own.end == mark.end {
       forms[mark.form].mutations.is_empty() or mark.weight > own.weight
+    }
+  } by {
+    if mark.is_mutated {
+      candidates.rival_is_lighter(marking.found, marking.marks, at, own)
     }
   }
 }

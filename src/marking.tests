@@ -5,9 +5,11 @@ fn marked(text: Str, terms: [(Str, Int)]) -> Text {
 }
 
 // The proof is about the order of the forms, and it's Python that keeps those in the terms' order.
-test "of terms that share a spelling, the heavier wins, and then the one listed first" {
+test "of terms that share a spelling, the heavier wins, then an unmutated one, then the first" {
   expect marked("fil", [("mil", 1), ("bil", 2)]) == `{fil|bil}`
-  expect marked("fil", [("mil", 2), ("bil", 2), ("fil", 2)]) == `{fil|mil}`
+  expect marked("fil", [("mil", 2), ("bil", 2), ("fil", 1)]) == `{fil|mil}`
+  expect marked("fil", [("mil", 2), ("bil", 2), ("fil", 2)]) == `{fil|fil}`
+  expect marked("fil", [("mil", 2), ("Fil", 2), ("fil", 2)]) == `{fil|Fil}`
   expect marked("fil", [("fil", 2), ("bil", 2), ("mil", 2)]) == `{fil|fil}`
 }
 

@@ -37,6 +37,8 @@ pub data Form {
   acronyms: List<Span>,   // the words that only match in capitals
 }
 
+pub fn Form.is_mutated(self) -> Bool { not @mutations.is_empty() }
+
 // Part of a spelling. Positions count characters.
 pub data Span { start: Size, end: Size }
 
@@ -44,7 +46,7 @@ pub data Span { start: Size, end: Size }
 pub data Occurrence { start: Size, end: Size, form: Size }
 
 pub data OldScan {
-  occurrences: List<Occurrence>,  // leftmost first, then longest first, then in the forms' order
+  occurrences: List<Occurrence>,  // in the order of `candidates.precedes`
   marked: List<Size>,             // the positions in that list of those that it marks
 }
 

@@ -106,22 +106,27 @@ fn reason(marking: Marking, passage: Disagreement) -> Text {
 table Preference | wording: Str {
   earlier        | "starts earlier"
   longer         | "is longer"
+  unmutated      | "is unmutated"
   listed_first   | "is listed first"
 }
 
 fn preference_for(taken: Candidate, hidden: Candidate) -> Preference {
   proved require precedes(taken, hidden)
 
+  spec are_same_words = taken.start == hidden.start and taken.end == hidden.end
+
   // The reason that's given is true.
   claim match result {
     :earlier => taken.start < hidden.start
     :longer => taken.start == hidden.start and taken.end > hidden.end
+    :unmutated => are_same_words and not taken.is_mutated and hidden.is_mutated
     :listed_first =>
-      taken.start == hidden.start and taken.end == hidden.end and taken.form < hidden.form
+      are_same_words and taken.is_mutated == hidden.is_mutated and taken.form < hidden.form
   }
 
   if taken.start < hidden.start { return :earlier }
-  if taken.end > hidden.end { :longer } else { :listed_first }
+  if taken.end > hidden.end { return :longer }
+  if taken.is_mutated != hidden.is_mutated { :unmutated } else { :listed_first }
 }
 
 fn term_name(marking: Marking, mark: Candidate) -> Text {

@@ -25,6 +25,7 @@ spec fn is_match(text: [Char], glossary: Glossary, sought: Sought, each: Candida
     and glossary.forms[each.form].spelling.char_list() == folded(text, each.start, each.end)
     and not words.is_wrong_case(text[each.start..each.end], glossary.forms[each.form].acronyms)
     and each.weight == glossary.term_of(each.form).weight
+    and each.is_mutated == glossary.forms[each.form].is_mutated()
 }
 
 spec fn is_start(text: [Char], sought: Sought, at: Size) -> Bool {
@@ -76,7 +77,7 @@ pub fn scan(written: [Char], glossary: Glossary, sought: Sought = :terms) -> Lis
     at = end
   }
 
-  found.sort_by(each => (each.start, -each.end))
+  found.sort_by(each => (each.start, -each.end, each.is_mutated))
   found
 }
 
@@ -147,6 +148,7 @@ fn add_forms(
     }
 
     if words.is_wrong_case(text[start..end], glossary.forms[form].acronyms) { continue }
-    found.push(Candidate { start, end, form, weight: glossary.term_of(form).weight })
+    is_mutated = glossary.forms[form].is_mutated()
+    found.push(Candidate { start, end, form, weight: glossary.term_of(form).weight, is_mutated })
   }
 }

@@ -37,7 +37,7 @@ test "part of a word, an acronym in small letters and a phrase across paragraphs
 
 test "a spelling that two terms share is a candidate for each, with its own weight" {
   expect scan("bil".char_list(), samples.welsh([("pil", 2), ("bil", 7)])).map(each => each.weight)
-    == [2, 7]
+    == [7, 2]
 }
 
 test "both scanners agree on generated texts" (entries: List<Entry>, pieces: List<(Word, Gap?)>) {

@@ -1,5 +1,5 @@
 fn span(start: Size, end: Size, weight: Int) -> Candidate {
-  Candidate { start, end, form: 0, weight }
+  Candidate { start, end, form: 0, weight, is_mutated: false }
 }
 
 fn chosen(found: [Candidate]) -> List<Candidate> {

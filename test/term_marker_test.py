@@ -53,6 +53,10 @@ class Marking(unittest.TestCase):
     def test_leftmost_wins_and_then_longest(self):
         self.assertEqual(marked("y cyngor sir y fflint", "cyngor", "cyngor sir", "sir y fflint"), ["cyngor sir"])
 
+    def test_then_an_unmutated_form_wins_and_then_the_first_listed(self):
+        forms = expand(["clo", "glo", "Glo"], MUTATIONS)
+        self.assertEqual([forms[each.form].term for each in find_occurrences("glo", forms)], [1, 2, 0])
+
     def test_occurrences_of_one_form_may_overlap(self):
         self.assertEqual(find_occurrences("da da da", expand(["da da"], [])), [(0, 5, 0), (3, 8, 0)])
 

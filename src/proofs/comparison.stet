@@ -109,12 +109,6 @@ proof fn swapping_back_loses(
   loses_tie(found, Choice { marks: other }, after, from)
 }
 
-proof fn loses_tie(found: [Candidate], other: Choice, marks: [Candidate], common: Int) {
-  require wins_ties(marks, found)
-  require is_marking(other.marks, found) and parts_earlier(other.marks, marks, common)
-  claim weight_of(other.marks) < weight_of(marks)
-}
-
 proof fn old_side_leads(found: [Candidate], before: [Candidate], passage: Disagreement) {
   require is_leftmost_longest(before, found) and is_chain(passage)
   require is_side_of(passage.before, before, passage)

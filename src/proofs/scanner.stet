@@ -93,6 +93,7 @@ spec fn is_at(each: Candidate, text: [Char], glossary: Glossary, start: Size, en
     and each.form < glossary.forms.size
     and not words.is_wrong_case(text[start..end], glossary.forms[each.form].acronyms)
     and each.weight == glossary.term_of(each.form).weight
+    and each.is_mutated == glossary.forms[each.form].is_mutated()
 }
 
 spec fn completes(
