@@ -462,3 +462,16 @@ test "a heavier mutated form wins, though the old rule takes the unmutated one" 
     }
   })
 }
+
+test "a table's option is refused if it's given twice, even with the same file" with scenarios {
+  with_tool(() => {
+    write_tables("treth,1\n", some_mutations, some_triggers)
+    scenarios.write_file("more", "term,weight\nCymru,1\n")
+    for name in ["terms", "mutations", "triggers"] {
+      for again in ["--{name} more", "--{name}=more", "--no-compare --{name} {name}"] {
+        expect run_command("{triggers_command} {again}", input: "treth Cymru\n")
+          == refused("--{name} was given twice (see --help)")
+      }
+    }
+  })
+}
