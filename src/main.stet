@@ -154,7 +154,7 @@ fn run(command: Command) {
 }
 
 fn main() -> u8 {
-  command = cli.read<Command>("termau") catch e { return cli.report(e) }
+  command = cli.read<Command>("termau", reject_repeats: true) catch e { return cli.report(e) }
   run(command) catch failure {
     return io.report(failure.problem.exit_code, "termau: {system.unquoted_line(failure.message)}")
   }
