@@ -475,3 +475,17 @@ test "a table's option is refused if it's given twice, even with the same file" 
     }
   })
 }
+
+test "a zero-width space is a space in a phrase, after a trigger and on a blank line"
+    with scenarios {
+  terms = "treth,2\ncyngor,1\ntreth gyngor,6\nCymru,1\npwyllgor,1\n"
+  text = "treth\u{200b} gyngor; yng \u{200b}\u{200b}Nghymru; treth\u{200b}gyngor; "
+    + "treth\n\u{200b}\ngyngor; is-\u{200b}bwyllgor\n"
+  marked = "\{treth\u{200b} gyngor|treth gyngor}; \{yng \u{200b}\u{200b}Nghymru|Cymru}; "
+    + "\{treth\u{200b}gyngor|treth gyngor}; \{treth|treth}\n\u{200b}\n\{gyngor|cyngor}; "
+    + "is-\u{200b}bwyllgor\n"
+  with_tool(() => {
+    expect expect_included(terms, text, marked)
+      == "0 disagreements with the old marking. The total weight was 16, and is now 16.\n"
+  })
+}
