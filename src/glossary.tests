@@ -61,7 +61,7 @@ test "a term or an initial in which nothing can be seen is refused" {
 
 test "a term is refused if it has a blank line inside it" {
   line_break = each("\n", "\r\n", "\r", "\u{b}", "\u{2028}", "\n\u{c}")
-  blank = line_break + each("", " \t", "\u{ad}\u{2060}") + line_break
+  blank = line_break + each("", " \t", "\u{200b}", "\u{ad}\u{2060}") + line_break
   for first in ["treth", "cyd-", "cyn\u{ad}"] {
     expect parse_terms("term,weight\n\"{first}{blank}dir\",1\n") fails csv.RecordError {
       line: 2,
@@ -74,7 +74,7 @@ test "a term is refused if it has a blank line inside it" {
 
 test "a change is refused if what its initial becomes has a blank line inside it" {
   line_break = each("\n", "\r\n", "\r", "\u{b}", "\u{2028}", "\n\u{c}")
-  blank = line_break + each("", " \t", "\u{ad}\u{2060}") + line_break
+  blank = line_break + each("", " \t", "\u{200b}", "\u{ad}\u{2060}") + line_break
   rows = "name,initial,becomes\nsoft,b,f\nnasal,b,"
   for first in ["m", "m-", "m\u{ad}"] {
     expect parse_mutations("{rows}\"{first}{blank}h\"\n") fails csv.RecordError { line: 3, .. }
@@ -84,8 +84,8 @@ test "a change is refused if what its initial becomes has a blank line inside it
   expect parse_mutations("{rows}\"{blank}\"\n").size == 2
 }
 
-test "U+0085, U+2029 and a zero-width space make no blank line" {
-  gap = each("\u{85}\u{85}", "\u{2029}\u{2029}", "\n\u{200b}\n")
+test "U+0085 and U+2029 make no blank line" {
+  gap = each("\u{85}\u{85}", "\u{2029}\u{2029}")
   expect parse_terms("term,weight\n\"treth{gap}dir\",1\n").size == 1
 }
 
@@ -121,4 +121,10 @@ test "nothing that can't be seen at either end gets a trigger refused" {
   for char in unseen_chars() {
     expect triggers_in("mutation,word\nnasal,\"{char} {char}'u{char} {char}\"\n").size == 1
   }
+}
+
+test "a zero-width space makes a trigger two words, unless it's straight after a hyphen" {
+  spaces = each("\u{200b}", "\u{ad}\u{200b}\u{200b}")
+  expect triggers_in("mutation,word\nnasal,ar{spaces}y\n") fails csv.RecordError { line: 2, .. }
+  expect triggers_in("mutation,word\nnasal,ar-{spaces}y\n").size == 1
 }

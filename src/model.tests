@@ -114,7 +114,7 @@ const apostrophes = ['\'', '‘', '’', '\u{2bc}']
 const digraphs: List<Text> = ["ch", "dd", "ff", "ng", "ll", "ph", "rh", "th"]
 
 fn is_white(char: Char) -> Bool {
-  char is ' ' | '\t' | '\u{a0}' | '\u{2000}'..='\u{200a}' | '\u{202f}' or line_ends.has(char)
+  char is ' ' | '\t' | '\u{a0}' | '\u{2000}'..='\u{200b}' | '\u{202f}' or line_ends.has(char)
 }
 
 fn is_invisible(char: Char) -> Bool {

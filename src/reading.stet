@@ -59,7 +59,7 @@ pub spec fn is_wrap(text: [Char], start: Int, end: Int) -> Bool {
 pub spec fn has_nothing_between(text: [Char], start: Int, end: Int) -> Bool {
   0 <= start <= end <= text.size and every at in start..end {
     is_layout(text[at])
-      or text[at] is '\u{180e}' | '\u{200b}' | '\u{206a}'..='\u{206f}'
+      or text[at] is '\u{180e}' | '\u{206a}'..='\u{206f}'
       or text[at] is '"' | '“' | '(' | '[' | '\'' | '‘' | '’' | '\u{2bc}'
   }
 }
@@ -71,7 +71,7 @@ spec fn is_hidden(char: Char) -> Bool {
 }
 
 spec fn is_blank(char: Char) -> Bool {
-  is_hidden(char) or char is ' ' | '\t' | '\u{a0}' | '\u{2000}'..='\u{200a}' | '\u{202f}'
+  is_hidden(char) or char is ' ' | '\t' | '\u{a0}' | '\u{2000}'..='\u{200b}' | '\u{202f}'
 }
 
 pub spec fn is_new_line(char: Char) -> Bool { char is '\n'..='\r' | '\u{2028}' }

@@ -108,3 +108,14 @@ test "any word that's accepted triggers a form in a text that copies it" (
     comparison.old_marks(marked).filter(mark => marked.glossary.forms[mark.form].mutations != [])
   expect mutated.map(mark => mark.end) == [marked.text.size]
 }
+
+// These characters come from Unicode's tables, and not from any list of the program's.
+test "no character without width hides a phrase or a trigger by standing beside its space" {
+  for char in samples.basic_chars().filter(samples.is_invisible) {
+    for gap in ["{char} ", " {char}", " {char}{char} ", "\n{char}"] {
+      expect expect_as_noted("cwm{gap}du", ["cwm du"], []) == 1
+      expect expect_as_noted("cwm du", ["cwm{gap}du"], []) == 1
+      expect expect_as_noted("i{gap}dŷ", ["tŷ"], [("soft", "i")]) == 1
+    }
+  }
+}
