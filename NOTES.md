@@ -56,7 +56,7 @@
   character is part of a word. The old module has the same list, and the two must change together.
 - Zero-width spaces straight after a hyphen are joiners, in a term or in the text. Soft hyphens,
   joiners and direction marks may come between, but white space may not. Any other zero-width space
-  separates words.
+  is a space in every rule, in the tables and in the text.
 - U+0085 and U+2029 separate words, even after a hyphen, and are neither spaces nor line breaks.
 - Only a term's first letter mutates, and only once. Ch, dd, ff, ng, ll, ph, rh and th are each one
   letter, so a change for c leaves "chwaraeon" alone.

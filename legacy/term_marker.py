@@ -48,12 +48,12 @@ INVISIBLES = (
     SOFT_HYPHENS + "\u061c\u180e\u200c\u200d\u200e\u200f\u202a\u202b\u202c\u202d\u202e\ufeff"
     + "".join(map(chr, range(0x2060, 0x2070)))
 )
-SPACES = " \t\xa0\u202f" + "".join(map(chr, range(0x2000, 0x200B)))
+SPACES = " \t\xa0\u202f" + "".join(map(chr, range(0x2000, 0x200C)))
 LINE_ENDS = "\n\r\v\f\u2028"
 UNSEEN = INVISIBLES + SPACES + LINE_ENDS
 
 # Nobody can see these at either end of a term.
-PADDING = UNSEEN + "\x85\u1680\u200b\u2029\u205f\u3000"
+PADDING = UNSEEN + "\x85\u1680\u2029\u205f\u3000"
 
 # A form feed is part of any line break that it follows.
 LINE_BREAK = re.compile(f"(?:\r\n|[{LINE_ENDS}])\f*")

@@ -33,7 +33,7 @@ fn is_hyphen(char: Char) -> Bool { char is '-' | '\u{1e}' | '\u{2010}' | '\u{201
 fn is_apostrophe(char: Char) -> Bool { char is '\'' | '‘' | '’' | '\u{2bc}' }
 
 fn is_space(char: Char) -> Bool {
-  char is ' ' | '\t' | '\u{a0}' | '\u{2000}'..='\u{200a}' | '\u{202f}'
+  char is ' ' | '\t' | '\u{a0}' | '\u{2000}'..='\u{200b}' | '\u{202f}'
 }
 
 fn is_line_end(char: Char) -> Bool { char is '\n' | '\r' | '\u{b}' | '\u{c}' | '\u{2028}' }
@@ -41,7 +41,8 @@ fn is_white(char: Char) -> Bool { is_space(char) or is_line_end(char) }
 fn is_seen(char: Char) -> Bool { not is_white(char) and not is_invisible(char) }
 
 // Web pages put a zero-width space after a hyphen, to let a line break there. This puts a joiner
-// for each of those, so no position changes. The rules below are for the text that it returns.
+// for each of those, so no position changes, and any that's left is a space. The rules below are
+// for the text that it returns.
 pub fn with_joiners(written: [Char]) -> List<Char> {
   claim result == joined(written)
   claim never panics
@@ -379,14 +380,16 @@ pub fn starts_after(text: [Char], end: Size) -> List<Size> {
 
 // A table's cell without what can't be seen at either end, which the expansion drops.
 fn unpadded(cell: Str) -> Str {
-  unicode.trim_where(cell, char => char.is_space() or is_invisible(char) or char == '\u{200b}')
+  unicode.trim_where(cell, char => char.is_space() or not is_seen(char))
 }
 
 pub fn has_blank_line_inside(cell: Str) -> Bool {
   unpadded(cell).char_list().split_where(is_seen).any(gap => gap_at(gap, 0).breaks > 1)
 }
 
-pub fn has_white_inside(cell: Str) -> Bool { unpadded(cell).chars.any(is_white) }
+pub fn has_white_inside(cell: Str) -> Bool {
+  with_joiners(unpadded(cell).char_list()).any(is_white)
+}
 
 pub fn is_only_apostrophes(cell: Str) -> Bool {
   unpadded(cell).chars.all(char => is_apostrophe(char) or is_invisible(char))

@@ -81,6 +81,7 @@ def long_gaps_are_crossed_once():
 def long_runs_of_zero_width_spaces_are_crossed_once():
     spaces = "\u200b" * 200_000
     assert mark([("x", 1), ("x-x", 1)], f"x-{spaces}x{spaces}x")[0] == f"{{x-{spaces}x|x-x}}{spaces}{{x|x}}"
+    assert mark([("x x", 1)], f"{spaces}x{spaces}x{spaces}")[0] == f"{spaces}{{x{spaces}x|x x}}{spaces}"
 
 
 def many_triggers_are_followed_through_a_million_words():
