@@ -489,3 +489,13 @@ test "a zero-width space is a space in a phrase, after a trigger and on a blank 
       == "0 disagreements with the old marking. The total weight was 16, and is now 16.\n"
   })
 }
+
+test "a label has none of its cell's line breaks or padding, and is otherwise as listed"
+    with scenarios {
+  terms = "\"treth\n\",2\n\"cyngor \r\n sir\",3\n\u{200e}Cymru\u{a0},1\n\"cyd-\nbwyllgor\",1\n"
+    + "\"go\u{ad}\nfal\",1\ntai\u{a0}haf,1\n"
+  text = "y dreth hon\ncyngor sir, Cymru, cyd-bwyllgor, gofal, tai haf\n"
+  marked = "y \{dreth|treth} hon\n\{cyngor sir|cyngor sir}, \{Cymru|Cymru}, "
+    + "\{cyd-bwyllgor|cyd-bwyllgor}, \{gofal|go\u{ad}fal}, \{tai haf|tai\u{a0}haf}\n"
+  with_tool(() => { _ = expect_marked(terms, text, marked) })
+}
