@@ -20,6 +20,7 @@
 10. `--include-triggers` never changes the mark of a form that needs no trigger.
 11. Words are never marked as a mutated form if they're also an unmutated occurrence of a term that's
     at least as heavy.
+12. Marking never adds or removes a line break.
 
 ## Other rules
 - Latin letters match in either case, as Unicode 14 pairs them. Accents count, so "tal" doesn't

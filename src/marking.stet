@@ -3,7 +3,7 @@ import unicode
 import ./annotations { Annotation }
 import ./candidates { Candidate, are_apart, is_in_order, is_marking, weight_of, wins_ties }
 import ./glossary { Glossary }
-import ./reading { has_nothing_between, is_inside_word, is_layout }
+import ./reading { has_nothing_between, is_inside_word, is_layout, line_ends }
 import ./scanner
 import ./selection
 import ./triggers { Places, Triggers, causes_are_found, places_say_what_counts }
@@ -167,17 +167,19 @@ pub spec fn Marking.is_shown_by(self, output: [Char], include_triggers: Bool) ->
   }
 }
 
-// What must never be printed, whatever was chosen: marks that overlap, begin inside a word, or have
-// layout at either end.
+// What must never be printed, whatever was chosen: other line breaks than the text's, or marks that
+// overlap, begin inside a word, or have layout at either end.
 pub spec fn is_harmless(output: [Char], text: [Char]) -> Bool {
   shown = annotations.marks_in(output)
-  annotations.strips_to(output, text) and every j, mark in shown {
-    0 <= mark.start < mark.end <= text.size
-      and not is_inside_word(text, mark.start)
-      and not is_layout(text[mark.start])
-      and not is_layout(text[mark.end - 1])
-      and every i in 0..j { shown[i].end <= mark.start }
-  }
+  annotations.strips_to(output, text)
+    and line_ends(output) == line_ends(text)
+    and every j, mark in shown {
+      0 <= mark.start < mark.end <= text.size
+        and not is_inside_word(text, mark.start)
+        and not is_layout(text[mark.start])
+        and not is_layout(text[mark.end - 1])
+        and every i in 0..j { shown[i].end <= mark.start }
+    }
 }
 
 pub fn Marking.annotated(self, include_triggers: Bool = false) -> Text {

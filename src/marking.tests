@@ -1,4 +1,5 @@
-import ./samples
+import ./model
+import ./samples { Layout }
 
 fn marked(text: Str, terms: [(Str, Int)]) -> Text {
   Marking(text, samples.welsh(terms), Triggers([])).annotated()
@@ -25,7 +26,7 @@ test "neither half of a word that's broken at the end of a line is marked" {
 }
 
 test "a term that was pasted with a zero-width space after it is still marked" {
-  expect marked("y dreth", [("treth\u{200b}", 1)]) == "y \{dreth|treth\u{200b}}"
+  expect marked("y dreth", [("treth\u{200b}", 1)]) == `y {dreth|treth}`
 }
 
 test "a direction mark or a zero-width no-break space doesn't split a word" {
@@ -62,4 +63,32 @@ test "a word processor's hyphens and page breaks don't start a new word" {
 test "an acronym in a phrase doesn't mark an ordinary word" {
   text = each("ac lleol", "daw ychwanegol")
   expect marked(text, [("AC lleol", 1), ("TAW ychwanegol", 1)]) == text
+}
+
+fn expect_labeled(listed: Str) {
+  if glossary.Phrase.of(listed) is none { return }  // It has a blank line, and is refused.
+  label = model.label(listed)
+
+  // So the label is still a way to write its term.
+  expect marked(label, [(listed, 1)]) == "\{{label}|{label}}"
+}
+
+test "a term is labeled as noted, however its cell is laid out" (
+  before: List<Layout>,
+  inside: List<Layout>,
+  after: List<Layout>,
+) {
+  expect_labeled([before, inside, after].map(run => run.map(each => each.text).join("")).join("x"))
+}
+
+test "so it is with each short run of layout around a line break" {
+  near = ["", " ", "\u{a0}", "-", "\u{1e}", "\u{ad}", "\u{200e}", "\u{200b}"]
+  before = each(near) + each(near) + each("\n", "\r\n\u{c}", "\u{2028}")
+  for after in near.flat_map(a => near.map(b => a + b)) { expect_labeled("x{before}{after}z") }
+}
+
+test "a label has nothing at either end that can't be seen" {
+  for char in samples.basic_chars().filter(samples.is_unseen) {
+    expect marked("dreth", [("{char}\n{char}treth{char}\n{char}", 1)]) == `{dreth|treth}`
+  }
 }

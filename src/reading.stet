@@ -77,6 +77,8 @@ spec fn is_blank(char: Char) -> Bool {
 pub spec fn is_new_line(char: Char) -> Bool { char is '\n'..='\r' | '\u{2028}' }
 pub spec fn is_layout(char: Char) -> Bool { is_blank(char) or is_new_line(char) }
 
+pub spec fn line_ends(text: [Char]) -> [Char] { text.filter(is_new_line) }
+
 // A letter, with or without an accent, an accent by itself, or a digit.
 pub spec fn is_in_welsh_word(char: Char) -> Bool {
   char is 'a'..='z' | 'A'..='Z' | '0'..='9' | 'À'..='Ö' | 'Ø'..='ö' | 'ø'..='ÿ' | 'Ŵ'..='Ÿ'
