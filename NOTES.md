@@ -51,6 +51,9 @@
 - A blank line ends any word and any term. A line is blank if it has only spaces, soft hyphens,
   joiners and direction marks.
 - A mark runs from its first visible character to its last, and holds all that's between as written.
+- A mark's label is its term, without what doesn't count at either end. Inside it, a line break and
+  the spaces around it become one space, or nothing if they follow a hyphen or a soft hyphen. All else
+  stays as listed, even soft hyphens, joiners and direction marks that stand among those spaces.
 - A term can't end inside a word, and a hyphenated compound is one word.
 - A term can't begin after an apostrophe that follows a word, but can end before one ("Cymru'n").
 - Punctuation, symbols and emoji separate words if they're listed in src/words.stet. Any other

@@ -1,5 +1,6 @@
 // The annotated text. A mark is written {as in the text|approved term}, and a backslash goes before
 // each {, |, } or \ that's meant as itself.
+import ./reading { line_ends }
 
 pub data Annotation { start: Size, end: Size, label: Text }
 
@@ -10,16 +11,22 @@ pub spec fn fit(annotations: [Annotation], size: Int) -> Bool {
   }
 }
 
+spec fn have_one_line_labels(annotations: [Annotation]) -> Bool {
+  every each in annotations { line_ends(each.label.char_list()).is_empty() }
+}
+
 fn is_special(char: Char) -> Bool { char is '{' | '|' | '}' | '\\' }
 
 pub fn annotate(text: [Char], annotations: [Annotation]) -> List<Char> {
   proved require fit(annotations, text.size)
   claim strips_to(result, text)
   claim marks_in(result) == annotations.map(as_read)
+  claim if have_one_line_labels(annotations) { line_ends(result) == line_ends(text) }
 
   var out = List<Char>(), done = 0
   for at, annotation in annotations {
     invariant state_after(out) == State { part: :plain } and kept(out) == text[..done]
+    invariant if have_one_line_labels(annotations) { line_ends(out) == line_ends(text[..done]) }
 
     // A reader of what has been written so far finds just the marks that are done.
     invariant marks_in(out) == annotations[..at].map(as_read)
@@ -38,6 +45,7 @@ fn add_mark(edit out: List<Char>, marked: [Char], label: [Char]) {
   claim state_after(out) == State { part: :plain } and kept(out) == kept(old out) + marked
   claim marks_in(out)
     == marks_in(old out) + [Mark { start: kept(old out).size, end: kept(out).size, label }]
+  claim line_ends(out) == line_ends(old out) + line_ends(marked) + line_ends(label)
 
   add(edit out, '{')
   add_escaped(edit out, marked)
@@ -52,8 +60,10 @@ fn add_escaped(edit out: List<Char>, chars: [Char]) {
   claim kept(out) == kept(old out) + if state_after(out).part == :label { [] } else { chars }
   claim marks_in(out) == marks_in(old out) and opened_at(out) == opened_at(old out)
   claim if state_after(out).part == :label { label_so_far(out) == label_so_far(old out) + chars }
+  claim line_ends(out) == line_ends(old out) + line_ends(chars)
 
   for at, char in chars {
+    invariant line_ends(out) == line_ends(old out) + line_ends(chars[..at])
     invariant state_after(out) == state_after(old out)
     invariant marks_in(out) == marks_in(old out) and opened_at(out) == opened_at(old out)
     invariant if state_after(out).part == :label {

@@ -9,7 +9,9 @@ pub data Term { term: Phrase, weight: Weight }
 
 Term is csv.Csv
 
-pub type Glossary { terms: List<Term>, pub readonly forms: List<Form> }
+pub fn Term.label(self) -> Text { words.as_label(@term) }
+
+pub type Glossary { pub readonly terms: List<Term>, pub readonly forms: List<Form> }
   where every form in forms { form.term < terms.size }
 
 pub fn Glossary.new(take terms: List<Term>, mutations: [Mutation]) -> Glossary {

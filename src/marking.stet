@@ -158,7 +158,7 @@ pub spec fn Marking.is_shown_by(self, output: [Char], include_triggers: Bool) ->
   shown = annotations.marks_in(output)
   annotations.strips_to(output, @text) and shown.size == @marks.size and every at, mark in @marks {
     shown[at].end == mark.end
-      and shown[at].label == @glossary.term_of(mark.form).term.char_list()
+      and shown[at].label == @glossary.term_of(mark.form).label().char_list()
       and if include_triggers {
         @is_start_with_trigger(at, shown[at].start)
       } else {
@@ -187,10 +187,11 @@ pub fn Marking.annotated(self, include_triggers: Bool = false) -> Text {
   claim is_harmless(result.char_list(), @text)
   claim never panics
 
+  labels = @glossary.terms.map(term => term.label())
   labeled = List.filled_by(@marks.size, at => {
     mark = @marks[at]
     start = if include_triggers { @start_with_trigger(at) } else { mark.start }
-    Annotation { start, end: mark.end, label: @glossary.term_of(mark.form).term }
+    Annotation { start, end: mark.end, label: labels[@glossary.forms[mark.form].term] }
   })
 
   prove every mark in labeled { not is_inside_word(@text, mark.start) } by {

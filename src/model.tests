@@ -75,11 +75,14 @@ pub fn starts_with_triggers(
 
 // What a term's marks are labeled with.
 pub fn label(listed: Str) -> Text {
-  term = unicode.trim_where(listed, char => char.is_space() or is_white(char) or is_invisible(char)).char_list()
+  term = unicode
+    .trim_where(listed, char => char.is_space() or is_white(char) or is_invisible(char))
+    .char_list()
   var labeled = "", run_start = 0
   for at, char in term {
     if not is_white(char) and not is_invisible(char) { run_start = at + 1 }
-    if not is_white(char) or line_breaks(blank_run(term, run_start)) == 0 {
+    is_joiner = char == '\u{200b}' and ends_with_hyphen(term[..at])
+    if is_joiner or not is_white(char) or line_breaks(blank_run(term, run_start)) == 0 {
       labeled.push_char(char)
     } else if not hyphens.has(term[run_start - 1])
         and not term[run_start..at].any(each => is_white(each) or soft_hyphens.has(each)) {

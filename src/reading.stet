@@ -59,7 +59,7 @@ pub spec fn is_wrap(text: [Char], start: Int, end: Int) -> Bool {
 pub spec fn has_nothing_between(text: [Char], start: Int, end: Int) -> Bool {
   0 <= start <= end <= text.size and every at in start..end {
     is_layout(text[at])
-      or text[at] is '\u{180e}' | '\u{206a}'..='\u{206f}'
+      or is_rare_format(text[at])
       or text[at] is '"' | '“' | '(' | '[' | '\'' | '‘' | '’' | '\u{2bc}'
   }
 }
@@ -70,6 +70,9 @@ spec fn is_hidden(char: Char) -> Bool {
     or char is '\u{2060}'..='\u{2069}' | '\u{feff}'
 }
 
+// These have no width either, but are hardly ever used.
+spec fn is_rare_format(char: Char) -> Bool { char is '\u{180e}' | '\u{206a}'..='\u{206f}' }
+
 spec fn is_blank(char: Char) -> Bool {
   is_hidden(char) or char is ' ' | '\t' | '\u{a0}' | '\u{2000}'..='\u{200b}' | '\u{202f}'
 }
@@ -78,6 +81,11 @@ pub spec fn is_new_line(char: Char) -> Bool { char is '\n'..='\r' | '\u{2028}' }
 pub spec fn is_layout(char: Char) -> Bool { is_blank(char) or is_new_line(char) }
 
 pub spec fn line_ends(text: [Char]) -> [Char] { text.filter(is_new_line) }
+
+// All but white space of any kind, and the characters that have no width.
+pub spec fn visible(text: [Char]) -> [Char] {
+  text.filter(char => not char.is_space() and not is_layout(char) and not is_rare_format(char))
+}
 
 // A letter, with or without an accent, an accent by itself, or a digit.
 pub spec fn is_in_welsh_word(char: Char) -> Bool {

@@ -24,7 +24,7 @@ fn expect_as_noted(text: Str, terms: [Text], listed: [(Str, Str)]) -> Int {
     marked.marks.map(each => (each.start, each.end, approved.forms[each.form].term))
   starts = model.starts_with_triggers(text, marks, terms, mutations, rows)
   widened = List.filled_by(marks.size, at => {
-    Annotation { start: starts[at], end: marks[at].1, label: terms[marks[at].2] }
+    Annotation { start: starts[at], end: marks[at].1, label: model.label(terms[marks[at].2]) }
   })
 
   expect marked.annotated(include_triggers: true)

@@ -379,18 +379,61 @@ pub fn starts_after(text: [Char], end: Size) -> List<Size> {
 }
 
 // A table's cell without what can't be seen at either end, which the expansion drops.
-fn unpadded(cell: Str) -> Str {
-  unicode.trim_where(cell, char => char.is_space() or not is_seen(char))
+fn unpadded(cell: Str) -> List<Char> {
+  claim reading.visible(result) == reading.visible(cell.char_list())
+
+  chars = cell.char_list()
+  first = chars.find_where(char => not is_padding(char)) else return []
+  last = chars.find_last_where(char => not is_padding(char)) else return []
+  copy chars[first..last + 1]
 }
+
+fn is_padding(char: Char) -> Bool { char.is_space() or not is_seen(char) }
 
 pub fn has_blank_line_inside(cell: Str) -> Bool {
-  unpadded(cell).char_list().split_where(is_seen).any(gap => gap_at(gap, 0).breaks > 1)
+  unpadded(cell).split_where(is_seen).any(gap => gap_at(gap, 0).breaks > 1)
 }
 
-pub fn has_white_inside(cell: Str) -> Bool {
-  with_joiners(unpadded(cell).char_list()).any(is_white)
-}
+pub fn has_white_inside(cell: Str) -> Bool { with_joiners(unpadded(cell)).any(is_white) }
 
 pub fn is_only_apostrophes(cell: Str) -> Bool {
-  unpadded(cell).chars.all(char => is_apostrophe(char) or is_invisible(char))
+  unpadded(cell).all(char => is_apostrophe(char) or is_invisible(char))
+}
+
+// A term's cell without its padding, and on one line. In a gap that has a line break, the white
+// space becomes one space, or nothing if it doesn't count in matching. All else stays as it's
+// listed.
+pub fn as_label(cell: Str) -> Text {
+  claim reading.line_ends(result.char_list()).is_empty()
+  claim reading.visible(result.char_list()) == reading.visible(cell.char_list())
+  claim never panics
+  claim terminates
+
+  written = unpadded(cell)
+  text = with_joiners(written)
+  var label = List<Char>(), at = 0
+  while at < text.size {
+    invariant label.size <= at <= text.size and reading.line_ends(label).is_empty()
+    invariant reading.visible(label) == reading.visible(written[..at])
+    decreases text.size - at
+
+    (counted, next) = fold_at(text, at)
+    is_wrapped = text[at..next].any(is_line_end)
+    var needs_space = counted is not none
+    for inside in at..next {
+      invariant label.size <= inside and reading.line_ends(label).is_empty()
+      invariant reading.visible(label) == reading.visible(written[..inside])
+
+      if not (is_wrapped and is_white(text[inside])) {
+        label.push(written[inside])
+      } else if needs_space {
+        label.push(' ')
+        needs_space = false
+      }
+    }
+
+    at = next
+  }
+
+  Text.from_chars(label)
 }
