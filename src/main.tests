@@ -499,3 +499,23 @@ test "a label has none of its cell's line breaks or padding, and is otherwise as
     + "\{cyd-bwyllgor|cyd-bwyllgor}, \{gofal|go\u{ad}fal}, \{tai haf|tai\u{a0}haf}\n"
   with_tool(() => { _ = expect_marked(terms, text, marked) })
 }
+
+test "the report shows words as they're read, and the marked text keeps every character"
+    with scenarios {
+  terms = "go\u{1f}fal,1\ngofal iechyd,3\niechyd meddwl,8\ncyd-bwyllgor,1\n"
+  text = "go\u{1f}fal\u{200e} iech\u{ad}yd medd\u{ad}\nwl; nghyd\u{1e}bwyllgor\n"
+  marked = "\{go\u{1f}fal|go\u{1f}fal}\u{200e} \{iech\u{ad}yd medd\u{ad}\nwl|iechyd meddwl}; "
+    + "nghyd\u{1e}bwyllgor\n"
+  with_tool(() => {
+    expect expect_triggered(terms, text, marked) == """
+      1:1: "gofal iechyd meddwl"
+        old: "gofal iechyd" (gofal iechyd, weight 3)
+        new: "gofal" (gofal, weight 1)
+        new: "iechyd meddwl" (iechyd meddwl, weight 8)
+        why: The old rule chose "gofal iechyd" over "gofal" because it is longer. That gave a weight of 3, where 9 was possible.
+      2:5: no trigger before "nghyd-bwyllgor" (nasal form of cyd-bwyllgor), 1 in all
+      1 disagreement with the old marking. The total weight was 3, and is now 9.
+
+      """
+  })
+}
