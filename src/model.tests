@@ -93,6 +93,18 @@ pub fn label(listed: Str) -> Text {
   labeled
 }
 
+// How the report shows some words.
+pub fn shown(source: Str) -> Text {
+  seen = as_seen(source).0.map(char => match char {
+    '\u{1e}' => '-'
+    _ if char.is_space() or is_white(char) => ' '
+    _ if unicode.category(char) == :control => '\u{fffd}'
+    else => char
+  })
+
+  Text.from_chars(seen).words().list().join(" ")
+}
+
 data After { trigger_start: Int, place: Int }
 
 fn places_after(source: Str, listed: Str) -> List<After> {

@@ -1,10 +1,13 @@
-import ./glossary
-import ./samples { Entry, Gap, Word }
+import ./glossary { Glossary, Term }
+import ./model
+import ./old_module { Mutation, Trigger }
+import ./samples { Entry, Gap, Layout, Word }
 import ./triggers { Triggers }
 
+fn explained(marking: Marking) -> Text { explain(marking, comparison.old_marks(marking)) }
+
 fn report_on(text: Str, terms: [(Str, Int)]) -> Text {
-  marking = Marking(text, samples.welsh(terms), Triggers([]))
-  explain(marking, comparison.old_marks(marking))
+  explained(Marking(text, samples.welsh(terms), Triggers([])))
 }
 
 test "a short early match hid a more important one" {
@@ -121,8 +124,7 @@ test "a byte-order mark isn't a column" {
 fn triggered_report(text: Str, terms: [Str]) -> Text {
   rows =
     glossary.parse_triggers(samples.triggers_csv, glossary.parse_mutations(samples.mutations_csv))
-  marking = Marking(text, samples.welsh(terms.map(term => (term, 1))), Triggers(rows))
-  explain(marking, comparison.old_marks(marking))
+  explained(Marking(text, samples.welsh(terms.map(term => (term, 1))), Triggers(rows)))
 }
 
 test "each row that lost anything has a line, in order of place and then of the terms" {
@@ -141,4 +143,44 @@ test "each row that lost anything has a line, in order of place and then of the 
 test "what wouldn't have been an occurrence anyway isn't reported as left out" {
   expect triggered_report("maes, is-mae, mil taw", ["bae", "bil TAW"])
     .starts_with("0 disagreements")
+}
+
+// Puts this in the middle of the text's words, the terms and the mutation's name, and reads each
+// place where the report shows one.
+fn expect_shown_as_noted(inside: Str) {
+  (form, term, name) = ("nha{inside}z", "ta{inside}z", "na{inside}sal{inside}")
+  if glossary.Phrase.of(term) is none { return }  // It has a blank line, and is refused.
+
+  terms = [Term { term: form, weight: 1 }, Term { term, weight: 2 }]
+  approved = Glossary(terms, [Mutation { name, initial: "t", becomes: "nh" }])
+  causes = Triggers([Trigger { mutation: name, word: "fy" }])
+  (written, own, other) =
+    (model.shown(form), model.shown(model.label(form)), model.shown(model.label(term)))
+  source = "{model.shown(name)} form of {other}"
+  expect explained(Marking(form, approved, causes)).lines()[0]
+    == "1:1: no trigger before \"{written}\" ({source}), 1 in all"
+  expect explained(Marking("fy {form}", approved, causes)) == """
+    1:4: "{written}"
+      old: "{written}" ({own}, weight 1)
+      new: "{written}" ({source}, weight 2)
+      why: The old rule chose "{own}" over "{other}" because it is unmutated. That gave a weight of 1, where 2 was possible.
+    1 disagreement with the old marking. The total weight was 1, and is now 2.
+
+    """
+}
+
+test "words are shown as noted, however they're laid out" (run: List<Layout>) {
+  expect_shown_as_noted(run.map(each => each.text).join(""))
+}
+
+test "so they are with each pair of pieces of layout" {
+  expect_shown_as_noted(each(Layout.all).text + each(Layout.all).text)
+}
+
+test "so they are with each control character, and each other that can't be seen" {
+  for char in samples.basic_chars() {
+    if samples.is_unseen(char) or unicode.category(char) == :control {
+      expect_shown_as_noted("{char}")
+    }
+  }
 }
