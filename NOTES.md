@@ -72,6 +72,11 @@
 - Of equally heavy markings, the leftmost and then the longest wins, as in the old module. So every
   disagreement gains weight.
 - Marks that differ and overlap in a chain are reported as one disagreement.
+- The report shows U+001E as "-", and leaves out soft hyphens, joiners and direction marks. A word that
+  a soft hyphen splits over two lines is shown whole. Any other run of white space is one space, even
+  after a hyphen, and other control characters are U+FFFD. That goes for the text's words, for a
+  mutation's name, and for a term, which is named by its label. What's left out still counts
+  as a column, unless it's the text's byte-order mark.
 - If the scanners differ, no text is printed.
 - `strip` refuses a damaged mark or an unknown escape, and prints nothing.
 

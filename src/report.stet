@@ -6,6 +6,7 @@ import ./candidates { Candidate, is_leftmost_longest, precedes, weight_of }
 import ./comparison { Disagreement }
 import ./marking { Marking }
 import ./positions { Lines }
+import ./words
 
 pub fn explain(marking: Marking, old_marks: [Candidate]) -> Text {
   proved require is_leftmost_longest(old_marks, marking.found)
@@ -74,8 +75,10 @@ fn total(marks: [Candidate]) -> i128 {
   marks.sum(mark => i128(mark.weight))
 }
 
-// Puts text on one line, and makes it safe to show in a terminal.
-fn one_line(text: Str) -> Text { printf.replace_control_chars(unicode.words(text).join(" ")) }
+// Puts words on one line, as they're read, and makes them safe to show in a terminal.
+fn one_line(text: Str) -> Text {
+  printf.replace_control_chars(unicode.words(words.as_read(text)).join(" "))
+}
 
 fn excerpt(marking: Marking, start: Size, end: Size) -> Text {
   "\"{one_line(Text.from_chars(marking.text[start..end]))}\""
@@ -87,8 +90,8 @@ fn describe(marking: Marking, mark: Candidate) -> Text {
 }
 
 fn source_of(marking: Marking, form: Size, mutation: Text?) -> Text {
-  term = marking.glossary.term_of(form).term
-  one_line(if mutation is some(name) { "{name} form of {term}" } else { term })
+  term = one_line(marking.glossary.term_of(form).label())
+  if mutation is some(name) { "{one_line(name)} form of {term}" } else { term }
 }
 
 // The markings part at a passage's first marks, and the rest follows from that choice.
@@ -130,5 +133,5 @@ fn preference_for(taken: Candidate, hidden: Candidate) -> Preference {
 }
 
 fn term_name(marking: Marking, mark: Candidate) -> Text {
-  "\"{one_line(marking.glossary.term_of(mark.form).term)}\""
+  "\"{one_line(marking.glossary.term_of(mark.form).label())}\""
 }

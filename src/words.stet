@@ -437,3 +437,22 @@ pub fn as_label(cell: Str) -> Text {
 
   Text.from_chars(label)
 }
+
+// Words as they're read, with no invisible characters, and with Word's hyphen as a plain one. A
+// gap's white space becomes one space, unless a soft hyphen ends a line there.
+pub fn as_read(written: Str) -> Text {
+  text = with_joiners(written.char_list())
+  var shown = "", at = 0
+  while at < text.size {
+    if is_seen(text[at]) {
+      shown.push_char(if text[at] == '\u{1e}' { '-' } else { text[at] })
+      at += 1
+    } else {
+      gap = gap_at(text, at)
+      if gap.has_white and not (gap.is_soft and gap.breaks == 1) { shown.push(' ') }
+      at = gap.end
+    }
+  }
+
+  shown
+}
