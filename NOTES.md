@@ -1,11 +1,7 @@
 # Notes
 
 ## Open questions
-- **With `--include-triggers`, should a mark take in the whole word that an ending is joined to?** A
-  mark that began at the `'u` of "a'u hincwm" would begin inside a word, against rule 3. Here it stays
-  `a'u {hincwm|incwm}`. Listing "a'u" as a trigger too gives `{a'u hincwm|incwm}`.
-- **Is it right that a trigger in another mark stays there?** Taking it in would break rule 2 or 9, so
-  `--include-triggers` leaves `{fuddsoddi yng|buddsoddi yng} {Nghaerdydd|Caerdydd}` as it is.
+None.
 
 ## Rules that must always hold
 1. The new scanner finds exactly the occurrences that the old one finds, with any triggers.

@@ -1,5 +1,8 @@
 # Reviews
 
+The owner has answered questions 1 to 24. Numbers 1, 13, 20 and 22, and the repeated option in 9, were
+faults, and are mended. All the rest stays as the program has it.
+
 ## 2027-01-08, at 6154b96
 No bug found. I tried these through the built program:
 - 1,500 random glossaries and texts with `--include-triggers`, against a model of my own. The marks,
