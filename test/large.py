@@ -84,6 +84,13 @@ def long_runs_of_zero_width_spaces_are_crossed_once():
     assert mark([("x x", 1)], f"{spaces}x{spaces}x{spaces}")[0] == f"{spaces}{{x{spaces}x|x x}}{spaces}"
 
 
+def long_gaps_are_crossed_once_in_a_label_and_in_the_report():
+    hidden, gap = "\u200e" * 100_000, " \u200b\u200e" * 100_000
+    marked, report = mark([("a", 1), ("a b", 1), (f'"\n{gap}b{gap}\nc{gap}\n"', 2)], f"a b{gap}c")
+    assert marked == f"{{a|a}} {{b{gap}c|b {hidden}c}}"
+    assert report.startswith('1:1: "a b c"\n') and '  new: "b c" (b c, weight 2)\n' in report
+
+
 def many_triggers_are_followed_through_a_million_words():
     options = with_triggers([("nasal", f"gair{number}") for number in range(2_000)] + [("nasal", "ym")] * 50_000)
     text = "".join(f"Mae ym Mae gair{number} mae.\n" for number in range(4_000))
@@ -122,6 +129,7 @@ layout_changes_no_mark_in_a_long_document()
 one_disagreement_runs_through_a_whole_text()
 long_gaps_are_crossed_once()
 long_runs_of_zero_width_spaces_are_crossed_once()
+long_gaps_are_crossed_once_in_a_label_and_in_the_report()
 many_triggers_are_followed_through_a_million_words()
 long_runs_after_a_trigger_are_crossed_once()
 the_scanners_agree_on_every_character()
