@@ -73,6 +73,7 @@ proof fn others_are_outside(
   require passages.has(passage)
   claim is_side_of(passage.before, before, passage) and is_side_of(passage.after, after, passage)
 
+  // An old mark that isn't the passage's own lies wholly outside it.
   prove every mark in before {
     passage.before.has(mark) or mark.end <= passage.start or passage.end <= mark.start
   } by {
