@@ -1,6 +1,7 @@
 // The approved terms, and the forms into which the old module expands them.
 import csv
 import ./old_module { Filled, Form, Mutation, OldModule, Trigger }
+import ./reading { visible }
 import ./words
 
 pub type Weight = Int where it >= 1, "has to be at least 1"
@@ -9,7 +10,11 @@ pub data Term { term: Phrase, weight: Weight }
 
 Term is csv.Csv
 
-pub fn Term.label(self) -> Text { words.as_label(@term) }
+pub fn Term.label(self) -> Text {
+  claim visible(result.char_list()) == visible(@term.char_list())
+
+  words.as_label(@term)
+}
 
 pub type Glossary { pub readonly terms: List<Term>, pub readonly forms: List<Form> }
   where every form in forms { form.term < terms.size }
