@@ -1,106 +1,99 @@
 # Notes
 
-## Open questions
-None.
-
 ## Rules that must always hold
 1. The new scanner finds exactly the occurrences that the old one finds, with any triggers.
 2. No two marked terms overlap.
 3. No marked term begins inside a word, however the layout has split that word.
-4. The marked terms never weigh less in total than those that the old module marks.
-5. Removing the annotations gives my text back exactly, with every character that can't be seen.
-6. Wherever the new marking differs from the old one, I'm told where and why.
-7. A form that needs a trigger is never marked without one, and triggers take no other occurrence away.
-8. No choice among the occurrences weighs more than the one that's marked.
-9. `--include-triggers` never changes which terms are marked, or where a mark ends.
-10. `--include-triggers` never changes the mark of a form that needs no trigger.
-11. Words are never marked as a mutated form if they're also an unmutated occurrence of a term that's
-    at least as heavy.
-12. Marking never adds or removes a line break.
+4. No choice among the occurrences weighs more than the one that's marked, so the marked terms never
+   weigh less in total than those that the old module marks.
+5. Words are never marked as a mutated form if they're also an unmutated occurrence of a term that's
+   at least as heavy.
+6. Removing the annotations gives my text back exactly, with every character that can't be seen.
+7. Marking never adds or removes a line break.
+8. Wherever the new marking differs from the old one, I'm told where and why.
+9. A form that needs a trigger is never marked without one, and triggers take no other occurrence away.
+10. `--include-triggers` never changes which terms are marked, where a mark ends, or the mark of a form
+    that needs no trigger.
 
 ## Other rules
-- Latin letters match in either case, as Unicode 14 pairs them. Accents count, so "tal" doesn't
-  match "tâl".
-- A term's accents may be written in the text all as single characters, or all as combining ones.
-  An unmutated term also matches just as it's listed.
-- A term that's all in capitals is an acronym. It doesn't mutate, and only matches in capitals, so
-  "AC" doesn't match "ac". Ch, Dd, Ff, Ng, Ll, Ph, Rh and Th are capitals, as in "RhAG".
-- In any other term, a word is an acronym if it has two or more capitals and no small letter. A word
-  is what stands between the term's spaces. "Ll" is one capital, and "LL" is two. That word only
-  matches in capitals, and if it's the first, the term doesn't mutate.
-- The straight and curly apostrophes and U+02BC are alike in every rule, as are the hyphens "-",
-  U+001E, U+2010 and U+2011, and the soft hyphens U+00AD and U+001F. Tabs, no-break spaces and U+2000
-  to U+200A are spaces.
-- A space in a term matches any run of spaces, with up to one line break.
-- Spaces and invisible characters don't count at either end of a term, or of a change's letters. A
-  term or an initial that has nothing else is refused, and so is a term or a `becomes` with a blank
-  line inside it.
-- In matching, a line break is LF, CR LF, CR, a vertical tab, U+2028 or a form feed. A form feed
-  straight after a line break is part of it. Lines in messages only end with LF, CR LF or CR.
-- A word that has a hyphen or a soft hyphen at the end of a line goes on in the next line, so
-  neither half is marked by itself.
-- Soft hyphens, joiners and direction marks don't count, in a term or in the text, and neither join
-  words nor separate them. If a soft hyphen ends a line, that line break and the spaces around it
-  don't count either, though a space before the soft hyphen does.
-- White space after a hyphen, with up to one line break, doesn't count when a term is compared with
-  the text. A space there still ends a word, so "cyd- bwyllgor" has "pwyllgor" in it too.
-- A blank line ends any word and any term. A line is blank if it has only spaces, soft hyphens,
-  joiners and direction marks.
-- A mark runs from its first visible character to its last, and holds all that's between as written.
-- A mark's label is its term, without what doesn't count at either end. Inside it, a line break and
-  the spaces around it become one space, or nothing if they follow a hyphen or a soft hyphen. All else
-  stays as listed, even soft hyphens, joiners and direction marks that stand among those spaces.
-- A term can't end inside a word, and a hyphenated compound is one word.
-- A term can't begin after an apostrophe that follows a word, but can end before one ("Cymru'n").
-- Punctuation, symbols and emoji separate words if they're listed in src/words.stet. Any other
-  character is part of a word. The old module has the same list, and the two must change together.
-- Zero-width spaces straight after a hyphen are joiners, in a term or in the text. Soft hyphens,
-  joiners and direction marks may come between, but white space may not. Any other zero-width space
-  is a space in every rule, in the tables and in the text.
-- U+0085 and U+2029 separate words, even after a hyphen, and are neither spaces nor line breaks.
+These add to SPEC.md and README.md.
+
+### Characters
+The characters of each kind are alike in every rule, in the tables and in the text.
+- The *apostrophes* are the straight one, the curly ones and U+02BC.
+- The *hyphens* are "-", U+001E, U+2010 and U+2011.
+- The *invisible* characters are the soft hyphens (U+00AD and U+001F), joiners and direction marks.
+- The *spaces* include tabs, no-break spaces and U+2000 to U+200B. But a zero-width space (U+200B) is a
+  joiner if it follows a hyphen, with only invisible characters or more zero-width spaces between.
+- A *line break* is LF, CR LF, CR, a vertical tab, U+2028 or a form feed. A form feed straight after a
+  line break is part of it. U+0085 and U+2029 are neither spaces nor line breaks.
+
+### Words and layout
+- Punctuation, symbols and emoji separate words if they're listed in src/words.stet, and so do U+0085
+  and U+2029, even after a hyphen. Any character that isn't listed is part of a word. The old module
+  has the same list, and the two must change together.
+- Invisible characters don't count in matching, and neither join words nor separate them.
+- A space in a term matches any run of spaces, with up to one line break. A blank line, which has only
+  spaces and invisible characters, ends any word and any term.
+- A word goes on in the next line if a hyphen or a soft hyphen ends its line, so neither half is marked
+  by itself. That line break and the spaces around it don't count in matching, though a space before
+  the hyphen or soft hyphen does. Spaces after a hyphen within a line don't count either, but they do
+  end the word, so "cyd- bwyllgor" has both "cyd-bwyllgor" and "pwyllgor" in it.
+- An apostrophe that's joined to a word begins an ending. A term can end before one ("Cymru'n"), but
+  can't begin in one. A trigger that begins with an apostrophe only matches as an ending, with only
+  what doesn't count between it and the word, so `'u` is in "a'u", but not in "a 'u" or "a-'u".
+
+### Case, accents and acronyms
+- Latin letters match in either case, as Unicode 14 pairs them.
+- Accents count, so "tal" doesn't match "tâl". The text may have a term's accents all as single
+  characters, or all as combining ones. An unmutated term also matches just as it's listed.
+- An acronym only matches in capitals, so "AC" doesn't match "ac", and a term that begins with one
+  doesn't mutate. A term that's all in capitals is an acronym. In any other term, what stands between
+  spaces is one if it has two or more capitals and no small letter. Ch, Dd, Ff, Ng, Ll, Ph, Rh and Th
+  are each one capital, as in "RhAG", and "LL" is two.
+
+### Mutations
 - Only a term's first letter mutates, and only once. Ch, dd, ff, ng, ll, ph, rh and th are each one
   letter, so a change for c leaves "chwaraeon" alone.
 - A change applies to a letter with an accent too, and can't drop a term's whole first word.
-- Terms may share a spelling, or be listed twice. The heavier wins, then an unmutated one, and then
-  the one listed first. The old module does the same, but for the weights.
-- Where the old module took an unmutated form, and the same words are now marked as a mutated one,
-  the report's reason is "because it is unmutated", whichever is listed first.
-- Of equally heavy markings, the leftmost and then the longest wins, as in the old module. So every
-  disagreement gains weight.
-- Marks that differ and overlap in a chain are reported as one disagreement.
-- The report shows U+001E as "-", and leaves out soft hyphens, joiners and direction marks. A word that
-  a soft hyphen splits over two lines is shown whole. Any other run of white space is one space, even
-  after a hyphen, and other control characters are U+FFFD. That goes for the text's words, for a
-  mutation's name, and for a term, which is named by its label. What's left out still counts
-  as a column, unless it's the text's byte-order mark.
-- If the scanners differ, no text is printed.
-- `strip` refuses a damaged mark or an unknown escape, and prints nothing.
+- If several mutations give a term the same spelling, that's one form, which counts wherever any of
+  them does. So it only needs a trigger if they all do, and `--include-triggers` then takes in a
+  trigger of any of them. A spelling that's also the term's own is unmutated.
 
 ### Triggers
-- A form of a mutation that the table of triggers names is an occurrence only straight after one of
-  that mutation's triggers. Other mutations, and unmutated terms, count anywhere.
-- "Straight after" means that between them stands what a space in a term would match, and then any
-  number of `"`, `“`, `(`, `[` and apostrophes. What doesn't count in a term doesn't count there
-  either, so a trigger that ends in a hyphen needs no space before a bracket.
 - A trigger matches as an unmutated term does, but is never an acronym. It isn't marked for being a
   trigger, and works from inside another mark.
-- A trigger that begins with an apostrophe is an ending, and only matches if it's joined to a word.
-  Only what doesn't count may come between, so `'u` is in "a'u", but not in "a 'u" or "a-'u".
-- If several mutations give a term the same spelling, that's one occurrence, which counts if any of
-  them counts there. The report names the first that does, in the order of the rows that give that
-  spelling. A spelling that's also the term's own is unmutated.
-- What doesn't count is left out before anything is chosen, in the old module too.
-- Before its last line, the report has a line for each row of the terms that had an occurrence left
-  out. It gives the first one, with the first mutation that spells it so, and how many the row lost.
-  The lines are in order of place, and then of the terms.
-- A trigger's row is refused if its mutation isn't exactly a name in the mutations table, or if its
-  word is blank, is only apostrophes, or has a space or a line break inside it. Its word's ends are
-  trimmed as a term's are. Rows may repeat, and there may be none.
+- The space after a trigger is whatever a space in a term would match, so a trigger that ends in a
+  hyphen needs no space before a bracket.
+- A form that lacks its trigger is left out before anything is chosen, in the old module too.
 
-### With `--include-triggers`
-- A form needs a trigger if it's mutated, and the table names every mutation that gives its term that
-  spelling. Its mark begins at a trigger of any of those mutations that it's straight after.
-- A trigger isn't taken in if it's an ending, or if an earlier mark ends after the trigger begins. Of
-  several that can be taken in, the longest is. If none can, the mark is as it is without the option.
-- The report gives the forms' own places and words, without their triggers.
-- Without `--triggers`, the option is refused before any file is read.
+### Ties
+- Terms may share a spelling, or be listed twice. Of equally heavy markings, the leftmost wins, then
+  the longest, then an unmutated form, and then the term that's listed first. The old module goes by
+  that order alone, so every disagreement gains weight.
+
+### Tables and options
+- Spaces and invisible characters don't count at either end of a term, a change's letters or a
+  trigger's word. A term, an initial or a word that has nothing else is refused.
+- A trigger's row is also refused if its mutation isn't exactly a name in the mutations table, or if
+  its word is only apostrophes, or has a space or a line break inside it. Rows may repeat, and there
+  may be none.
+- `--include-triggers` without `--triggers` is refused before any file is read.
+
+### Marks
+- A mark runs from its first visible character to its last, and holds all that's between as written.
+- Inside a label, a line break and the spaces around it become one space, or nothing if they follow a
+  hyphen or a soft hyphen. All else stays as listed, even invisible characters among those spaces.
+- `strip` refuses a damaged mark or an unknown escape.
+
+### The report and messages
+- A text's lines only end with LF, CR LF or CR. Every character is a column, even one that isn't
+  shown, apart from the text's byte-order mark.
+- The report shows U+001E as "-", and leaves out invisible characters. A word that a soft hyphen splits
+  over two lines is shown whole. Any other run of white space is one space, even after a hyphen, and
+  other control characters are U+FFFD. That goes for the text's words, for a mutation's name, and for a
+  term, which is named by its label.
+- Of a form's mutations, the report names the first that counts in that place, or the very first if
+  the form was left out. They're in the order of the rows that give that spelling.
+- The lines on what was left out come just before the report's last line. There's one for each row of
+  the terms that lost anything, in order of place, and then of the terms.
