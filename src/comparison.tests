@@ -1,5 +1,4 @@
 import ./samples { Entry, Gap, Word }
-import ./triggers { Triggers }
 
 fn overlap(a: Candidate, b: Candidate) -> Bool { a.start < b.end and b.start < a.end }
 fn total(marks: [Candidate]) -> Int { marks.sum(mark => mark.weight) }
@@ -31,16 +30,16 @@ test "every changed mark is in one disagreement, which gains weight" (
   entries: List<Entry>,
   pieces: List<(Word, Gap?)>,
 ) {
-  expect_explained(Marking(samples.text_of(pieces), samples.glossary_of(entries), Triggers([])))
+  expect_explained(samples.marking_of(samples.text_of(pieces), samples.glossary_of(entries)))
 }
 
 test "so it is for every small weighting of phrases that overlap in a chain" {
   terms = ["a", "a b", "b a", "a b c", "c a"].map(term => (term, each(1..=3)))
-  expect_explained(Marking("a b a b c a b. c a b a", samples.welsh(terms), Triggers([])))
+  expect_explained(samples.marking_of("a b a b c a b. c a b a", samples.weighted(terms)))
 }
 
 fn two_terms() -> Marking {
-  Marking("y tal da", samples.welsh([("tal", 1), ("tal da", 1)]), Triggers([]))
+  samples.marking_of("y tal da", samples.unweighted(["tal", "tal da"]))
 }
 
 const longer = Occurrence { start: 2, end: 8, form: 4 }

@@ -1,7 +1,7 @@
 import ./samples
 
 test "Python expands each term, and each form leads back to its term" {
-  welsh = samples.welsh([("Cymru", 3), ("gofal", 5)])
+  welsh = samples.weighted([("Cymru", 3), ("gofal", 5)])
   expect welsh.forms.map(form => "{form.spelling} {form.mutations.first() else "-"}").join(", ")
     == "cymru -, gymru soft, nghymru nasal, chymru aspirate, gofal -, ofal soft, ngofal nasal"
   expect welsh.term_of(3) == Term { term: "Cymru", weight: 3 }
@@ -11,7 +11,7 @@ test "Python expands each term, and each form leads back to its term" {
 test "mutations that give one spelling share a form, unless it's the term's own" {
   rows = "mixed,p,ph\naspirate,t,th\nsame,t,T\nmixed,t,TH\naspirate,t,th\nn,t,n-t\nspaced,t,n- t\n"
   changes = parse_mutations("name,initial,becomes\n{rows}")
-  forms = Glossary([Term { term: "tal", weight: 1 }], changes).forms
+  forms = samples.expanded_by(changes, ["tal"]).forms
   expect forms.map(form => "{form.spelling}:{form.mutations.join("+")}").join(" ")
     == "tal: thal:aspirate+mixed n-tal:n+spaced"
 }
@@ -46,14 +46,12 @@ fn forms_with(padding: Str) -> List<Form> {
   ).forms
 }
 
-fn unseen_chars() -> List<Char> { samples.basic_chars().filter(samples.is_unseen) }
-
 test "nothing that can't be seen counts at either end of a cell" {
-  for char in unseen_chars() { expect forms_with("{char} {char}") == forms_with("") }
+  for char in samples.unseen_chars() { expect forms_with("{char} {char}") == forms_with("") }
 }
 
 test "a term or an initial in which nothing can be seen is refused" {
-  for char in unseen_chars() {
+  for char in samples.unseen_chars() {
     expect parse_terms("term,weight\n\"{char}\",1\n") fails csv.RecordError { .. }
     expect parse_mutations("name,initial,becomes\nsoft,\"{char}\",h\n") fails csv.RecordError { .. }
   }
@@ -89,9 +87,7 @@ test "U+0085 and U+2029 make no blank line" {
   expect parse_terms("term,weight\n\"treth{gap}dir\",1\n").size == 1
 }
 
-fn triggers_in(text: Str) -> List<Trigger> {
-  parse_triggers(text, parse_mutations(samples.mutations_csv))
-}
+fn triggers_in(text: Str) -> List<Trigger> { parse_triggers(text, samples.usual_mutations()) }
 
 test "triggers are read like the other tables, and may repeat, and there may be none" {
   fy = Trigger { mutation: "nasal", word: "fy" }
@@ -118,7 +114,7 @@ test "a trigger is refused if it's blank, only apostrophes, or more than one wor
 }
 
 test "nothing that can't be seen at either end gets a trigger refused" {
-  for char in unseen_chars() {
+  for char in samples.unseen_chars() {
     expect triggers_in("mutation,word\nnasal,\"{char} {char}'u{char} {char}\"\n").size == 1
   }
 }

@@ -2,7 +2,7 @@ import ./model
 import ./samples { Layout }
 
 fn marked(text: Str, terms: [(Str, Int)]) -> Text {
-  Marking(text, samples.welsh(terms), Triggers([])).annotated()
+  samples.marking_of(text, samples.weighted(terms)).annotated()
 }
 
 // The proof is about the order of the forms, and it's Python that keeps those in the terms' order.
@@ -40,8 +40,8 @@ test "the acronym RhAG isn't found in the word rhag" {
 
 test "a table may put an apostrophe for a dropped g" {
   changes = glossary.parse_mutations("name,initial,becomes\nsoft,g,'\n")
-  approved = Glossary(glossary.parse_terms("term,weight\ngardd,1\n"), changes)
-  expect Marking("yr 'ardd", approved, Triggers([])).annotated() == `yr {'ardd|gardd}`
+  approved = samples.expanded_by(changes, ["gardd"])
+  expect samples.marking_of("yr 'ardd", approved).annotated() == `yr {'ardd|gardd}`
 }
 
 test "the apostrophe U+02BC and a thin space hide no term" {
@@ -78,7 +78,7 @@ test "a term is labeled as noted, however its cell is laid out" (
   inside: List<Layout>,
   after: List<Layout>,
 ) {
-  expect_labeled([before, inside, after].map(run => run.map(each => each.text).join("")).join("x"))
+  expect_labeled([before, inside, after].map(run => samples.text_of_run(run)).join("x"))
 }
 
 test "so it is with each short run of layout around a line break" {
@@ -88,7 +88,7 @@ test "so it is with each short run of layout around a line break" {
 }
 
 test "a label has nothing at either end that can't be seen" {
-  for char in samples.basic_chars().filter(samples.is_unseen) {
+  for char in samples.unseen_chars() {
     expect marked("dreth", [("{char}\n{char}treth{char}\n{char}", 1)]) == `{dreth|treth}`
   }
 }

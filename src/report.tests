@@ -7,7 +7,7 @@ import ./triggers { Triggers }
 fn explained(marking: Marking) -> Text { explain(marking, comparison.old_marks(marking)) }
 
 fn report_on(text: Str, terms: [(Str, Int)]) -> Text {
-  explained(Marking(text, samples.welsh(terms), Triggers([])))
+  explained(samples.marking_of(text, samples.weighted(terms)))
 }
 
 test "a short early match hid a more important one" {
@@ -107,13 +107,13 @@ test "the report has each change's place, words and weights" (
   entries: List<Entry>,
   pieces: List<(Word, Gap?)>,
 ) {
-  expect_reported(Marking(samples.text_of(pieces), samples.glossary_of(entries), Triggers([])))
+  expect_reported(samples.marking_of(samples.text_of(pieces), samples.glossary_of(entries)))
 }
 
 test "so it has for every small weighting of phrases that overlap in a chain" {
   terms = ["â", "â b", "b â", "â b c", "c â"].map(term => (term, each(1..=3)))
   expect_reported(
-    Marking("â b hâ\r\n b c â b.\n\nŵ c â b â, â b", samples.welsh(terms), Triggers([]))
+    samples.marking_of("â b hâ\r\n b c â b.\n\nŵ c â b â, â b", samples.weighted(terms))
   )
 }
 
@@ -121,14 +121,13 @@ test "a byte-order mark isn't a column" {
   expect report_on("\u{feff}a b c", [("a b", 1), ("b c", 2)]).starts_with("1:1: ")
 }
 
-fn triggered_report(text: Str, terms: [Str]) -> Text {
-  rows =
-    glossary.parse_triggers(samples.triggers_csv, glossary.parse_mutations(samples.mutations_csv))
-  explained(Marking(text, samples.welsh(terms.map(term => (term, 1))), Triggers(rows)))
+fn triggered_report(text: Str, terms: [Text]) -> Text {
+  rows = glossary.parse_triggers(samples.triggers_csv, samples.usual_mutations())
+  explained(samples.marking_of(text, samples.unweighted(terms), rows))
 }
 
 test "each row that lost anything has a line, in order of place and then of the terms" {
-  terms = ["tŷ", "bae", "Bae Colwyn", "bil", "bae"]
+  terms: List<Text> = ["tŷ", "bae", "Bae Colwyn", "bil", "bae"]
   expect triggered_report("\u{feff}Mae\r\n Colwyn, fy mil, nhŷ, ym mae nhy\u{302} mae", terms)
     == """
       1:1: no trigger before "Mae" (nasal form of bae), 2 in all
@@ -170,7 +169,7 @@ fn expect_shown_as_noted(inside: Str) {
 }
 
 test "words are shown as noted, however they're laid out" (run: List<Layout>) {
-  expect_shown_as_noted(run.map(each => each.text).join(""))
+  expect_shown_as_noted(samples.text_of_run(run))
 }
 
 test "so they are with each pair of pieces of layout" {

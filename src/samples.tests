@@ -1,16 +1,35 @@
-// Glossaries for the tests.
+// The glossaries, texts and small steps that the tests share.
 import unicode
+import ./candidates { Candidate }
 import ./glossary { Glossary, Term }
+import ./marking { Marking }
+import ./old_module { Mutation, Trigger }
+import ./triggers { Triggers }
 
 pub const mutations_csv: Str = embed "../example/mutations.csv"
 pub const triggers_csv: Str = embed "../example/triggers.csv"
 
+pub fn usual_mutations() -> List<Mutation> { glossary.parse_mutations(mutations_csv) }
+
 // Expands the terms, each with its weight, by the usual table.
-pub fn welsh(terms: [(Str, Int)]) -> Glossary {
-  Glossary(
-    terms.map(((term, weight)) => Term { term, weight }),
-    glossary.parse_mutations(mutations_csv),
-  )
+pub fn weighted(terms: [(Str, Int)]) -> Glossary {
+  Glossary(terms.map(((term, weight)) => Term { term, weight }), usual_mutations())
+}
+
+// The same where weights don't matter, so each term has a weight of 1.
+pub fn unweighted(terms: [Text]) -> Glossary { expanded_by(usual_mutations(), terms) }
+
+pub fn expanded_by(mutations: [Mutation], terms: [Text]) -> Glossary {
+  Glossary(terms.map(term => Term { term, weight: 1 }), mutations)
+}
+
+pub fn marking_of(text: Str, take approved: Glossary, rows: [Trigger] = []) -> Marking {
+  Marking(text, approved, Triggers(rows))
+}
+
+// Each one's start, its end and its term's position, which is how the model gives an occurrence.
+pub fn triples(found: [Candidate], approved: Glossary) -> List<(Int, Int, Int)> {
+  found.map(each => (each.start, each.end, approved.forms[each.form].term))
 }
 
 // Soft hyphens, zero-width spaces, joiners, direction marks and the like.
@@ -24,6 +43,8 @@ pub fn is_unseen(char: Char) -> Bool { char.is_space() or is_invisible(char) }
 pub fn basic_chars() -> List<Char> {
   List.filled_by(0x10000, code => Char.of(u32(code))).filter_map(char => char)
 }
+
+pub fn unseen_chars() -> List<Char> { basic_chars().filter(is_unseen) }
 
 // Generated terms and texts are made from these few pieces, so that they often overlap.
 pub table Word | text: Str {
@@ -64,6 +85,13 @@ pub table Layout   | text: Str {
   zero_width_space | "\u{200b}"
 }
 
+pub fn text_of_run(run: [Layout]) -> Text { run.map(each => each.text).join("") }
+
+// Each word is followed by its run of layout.
+pub fn laid_out(pieces: [(Word, List<Layout>)]) -> Text {
+  pieces.map(((word, run)) => "{word.text}{text_of_run(run)}").join("")
+}
+
 pub data Entry { first: Word, second: Word?, third: Word?, weight: SmallWeight }
 pub type SmallWeight = Int where 1 <= it <= 4
 
@@ -74,7 +102,7 @@ pub fn Entry.term(self) -> Text {
 
 pub fn glossary_of(entries: [Entry]) -> Glossary {
   terms = entries.map(entry => Term { term: entry.term(), weight: entry.weight })
-  Glossary(terms, glossary.parse_mutations(mutations_csv))
+  Glossary(terms, usual_mutations())
 }
 
 // A word with no gap of its own is followed by a space.

@@ -3,9 +3,9 @@ import ./model
 import ./old_module { Occurrence, OldModule }
 import ./samples { Entry, Gap, Layout, Word }
 
-fn found(text: Str, terms: [(Str, Int)]) -> Text {
+fn found(text: Str, terms: [Text]) -> Text {
   chars = text.char_list()
-  scan(chars, samples.welsh(terms))
+  scan(chars, samples.unweighted(terms))
     .map(each => Text.from_chars(chars[each.start..each.end]))
     .join("|")
 }
@@ -17,26 +17,27 @@ fn expect_agreement(text: Str, glossary: Glossary) {
 }
 
 test "overlapping and nested occurrences are all found" {
-  expect found("i gyngor sir y Fflint", [("sir y Fflint", 1), ("cyngor", 1), ("cyngor sir", 1)])
+  expect found("i gyngor sir y Fflint", ["sir y Fflint", "cyngor", "cyngor sir"])
     == "gyngor sir|gyngor|sir y Fflint"
-  expect found("da da da", [("da da", 1)]) == "da da|da da"
+  expect found("da da da", ["da da"]) == "da da|da da"
 }
 
 test "case, accents, apostrophes and white space may be written either way" {
-  expect found("YNG NGHYMRU", [("Cymru", 1)]) == "NGHYMRU"
-  expect found("Tŷ’r\r\n  Cyffredin, dy\u{302}'r cyffredin", [("tŷ'r cyffredin", 1)])
+  expect found("YNG NGHYMRU", ["Cymru"]) == "NGHYMRU"
+  expect found("Tŷ’r\r\n  Cyffredin, dy\u{302}'r cyffredin", ["tŷ'r cyffredin"])
     == "Tŷ’r\r\n  Cyffredin|dy\u{302}'r cyffredin"
 }
 
 test "part of a word, an acronym in small letters and a phrase across paragraphs aren't found" {
-  expect found("metal talaith ad-dal tâl", [("tal", 1)]) == ""
-  expect found("ac AC Ac HAC", [("AC", 1)]) == "AC"
-  expect found("treth\n\ndir", [("treth dir", 1)]) == ""
-  expect found("treth\r\rdir", [("treth dir", 1)]) == ""
+  expect found("metal talaith ad-dal tâl", ["tal"]) == ""
+  expect found("ac AC Ac HAC", ["AC"]) == "AC"
+  expect found("treth\n\ndir", ["treth dir"]) == ""
+  expect found("treth\r\rdir", ["treth dir"]) == ""
 }
 
 test "a spelling that two terms share is a candidate for each, with its own weight" {
-  expect scan("bil".char_list(), samples.welsh([("pil", 2), ("bil", 7)])).map(each => each.weight)
+  expect scan("bil".char_list(), samples.weighted([("pil", 2), ("bil", 7)]))
+      .map(each => each.weight)
     == [7, 2]
 }
 
@@ -46,19 +47,19 @@ test "both scanners agree on generated texts" (entries: List<Entry>, pieces: Lis
 
 test "both scanners agree on terms of any characters" (terms: List<Text>, gap: Text) {
   filled = terms.filter(term => glossary.Phrase.of(term) is not none)
-  expect_agreement(filled.join(gap), samples.welsh(filled.map(term => (term[..], 1))))
+  expect_agreement(filled.join(gap), samples.unweighted(filled))
 }
 
 test "both scanners agree if a dropped letter has an invisible character after it" {
-  expect_agreement("\u{feff}ofal", samples.welsh([("g\u{feff}ofal", 1)]))
+  expect_agreement("\u{feff}ofal", samples.unweighted(["g\u{feff}ofal"]))
 }
 
 test "both scanners agree on each unseen character, wherever it is in a term" {
-  for char in samples.basic_chars().filter(samples.is_unseen) {
+  for char in samples.unseen_chars() {
     terms =
       ["_gx", "g_x", "gx_", "g_-x", "g-_x", "g_ x", "g _x"].map(term => term.replace("_", "{char}"))
     text = terms.map(term => "{term}.{term.replace("g", "")}.").join("")
-    expect_agreement(text, samples.welsh(terms.map(term => (term[..], 1))))
+    expect_agreement(text, samples.unweighted(terms))
   }
 }
 
@@ -67,16 +68,15 @@ test "both scanners agree on each Latin letter and each common symbol, in a term
   text = chars.map(char => "{char}x x{char}x x{char}y ").join("")
   latin = chars.filter(char => unicode.script(char) == :latin).map(char => "x{char}x")
   terms = latin + ["x", "x y", "x-y", "x'y"]
-  expect_agreement(text, samples.welsh(terms.map(term => (term[..], 1))))
+  expect_agreement(text, samples.unweighted(terms))
 }
 
 // The scanners could agree and both be wrong, so this holds them and the expansion to NOTES.md.
 fn expect_as_noted(text: Str, terms: [Text]) {
-  welsh = samples.welsh(terms.map(term => (term[..], 1)))
+  welsh = samples.unweighted(terms)
   chars = text.char_list()
-  actual: List<(Int, Int, Int)> =
-    scan(chars, welsh).map(each => (each.start, each.end, welsh.forms[each.form].term))
-  expected = model.occurrences(text, terms, glossary.parse_mutations(samples.mutations_csv))
+  actual = samples.triples(scan(chars, welsh), welsh)
+  expected = model.occurrences(text, terms, samples.usual_mutations())
   expect shown(Set.of(expected).difference(Set.of(actual)), chars, terms) == []
   expect shown(Set.of(actual).difference(Set.of(expected)), chars, terms) == []
   expect actual.size == expected.size
@@ -92,8 +92,7 @@ test "generated layouts are matched as noted" (
   pieces: List<(Word, List<Layout>)>,
 ) {
   listed = terms.map(((first, gap, last)) => "{first.text}{gap.text}{last.text}")
-  text = pieces.map(((word, gap)) => "{word.text}{gap.map(each => each.text).join("")}").join("")
-  expect_as_noted(text, listed)
+  expect_as_noted(samples.laid_out(pieces), listed)
 }
 
 test "generated texts are matched as noted" (entries: List<Entry>, pieces: List<(Word, Gap?)>) {
@@ -113,7 +112,7 @@ test "whatever a table changes a letter to is found, unless no first word is lef
   (initial, becomes) = (each("g", "ll", "a"), "{each(pieces)}{each(pieces)}")
   rest = each("an", "an tal", "", " net", "-bost")
   changes = [old_module.Mutation { name: "any", initial, becomes }]
-  approved = Glossary([glossary.Term { term: initial + rest, weight: 1 }], changes)
+  approved = samples.expanded_by(changes, [initial + rest])
   text = becomes + rest
   is_found =
     scan(text.char_list(), approved).any(each => each.start == 0 and each.end == text.char_count())
@@ -134,7 +133,7 @@ test "a line break after a hyphen ends no word, though a space or a blank line d
   hyphen = each("-", "\u{2010}", "\u{2011}", "\u{ad}", " -", "--")
   (before, after) = (each("", " \t"), each("", "\u{a0} "))
   line_break = each("\n", "\r\n", "\r")
-  terms = [("x", 1), ("x-", 1), ("z", 1)]
+  terms: List<Text> = ["x", "x-", "z"]
   expect found("x{hyphen}{before}{line_break}{after}z", terms) == found("x{hyphen}z", terms)
   expect found("x{hyphen}{line_break}{before}{line_break}{after}z", terms)
     == found("x{hyphen}.z", terms)
@@ -143,15 +142,15 @@ test "a line break after a hyphen ends no word, though a space or a blank line d
 
 test "invisible characters neither split words nor join them" {
   gaps = ["", " ", "-", "’", ".", "\n"]
-  terms = [("x", 1), ("x-", 1), ("z", 1)]
+  terms: List<Text> = ["x", "x-", "z"]
   pattern = gaps.flat_map(a => gaps.map(b => "_x{a}_{b}_z_, x_{a}{b}z, ")).join("")
-  plain = found(pattern.replace("_", ""), [("x", 1), ("z", 1)])
+  plain = found(pattern.replace("_", ""), ["x", "z"])
   for char in samples.basic_chars().filter(samples.is_invisible) {
     // A zero-width space is there to end a word, and a soft hyphen does more at the end of a line.
     if char is '\u{1f}' | '\u{ad}' | '\u{200b}' { continue }
     text = pattern.replace("_", "{char}{char}")
-    expect found(text, [("x", 1), ("z", 1)]) == plain
-    expect_agreement(text, samples.welsh(terms))
+    expect found(text, ["x", "z"]) == plain
+    expect_agreement(text, samples.unweighted(terms))
   }
 }
 
@@ -169,9 +168,9 @@ test "case, accents and acronyms count as noted" {
 }
 
 test "an accented small letter doesn't match an acronym, and the dot on İ counts" {
-  expect found("TŶ Tŷ Ty\u{302}", [("TŶ", 1)]) == "TŶ"
-  expect found("İzmir Izmir", [("İzmir", 1)]) == "İzmir"
-  expect found("İzmir Izmir", [("Izmir", 1)]) == "Izmir"
+  expect found("TŶ Tŷ Ty\u{302}", ["TŶ"]) == "TŶ"
+  expect found("İzmir Izmir", ["İzmir"]) == "İzmir"
+  expect found("İzmir Izmir", ["Izmir"]) == "Izmir"
 }
 
 test "any Welsh capitals make an acronym, which only matches in capitals and never mutates" {
@@ -180,8 +179,8 @@ test "any Welsh capitals make an acronym, which only matches in capitals and nev
       (upper, lower) = (unicode.upper(acronym), unicode.lower(acronym))
       text = "{acronym} {upper} {lower} {upper[..1]}{lower[1..]} {lower[..1]}{upper[1..]}"
       for term in [acronym, upper] {
-        expect found(text, [(term, 1)]) == "{acronym}|{upper}"
-        expect samples.welsh([(term, 1)]).forms.size == 1
+        expect found(text, [term]) == "{acronym}|{upper}"
+        expect samples.unweighted([term]).forms.size == 1
         expect_as_noted(text, [term])
       }
     }
@@ -229,7 +228,7 @@ test "an acronym keeps its capitals after words that mutate, change length or en
     ("TAW tŷ Ôl isel", false),
   ] {
     for text in [unicode.nfc("{lead} {rest}"), unicode.nfd("{lead} {rest}")] {
-      expect found(text, [(term, 1)]) == if is_found { text } else { "" }
+      expect found(text, [term]) == if is_found { text } else { "" }
       expect_as_noted(text, [term])
     }
   }
@@ -245,9 +244,8 @@ test "each Latin letter matches in either case, but in an acronym only as a capi
     small = unicode.lower("{capital}")
     text = "X{capital} X{small}"
     is_newer = "\u{a7cb}\u{a7cc}\u{a7ce}\u{a7d2}\u{a7d4}\u{a7da}\u{a7dc}".contains("{capital}")
-    expect found(text, [("x{small}", 1)])
-      == if is_newer { "X{small}" } else { "X{capital}|X{small}" }
-    expect found(text, [("X{capital}", 1)]) == "X{capital}"
+    expect found(text, ["x{small}"]) == if is_newer { "X{small}" } else { "X{capital}|X{small}" }
+    expect found(text, ["X{capital}"]) == "X{capital}"
   }
 }
 
@@ -258,9 +256,9 @@ test "each short run of white space is matched as noted" {
 }
 
 fn places(text: Str, terms: [Text]) -> List<(Int, Int, Int)> {
-  welsh = samples.welsh(terms.map(term => (term[..], 1)))
+  welsh = samples.unweighted(terms)
   expect_agreement(text, welsh)
-  scan(text.char_list(), welsh).map(each => (each.start, each.end, welsh.forms[each.form].term))
+  samples.triples(scan(text.char_list(), welsh), welsh)
 }
 
 // Whatever is next to it, and whether it's in the text or a term, `other` does just as `usual`
@@ -289,10 +287,10 @@ test "each kind of hyphen, soft hyphen and line break is one in every rule" {
 test "a form feed is a line break, or part of the one that it follows" {
   line_break = each("", "\n", "\r", "\r\n", "\u{b}", "\u{2028}", "\u{c}") + "\u{c}"
   text = "x_z, x-_z, x\u{ad}_z, x_ _z, x-_\nz"
-  terms = ["x", "z", "xz", "x z", "x-z"].map(term => (term, 1))
+  terms: List<Text> = ["x", "z", "xz", "x z", "x-z"]
   expect found(text.replace("_", line_break), terms).replace(line_break, "\n")
     == found(text.replace("_", "\n"), terms)
-  expect_agreement(text.replace("_", line_break), samples.welsh(terms))
+  expect_agreement(text.replace("_", line_break), samples.unweighted(terms))
 }
 
 test "each kind of space is a space in every rule" {
@@ -340,12 +338,12 @@ test "a term is marked whole, wherever layout splits it in the text or in the li
     ("RhAG", "RhAG"),
   ] {
     for text in splits(form, split) {
-      expect found("{split}{text}{split}.", [(term, 1)]) == text
+      expect found("{split}{text}{split}.", [term]) == text
       expect_as_noted(text, [term])
     }
 
     for listed in splits(term, split) {
-      expect samples.welsh([(listed, 1)]).forms == samples.welsh([(term, 1)]).forms
+      expect samples.unweighted([listed]).forms == samples.unweighted([term]).forms
     }
   }
 }
@@ -360,7 +358,7 @@ fn splits(text: Str, split: Str) -> List<Text> {
 }
 
 fn expect_finds_itself(term: Str) {
-  expect scan(term.char_list(), samples.welsh([(term, 1)]))
+  expect scan(term.char_list(), samples.unweighted([term]))
     .any(each => each.start == 0 and each.end == term.char_count())
 }
 

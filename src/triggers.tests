@@ -2,7 +2,6 @@ import unicode
 import ./annotations { Annotation }
 import ./comparison
 import ./glossary { Term }
-import ./marking { Marking }
 import ./model
 import ./samples { Entry, Gap, Layout, Word }
 
@@ -13,15 +12,13 @@ const mutations_csv = "name,initial,becomes\nsoft,c,g\nsoft,t,d\nsoft,g,\nmixed,
 fn expect_as_noted(text: Str, terms: [Text], listed: [(Str, Str)]) -> Int {
   mutations = glossary.parse_mutations(mutations_csv)
   rows = listed.map(((mutation, word)) => Trigger { mutation, word })
-  approved = Glossary(terms.map(term => Term { term, weight: 1 }), mutations)
-  marked = Marking(text, approved, Triggers(rows))
-  actual: List<(Int, Int, Int)> =
-    marked.found.map(each => (each.start, each.end, approved.forms[each.form].term))
+  approved = samples.expanded_by(mutations, terms)
+  marked = samples.marking_of(text, approved, rows)
+  actual = samples.triples(marked.found, approved)
   expect actual.sorted() == model.triggered_occurrences(text, terms, mutations, rows)
   _ = comparison.old_marks(marked)
 
-  marks: List<(Int, Int, Int)> =
-    marked.marks.map(each => (each.start, each.end, approved.forms[each.form].term))
+  marks = samples.triples(marked.marks, approved)
   starts = model.starts_with_triggers(text, marks, terms, mutations, rows)
   widened = List.filled_by(marks.size, at => {
     Annotation { start: starts[at], end: marks[at].1, label: model.label(terms[marks[at].2]) }
@@ -42,9 +39,8 @@ test "generated triggers are followed as noted" (
 ) {
   listed =
     rows.map(((name, is_ending, word)) => (name, "{if is_ending { "'" } else { "" }}{word.text}"))
-  rest = laid_out.map(((word, gap)) => "{word.text}{gap.map(each => each.text).join("")}")
   _ = expect_as_noted(
-    samples.text_of(pieces) + rest.join(""),
+    samples.text_of(pieces) + samples.laid_out(laid_out),
     entries.map(entry => entry.term()),
     listed.map(each => (each.0.name, each.1[..])),
   )
@@ -103,7 +99,7 @@ test "any word that's accepted triggers a form in a text that copies it" (
   seen = unicode.trim_where(word, samples.is_unseen)
   stem = if seen.chars.first() is some('\'' | '‘' | '’' | '\u{2bc}') { "a" } else { "" }
   rows = [Trigger { mutation: "soft", word }]
-  marked = Marking("dŷ\n\n{stem}{seen} dŷ", samples.welsh([("tŷ", 1)]), Triggers(rows))
+  marked = samples.marking_of("dŷ\n\n{stem}{seen} dŷ", samples.unweighted(["tŷ"]), rows)
   mutated =
     comparison.old_marks(marked).filter(mark => marked.glossary.forms[mark.form].mutations != [])
   expect mutated.map(mark => mark.end) == [marked.text.size]
