@@ -57,19 +57,13 @@ fn refused(message: Str) -> CommandResult {
   CommandResult { exit_code: 2, stderr: "termau: {message}\n" }
 }
 
+// **The command and its input**
+
 test "a file or standard input is marked" with scenarios {
   with_tool(() => {
     expect run_command("{mark_command} text").stdout == "y \{dreth|treth}\n"
     expect run_command(mark_command, input: "am ofal iechyd meddwl").stdout
       == `am {ofal|gofal} {iechyd meddwl|iechyd meddwl}`
-  })
-}
-
-test "the report goes to standard error, and an empty text has one too" with scenarios {
-  with_tool(() => {
-    expect run_command(mark_command) == CommandResult {
-      stderr: "0 disagreements with the old marking. The total weight was 0, and is now 0.\n",
-    }
   })
 }
 
@@ -111,6 +105,19 @@ test "stripping what was marked gives any text back" (before: Text, after: Text)
   })
 }
 
+test "a byte-order mark is kept, and changes no mark or message" (before: Text) with scenarios {
+  text = "a{before} am ofal iechyd meddwl\nam ofal iechyd meddwl"
+  with_tool(() => {
+    plain = run_command(mark_command, input: text)
+    expect run_command(mark_command, input: "\u{feff}{text}")
+      == CommandResult { ..plain, stdout: "\u{feff}{plain.stdout}" }
+    expect run_command("strip", input: "\u{feff}{text} }}")
+      == run_command("strip", input: "{text} }}")
+  })
+}
+
+// **What's refused**
+
 test "bad input is refused, with its file and its place" with scenarios {
   with_tool(() => {
     expect run_command("{mark_command} lost") == refused("lost: no such file or folder")
@@ -139,16 +146,76 @@ test "bad input is refused, with its file and its place" with scenarios {
   })
 }
 
-test "a byte-order mark is kept, and changes no mark or message" (before: Text) with scenarios {
-  text = "a{before} am ofal iechyd meddwl\nam ofal iechyd meddwl"
+test "a bad table of triggers is refused, with its line or its cell" with scenarios {
   with_tool(() => {
-    plain = run_command(mark_command, input: text)
-    expect run_command(mark_command, input: "\u{feff}{text}")
-      == CommandResult { ..plain, stdout: "\u{feff}{plain.stdout}" }
-    expect run_command("strip", input: "\u{feff}{text} }}")
-      == run_command("strip", input: "{text} }}")
+    expect run_command(triggers_command) == refused("triggers: no such file or folder")
+    for (row, message) in [
+      ("Nasal,ym", "mutation: \"Nasal\" isn't a name in the mutations table"),
+      ("nasal,yn fy", "word: can't have a space or a line break in it, on line 3"),
+      ("nasal,", "word: can't be blank, on line 3"),
+      ("nasal,'’", "word: can't be only apostrophes, on line 3"),
+    ] {
+      scenarios.write_file("triggers", "mutation,word\nnasal,fy\n{row}\n")
+      expect run_command(triggers_command, input: "ym Mae Colwyn\n")
+        == refused("triggers: {message}")
+    }
   })
 }
+
+test "a table's option is refused if it's given twice, even with the same file" with scenarios {
+  with_tool(() => {
+    write_tables(Setup { terms: "treth,1\n", triggers: some_triggers })
+    scenarios.write_file("more", "term,weight\nCymru,1\n")
+    for name in ["terms", "mutations", "triggers"] {
+      for again in ["--{name} more", "--{name}=more", "--no-compare --{name} {name}"] {
+        expect run_command("{triggers_command} {again}", input: "treth Cymru\n")
+          == refused("--{name} was given twice (see --help)")
+      }
+    }
+  })
+}
+
+test "--include-triggers needs a table of triggers, which may have no rows" with scenarios {
+  setup = Setup { terms: "Cymru,1\n", triggers: "", include_triggers: true }
+  (text, marked) = ("yng Nghymru\n", "yng \{Nghymru|Cymru}\n")
+  with_tool(() => {
+    _ = expect_marked(setup, text, marked)
+    for command in [mark_command, "mark --terms lost --mutations lost"] {
+      expect run_command("{command} --include-triggers", input: text)
+        == refused("--include-triggers needs --triggers (see --help)")
+    }
+
+    expect run_command("mark --help").stdout.contains("--include-triggers")
+  })
+}
+
+// **Choosing among terms**
+
+test "a term keeps its own spelling from another's mutated form that's no heavier" with scenarios {
+  setup = Setup { terms: "clo,1\nglo,1\npil,2\nbil,2\n" }
+  marked = `pwll {glo|glo}; y {clo|clo}; y {Bil|bil}; dau {fil|bil}`
+  with_tool(() => {
+    expect expect_marked(setup, "pwll glo; y clo; y Bil; dau fil", marked)
+      == "0 disagreements with the old marking. The total weight was 6, and is now 6.\n"
+  })
+}
+
+test "a heavier mutated form wins, though the old rule takes the unmutated one" with scenarios {
+  with_tool(() => {
+    for terms in ["clo,3\nglo,1\n", "glo,1\nclo,3\n"] {
+      expect expect_marked(Setup { terms }, "dan glo\n", "dan \{glo|clo}\n") == """
+        1:5: "glo"
+          old: "glo" (glo, weight 1)
+          new: "glo" (soft form of clo, weight 3)
+          why: The old rule chose "glo" over "clo" because it is unmutated. That gave a weight of 1, where 3 was possible.
+        1 disagreement with the old marking. The total weight was 1, and is now 3.
+
+        """
+    }
+  })
+}
+
+// **Letters and acronyms**
 
 test "an acronym in a phrase only matches in capitals, and stops it mutating if it's first"
     with scenarios {
@@ -168,6 +235,8 @@ test "one capital doesn't make an acronym in a phrase" with scenarios {
     + "\{CANGEN RHAG|cangen RhAG}; \{ffurflen ll|ffurflen Ll}; 5g, \{5G|5G}\n"
   with_tool(() => { _ = expect_marked(setup, text, marked) })
 }
+
+// **Layout**
 
 test "no mark begins after a word processor's hyphen, or a page break in a word" with scenarios {
   setup = Setup { terms: "pwyllgor,1\ntal,1\ncyd,1\n" }
@@ -210,15 +279,6 @@ test "other apostrophes, spaces and line breaks don't hide a term" with scenario
   with_tool(() => { _ = expect_marked(setup, text, marked) })
 }
 
-test "a report's lines don't end at a vertical tab or a form feed" with scenarios {
-  setup = Setup { terms: "gofal,1\ngofal iechyd,3\niechyd meddwl,8\n" }
-  text = "Un\u{b}dau\nam\u{c}o\u{ad}fal iech\u{ad}yd medd\u{ad}\nwl\n"
-  marked = "Un\u{b}dau\nam\u{c}\{o\u{ad}fal|gofal} \{iech\u{ad}yd medd\u{ad}\nwl|iechyd meddwl}\n"
-  with_tool(() => {
-    expect expect_marked(setup, text, marked).starts_with("2:4: ")
-  })
-}
-
 test "a zero-width space ends a word, unless it's straight after a hyphen" with scenarios {
   setup = Setup { terms: "bae,1\ncyd-bwyllgor,3\npwyllgor,5\n" }
   text = "Mae cyd-\u{200b}bwyllgor, is-\u{200b}bwyllgor, dau\u{200b}bwyllgor\n"
@@ -226,6 +286,42 @@ test "a zero-width space ends a word, unless it's straight after a hyphen" with 
     + "dau\u{200b}\{bwyllgor|pwyllgor}\n"
   with_tool(() => { _ = expect_marked(setup, text, marked) })
 }
+
+test "a zero-width space is a space in a phrase, after a trigger and on a blank line"
+    with scenarios {
+  setup = Setup {
+    terms: "treth,2\ncyngor,1\ntreth gyngor,6\nCymru,1\npwyllgor,1\n",
+    triggers: some_triggers,
+    include_triggers: true,
+  }
+
+  text = "treth\u{200b} gyngor; yng \u{200b}\u{200b}Nghymru; treth\u{200b}gyngor; "
+    + "treth\n\u{200b}\ngyngor; is-\u{200b}bwyllgor\n"
+  marked = "\{treth\u{200b} gyngor|treth gyngor}; \{yng \u{200b}\u{200b}Nghymru|Cymru}; "
+    + "\{treth\u{200b}gyngor|treth gyngor}; \{treth|treth}\n\u{200b}\n\{gyngor|cyngor}; "
+    + "is-\u{200b}bwyllgor\n"
+  with_tool(() => {
+    expect expect_marked(setup, text, marked)
+      == "0 disagreements with the old marking. The total weight was 16, and is now 16.\n"
+  })
+}
+
+// **Labels**
+
+test "a label has none of its cell's line breaks or padding, and is otherwise as listed"
+    with scenarios {
+  setup = Setup {
+    terms: "\"treth\n\",2\n\"cyngor \r\n sir\",3\n\u{200e}Cymru\u{a0},1\n\"cyd-\nbwyllgor\",1\n"
+      + "\"go\u{ad}\nfal\",1\ntai\u{a0}haf,1\n",
+  }
+
+  text = "y dreth hon\ncyngor sir, Cymru, cyd-bwyllgor, gofal, tai haf\n"
+  marked = "y \{dreth|treth} hon\n\{cyngor sir|cyngor sir}, \{Cymru|Cymru}, "
+    + "\{cyd-bwyllgor|cyd-bwyllgor}, \{gofal|go\u{ad}fal}, \{tai haf|tai\u{a0}haf}\n"
+  with_tool(() => { _ = expect_marked(setup, text, marked) })
+}
+
+// **Triggers**
 
 test "everyday words aren't marked as nasal forms, and the report says what was left out"
     with scenarios {
@@ -321,21 +417,7 @@ test "with no triggers, or an empty table, a mutated form counts anywhere" with 
   })
 }
 
-test "a bad table of triggers is refused, with its line or its cell" with scenarios {
-  with_tool(() => {
-    expect run_command(triggers_command) == refused("triggers: no such file or folder")
-    for (row, message) in [
-      ("Nasal,ym", "mutation: \"Nasal\" isn't a name in the mutations table"),
-      ("nasal,yn fy", "word: can't have a space or a line break in it, on line 3"),
-      ("nasal,", "word: can't be blank, on line 3"),
-      ("nasal,'’", "word: can't be only apostrophes, on line 3"),
-    ] {
-      scenarios.write_file("triggers", "mutation,word\nnasal,fy\n{row}\n")
-      expect run_command(triggers_command, input: "ym Mae Colwyn\n")
-        == refused("triggers: {message}")
-    }
-  })
-}
+// **Taking triggers into marks**
 
 test "--include-triggers begins a mark at the trigger that its form needs" with scenarios {
   setup = Setup {
@@ -441,90 +523,23 @@ test "of a form's own triggers, the longest that's in no other mark is taken in"
   with_tool(() => { _ = expect_marked(setup, text, marked) })
 }
 
-test "--include-triggers needs a table of triggers, which may have no rows" with scenarios {
-  (text, marked) = ("yng Nghymru\n", "yng \{Nghymru|Cymru}\n")
+// **The report**
+
+test "the report goes to standard error, and an empty text has one too" with scenarios {
   with_tool(() => {
-    _ = expect_marked(
-      Setup { terms: "Cymru,1\n", triggers: "", include_triggers: true },
-      text,
-      marked,
-    )
-    for command in [mark_command, "mark --terms lost --mutations lost"] {
-      expect run_command("{command} --include-triggers", input: text)
-        == refused("--include-triggers needs --triggers (see --help)")
-    }
-
-    expect run_command("mark --help").stdout.contains("--include-triggers")
-  })
-}
-
-test "a term keeps its own spelling from another's mutated form that's no heavier" with scenarios {
-  setup = Setup { terms: "clo,1\nglo,1\npil,2\nbil,2\n" }
-  marked = `pwll {glo|glo}; y {clo|clo}; y {Bil|bil}; dau {fil|bil}`
-  with_tool(() => {
-    expect expect_marked(setup, "pwll glo; y clo; y Bil; dau fil", marked)
-      == "0 disagreements with the old marking. The total weight was 6, and is now 6.\n"
-  })
-}
-
-test "a heavier mutated form wins, though the old rule takes the unmutated one" with scenarios {
-  with_tool(() => {
-    for terms in ["clo,3\nglo,1\n", "glo,1\nclo,3\n"] {
-      expect expect_marked(Setup { terms }, "dan glo\n", "dan \{glo|clo}\n") == """
-        1:5: "glo"
-          old: "glo" (glo, weight 1)
-          new: "glo" (soft form of clo, weight 3)
-          why: The old rule chose "glo" over "clo" because it is unmutated. That gave a weight of 1, where 3 was possible.
-        1 disagreement with the old marking. The total weight was 1, and is now 3.
-
-        """
+    expect run_command(mark_command) == CommandResult {
+      stderr: "0 disagreements with the old marking. The total weight was 0, and is now 0.\n",
     }
   })
 }
 
-test "a table's option is refused if it's given twice, even with the same file" with scenarios {
+test "a report's lines don't end at a vertical tab or a form feed" with scenarios {
+  setup = Setup { terms: "gofal,1\ngofal iechyd,3\niechyd meddwl,8\n" }
+  text = "Un\u{b}dau\nam\u{c}o\u{ad}fal iech\u{ad}yd medd\u{ad}\nwl\n"
+  marked = "Un\u{b}dau\nam\u{c}\{o\u{ad}fal|gofal} \{iech\u{ad}yd medd\u{ad}\nwl|iechyd meddwl}\n"
   with_tool(() => {
-    write_tables(Setup { terms: "treth,1\n", triggers: some_triggers })
-    scenarios.write_file("more", "term,weight\nCymru,1\n")
-    for name in ["terms", "mutations", "triggers"] {
-      for again in ["--{name} more", "--{name}=more", "--no-compare --{name} {name}"] {
-        expect run_command("{triggers_command} {again}", input: "treth Cymru\n")
-          == refused("--{name} was given twice (see --help)")
-      }
-    }
+    expect expect_marked(setup, text, marked).starts_with("2:4: ")
   })
-}
-
-test "a zero-width space is a space in a phrase, after a trigger and on a blank line"
-    with scenarios {
-  setup = Setup {
-    terms: "treth,2\ncyngor,1\ntreth gyngor,6\nCymru,1\npwyllgor,1\n",
-    triggers: some_triggers,
-    include_triggers: true,
-  }
-
-  text = "treth\u{200b} gyngor; yng \u{200b}\u{200b}Nghymru; treth\u{200b}gyngor; "
-    + "treth\n\u{200b}\ngyngor; is-\u{200b}bwyllgor\n"
-  marked = "\{treth\u{200b} gyngor|treth gyngor}; \{yng \u{200b}\u{200b}Nghymru|Cymru}; "
-    + "\{treth\u{200b}gyngor|treth gyngor}; \{treth|treth}\n\u{200b}\n\{gyngor|cyngor}; "
-    + "is-\u{200b}bwyllgor\n"
-  with_tool(() => {
-    expect expect_marked(setup, text, marked)
-      == "0 disagreements with the old marking. The total weight was 16, and is now 16.\n"
-  })
-}
-
-test "a label has none of its cell's line breaks or padding, and is otherwise as listed"
-    with scenarios {
-  setup = Setup {
-    terms: "\"treth\n\",2\n\"cyngor \r\n sir\",3\n\u{200e}Cymru\u{a0},1\n\"cyd-\nbwyllgor\",1\n"
-      + "\"go\u{ad}\nfal\",1\ntai\u{a0}haf,1\n",
-  }
-
-  text = "y dreth hon\ncyngor sir, Cymru, cyd-bwyllgor, gofal, tai haf\n"
-  marked = "y \{dreth|treth} hon\n\{cyngor sir|cyngor sir}, \{Cymru|Cymru}, "
-    + "\{cyd-bwyllgor|cyd-bwyllgor}, \{gofal|go\u{ad}fal}, \{tai haf|tai\u{a0}haf}\n"
-  with_tool(() => { _ = expect_marked(setup, text, marked) })
 }
 
 test "the report shows words as they're read, and the marked text keeps every character"
