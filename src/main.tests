@@ -236,7 +236,21 @@ test "one capital doesn't make an acronym in a phrase" with scenarios {
   with_tool(() => { _ = expect_marked(setup, text, marked) })
 }
 
+test "the acronym RhAG isn't found in the word rhag" with scenarios {
+  setup = Setup { terms: "RhAG,1\n" }
+  with_tool(() => {
+    _ = expect_marked(setup, "rhag ofn i RhAG", `rhag ofn i {RhAG|RhAG}`)
+  })
+}
+
 // **Layout**
+
+test "neither half of a word is marked, across a line's end or an invisible character"
+    with scenarios {
+  setup = Setup { terms: "pwyllgor,1\ntal,1\ncyd-,1\n" }
+  text = "cyd-\nbwyllgor, me\u{ad}\r\n  tal, tal-\naith, me\u{200e}tal, tal\u{feff}aith"
+  with_tool(() => { _ = expect_marked(setup, text, text) })
+}
 
 test "no mark begins after a word processor's hyphen, or a page break in a word" with scenarios {
   setup = Setup { terms: "pwyllgor,1\ntal,1\ncyd,1\n" }
@@ -252,20 +266,22 @@ test "no mark begins after a word processor's hyphen, or a page break in a word"
 test "a mark holds the soft hyphens and joiners inside its term, and no others" with scenarios {
   setup = Setup { terms: "cyngor,1\ncyngor sir,3\npwyll\u{ad}gor,1\ntal,1\n" }
   text = "cyn\u{ad}gor, y gyn\u{2060}gor\u{200e} sir, cyn\u{ad}\r\n  gor, "
-    + "\u{ad}cyngor\u{ad}. cyn-\ngor, cyn\u{ad}\n\ngor, pwyllgor, me\u{ad}tal\n"
+    + "\u{ad}cyngor\u{ad}. cyn-\ngor, cyn\u{ad}\n\ngor, pwyllgor, me\u{ad}tal, "
+    + "cyn\u{2060}gor, cyn\u{ad}\ngor\n"
   marked = "\{cyn\u{ad}gor|cyngor}, y \{gyn\u{2060}gor\u{200e} sir|cyngor sir}, "
     + "\{cyn\u{ad}\r\n  gor|cyngor}, \u{ad}\{cyngor|cyngor}\u{ad}. cyn-\ngor, "
-    + "cyn\u{ad}\n\ngor, \{pwyllgor|pwyll\u{ad}gor}, me\u{ad}tal\n"
+    + "cyn\u{ad}\n\ngor, \{pwyllgor|pwyll\u{ad}gor}, me\u{ad}tal, "
+    + "\{cyn\u{2060}gor|cyngor}, \{cyn\u{ad}\ngor|cyngor}\n"
   with_tool(() => { _ = expect_marked(setup, text, marked) })
 }
 
 test "white space after a hyphen doesn't hide a term" with scenarios {
   setup = Setup { terms: "cyd-bwyllgor,3\npwyllgor,1\ncyn- ac ôl-ofal,2\n" }
   text = "y cyd-\n  bwyllgor, dau gyd\u{1e}bwyllgor, cyd- bwyllgor, cyd-\n\nbwyllgor, "
-    + "cyn-\nac ôl-ofal\n"
+    + "cyn-\nac ôl-ofal, cyd-\nbwyllgor\n"
   marked = "y \{cyd-\n  bwyllgor|cyd-bwyllgor}, dau \{gyd\u{1e}bwyllgor|cyd-bwyllgor}, "
     + "\{cyd- bwyllgor|cyd-bwyllgor}, cyd-\n\n\{bwyllgor|pwyllgor}, "
-    + "\{cyn-\nac ôl-ofal|cyn- ac ôl-ofal}\n"
+    + "\{cyn-\nac ôl-ofal|cyn- ac ôl-ofal}, \{cyd-\nbwyllgor|cyd-bwyllgor}\n"
   with_tool(() => { _ = expect_marked(setup, text, marked) })
 }
 

@@ -20,49 +20,10 @@ test "a term that's listed twice has the greater of its weights" {
   expect marked("a b", [("a", 2), ("a b", 3), ("a", 2)]) == `{a b|a b}`
 }
 
-test "neither half of a word that's broken at the end of a line is marked" {
-  text = each("cyd-\nbwyllgor", "me\u{ad}\r\n  tal", "tal-\naith")
-  expect marked(text, [("pwyllgor", 1), ("tal", 1), ("cyd-", 1)]) == text
-}
-
-test "a term that was pasted with a zero-width space after it is still marked" {
-  expect marked("y dreth", [("treth\u{200b}", 1)]) == `y {dreth|treth}`
-}
-
-test "a direction mark or a zero-width no-break space doesn't split a word" {
-  text = each("me\u{200e}tal", "tal\u{feff}aith")
-  expect marked(text, [("tal", 1)]) == text
-}
-
-test "the acronym RhAG isn't found in the word rhag" {
-  expect marked("rhag ofn i RhAG", [("RhAG", 1)]) == `rhag ofn i {RhAG|RhAG}`
-}
-
 test "a table may put an apostrophe for a dropped g" {
   changes = glossary.parse_mutations("name,initial,becomes\nsoft,g,'\n")
   approved = samples.expanded_by(changes, ["gardd"])
   expect samples.marking_of("yr 'ardd", approved).annotated() == `yr {'ardd|gardd}`
-}
-
-test "the apostrophe U+02BC and a thin space hide no term" {
-  expect marked("Cymru\u{2bc}n", [("Cymru", 1)]) == "\{Cymru|Cymru}\u{2bc}n"
-  expect marked("cyngor\u{2009}sir", [("cyngor sir", 1)]) == "\{cyngor\u{2009}sir|cyngor sir}"
-}
-
-test "a term that layout has split is marked whole" {
-  text = each("cyn\u{ad}gor", "cyn\u{2060}gor", "cyn\u{ad}\ngor")
-  expect marked(text, [("cyngor", 1)]) == "\{{text}|cyngor}"
-  expect marked("cyd-\nbwyllgor", [("cyd-bwyllgor", 1)]) == "\{cyd-\nbwyllgor|cyd-bwyllgor}"
-}
-
-test "a word processor's hyphens and page breaks don't start a new word" {
-  text = each("cyd\u{1e}bwyllgor", "cyd-\n\u{c}bwyllgor", "me\u{1f}tal")
-  expect marked(text, [("pwyllgor", 1), ("tal", 1)]) == text
-}
-
-test "an acronym in a phrase doesn't mark an ordinary word" {
-  text = each("ac lleol", "daw ychwanegol")
-  expect marked(text, [("AC lleol", 1), ("TAW ychwanegol", 1)]) == text
 }
 
 fn expect_labeled(listed: Str) {
@@ -89,6 +50,7 @@ test "so it is with each short run of layout around a line break" {
 
 test "a label has nothing at either end that can't be seen" {
   for char in samples.unseen_chars() {
+    expect marked("y dreth", [("treth{char}", 1)]) == `y {dreth|treth}`
     expect marked("dreth", [("{char}\n{char}treth{char}\n{char}", 1)]) == `{dreth|treth}`
   }
 }
