@@ -116,6 +116,35 @@ test "a byte-order mark is kept, and changes no mark or message" (before: Text) 
   })
 }
 
+test "a spreadsheet's terms mark a file that has a byte-order mark and CR LF" with scenarios {
+  terms = "\u{feff}english,weight,term\r\ncounty council,2,cyngor sir\r\n"
+    + "Flintshire,5, sir y Fflint \r\nthousand,1,mil\r\nbill,6,bil\r\n"
+  stdout = "\u{feff}i gyngor \{sir y Fflint|sir y Fflint}\r\ndy \{fil|bil}\r\n"
+  stderr = """
+    1:3: "gyngor sir y Fflint"
+      old: "gyngor sir" (soft form of cyngor sir, weight 2)
+      new: "sir y Fflint" (sir y Fflint, weight 5)
+      why: The old rule chose "cyngor sir" over "sir y Fflint" because it starts earlier. That gave a weight of 2, where 5 was possible.
+    2:4: "fil"
+      old: "fil" (soft form of mil, weight 1)
+      new: "fil" (soft form of bil, weight 6)
+      why: The old rule chose "mil" over "bil" because it is listed first. That gave a weight of 1, where 6 was possible.
+    2 disagreements with the old marking. The total weight was 3, and is now 11.
+
+    """
+  with_tool(() => {
+    scenarios.write_file("terms", terms)
+    scenarios.write_file("text", "\u{feff}i gyngor sir y Fflint\r\ndy fil\r\n")
+    expect run_command("{mark_command} text") == CommandResult { stdout, stderr }
+  })
+}
+
+test "braces, bars and backslashes are escaped, in the text and in a label" with scenarios {
+  setup = Setup { terms: "treth,2\nie|na,1\n" }
+  (text, marked) = (`{treth} \ ie|na`, `\{{treth|treth}\} \\ {ie\|na|ie\|na}`)
+  with_tool(() => { _ = expect_marked(setup, "{text}\n", "{marked}\n") })
+}
+
 // **What's refused**
 
 test "bad input is refused, with its file and its place" with scenarios {
@@ -123,6 +152,8 @@ test "bad input is refused, with its file and its place" with scenarios {
     expect run_command("{mark_command} lost") == refused("lost: no such file or folder")
     expect run_command("strip", input: "a\ntŷ}")
       == refused("standard input: 2:3: a mark or an escape is damaged")
+    expect run_command("strip", input: "y \{dreth|treth}\ny \{tŷ} hwn\n")
+      == refused("standard input: 2:6: a mark or an escape is damaged")
 
     scenarios.write_file("text", concat(["t", [0xe2], "l"]))
     expect run_command("{mark_command} text") == refused("text: it isn't UTF-8")
@@ -152,6 +183,7 @@ test "a bad table of triggers is refused, with its line or its cell" with scenar
     for (row, message) in [
       ("Nasal,ym", "mutation: \"Nasal\" isn't a name in the mutations table"),
       ("nasal,yn fy", "word: can't have a space or a line break in it, on line 3"),
+      ("nasal,yn\u{200b}fy", "word: can't have a space or a line break in it, on line 3"),
       ("nasal,", "word: can't be blank, on line 3"),
       ("nasal,'’", "word: can't be only apostrophes, on line 3"),
     ] {
@@ -191,6 +223,15 @@ test "--include-triggers needs a table of triggers, which may have no rows" with
 
 // **Choosing among terms**
 
+test "of equally heavy markings, the leftmost and then the longest is kept" with scenarios {
+  setup = Setup { terms: "iechyd meddwl,3\ngofal iechyd,3\ntreth,1\ntir,1\ntreth dir,2\n" }
+  marked = "am \{ofal iechyd|gofal iechyd} meddwl; y \{dreth dir|treth dir}\n"
+  with_tool(() => {
+    expect expect_marked(setup, "am ofal iechyd meddwl; y dreth dir\n", marked)
+      == "0 disagreements with the old marking. The total weight was 5, and is now 5.\n"
+  })
+}
+
 test "a term keeps its own spelling from another's mutated form that's no heavier" with scenarios {
   setup = Setup { terms: "clo,1\nglo,1\npil,2\nbil,2\n" }
   marked = `pwll {glo|glo}; y {clo|clo}; y {Bil|bil}; dau {fil|bil}`
@@ -216,6 +257,16 @@ test "a heavier mutated form wins, though the old rule takes the unmutated one" 
 }
 
 // **Letters and acronyms**
+
+test "a digraph is one letter, and an accent counts however it's written" with scenarios {
+  setup = Setup { terms: "chwaraeon,1\nllys,1\ntâl,1\ngŵr,1\n" }
+  text = "chwaraeon, ghwaraeon; dau lys; tal, dâl, DA\u{302}L; ei ŵr, ei w\u{302}r, ei wr\n"
+  marked = "\{chwaraeon|chwaraeon}, ghwaraeon; dau \{lys|llys}; tal, \{dâl|tâl}, "
+    + "\{DA\u{302}L|tâl}; ei \{ŵr|gŵr}, ei \{w\u{302}r|gŵr}, ei wr\n"
+  with_tool(() => {
+    expect expect_marked(setup, text, marked).ends_with("The total weight was 6, and is now 6.\n")
+  })
+}
 
 test "an acronym in a phrase only matches in capitals, and stops it mutating if it's first"
     with scenarios {
@@ -319,6 +370,27 @@ test "a zero-width space is a space in a phrase, after a trigger and on a blank 
   with_tool(() => {
     expect expect_marked(setup, text, marked)
       == "0 disagreements with the old marking. The total weight was 16, and is now 16.\n"
+  })
+}
+
+test "a zero-width space joins a trigger or a form to a hyphen before it" with scenarios {
+  setup = Setup {
+    terms: "treth,2\ncyd-bwyllgor,3\n",
+    triggers: some_triggers,
+    include_triggers: true,
+  }
+
+  text = "ad-\u{200b}ei threth; am\u{200b}ei\u{200b}threth\n"
+    + "fy nghyd-\u{200b}bwyllgor; nghyd-\nbwyllgor\n"
+  marked = "ad-\u{200b}ei threth; am\u{200b}\{ei\u{200b}threth|treth}\n"
+    + "\{fy nghyd-\u{200b}bwyllgor|cyd-bwyllgor}; nghyd-\nbwyllgor\n"
+  with_tool(() => {
+    expect expect_marked(setup, text, marked) == """
+      1:8: no trigger before "threth" (aspirate form of treth), 1 in all
+      2:21: no trigger before "nghyd- bwyllgor" (nasal form of cyd-bwyllgor), 1 in all
+      0 disagreements with the old marking. The total weight was 5, and is now 5.
+
+      """
   })
 }
 
@@ -525,6 +597,22 @@ test "an ending isn't taken in, but a trigger that's its whole word is" with sce
   text = "a'u hincwm, o’u hincwm, i\u{ad}\n'u hincwm"
   marked = "a'u \{hincwm|incwm}, \{o’u hincwm|incwm}, i\u{ad}\n'u \{hincwm|incwm}"
   with_tool(() => { _ = expect_marked(setup, text, marked) })
+}
+
+test "a trigger that can't be taken in still lets its form count" with scenarios {
+  setup = Setup {
+    terms: "buddsoddi yng,2\nCymru,1\ntreth,2\nincwm,2\n",
+    triggers: "{some_triggers}aspirate,'i\nh-prothesis,o'u\n",
+    include_triggers: true,
+  }
+
+  text = "am fuddsoddi yng Nghymru; a'i threth; a'u hincwm; o'u hincwm\n"
+  marked = "am \{fuddsoddi yng|buddsoddi yng} \{Nghymru|Cymru}; a'i \{threth|treth}; "
+    + "a'u \{hincwm|incwm}; \{o'u hincwm|incwm}\n"
+  with_tool(() => {
+    expect expect_marked(setup, text, marked)
+      == "0 disagreements with the old marking. The total weight was 9, and is now 9.\n"
+  })
 }
 
 test "of a form's own triggers, the longest that's in no other mark is taken in" with scenarios {
