@@ -37,9 +37,7 @@ pub type Marking {
 
   // **No mark begins inside a word,** or ends inside one.
   claim every mark in @marks {
-    mark.end <= @text.size
-      and words.may_begin(words.joined(@text), mark.start)
-      and words.may_end(words.joined(@text), mark.end)
+    mark.end <= @text.size and words.may_begin(@text, mark.start) and words.may_end(@text, mark.end)
   }
 
   // The same from a reader's side, whatever `may_begin` takes a word to be.
@@ -111,7 +109,7 @@ pub fn Marking.mutation_of(self, each: Candidate) -> Text? {
 fn Marking.start_with_trigger(self, at: Size) -> Size {
   require at < @marks.size
   claim @is_start_with_trigger(at, result)
-  claim result <= @marks[at].start and words.may_begin(words.joined(@text), result)
+  claim result <= @marks[at].start and words.may_begin(@text, result)
 
   mark = @marks[at]
   form = @glossary.forms[mark.form]
@@ -149,7 +147,7 @@ spec fn Marking.may_take_in(self, at: Int, trigger: Candidate) -> Bool {
   form = @glossary.forms[@marks[at].form]
   @triggers.are_needed_by(form)
     and @triggers.is_cause(@text, trigger, form, @marks[at].start)
-    and words.may_begin(words.joined(@text), trigger.start)
+    and words.may_begin(@text, trigger.start)
     and every i in 0..at { @marks[i].end <= trigger.start }
 }
 
@@ -265,11 +263,11 @@ pub proof fn triggers_do_no_harm(marking: Marking) {
     }
   } by {
     prove every end: Size {
-      if words.is_straight_after(words.joined(marking.text), end, mark.start) {
+      if words.is_straight_after(marking.text, end, mark.start) {
         has_nothing_between(marking.text, end, mark.start)
       }
     } by {
-      words.nothing_comes_between(marking.text, words.joined(marking.text), end, mark.start)
+      words.nothing_comes_between(marking.text, end, mark.start)
     }
   }
 

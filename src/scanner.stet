@@ -13,11 +13,7 @@ import ./words { folded, splits_gap }
 pub type Sought = terms | triggers
 
 // The text has this form in this place, as whole words, and the weight is its term's.
-pub spec fn occurs(written: [Char], glossary: Glossary, sought: Sought, each: Candidate) -> Bool {
-  is_match(words.joined(written), glossary, sought, each)
-}
-
-spec fn is_match(text: [Char], glossary: Glossary, sought: Sought, each: Candidate) -> Bool {
+pub spec fn occurs(text: [Char], glossary: Glossary, sought: Sought, each: Candidate) -> Bool {
   each.end <= text.size
     and each.form < glossary.forms.size
     and is_start(text, sought, each.start)
@@ -47,13 +43,12 @@ fn may_begin(text: [Char], sought: Sought, at: Size) -> Bool {
 
 type Partial { start: Size, node: Node }
 
-pub fn scan(written: [Char], glossary: Glossary, sought: Sought = :terms) -> List<Candidate> {
+pub fn scan(text: [Char], glossary: Glossary, sought: Sought = :terms) -> List<Candidate> {
   // **Every occurrence is found, once, and nothing else is.**
-  claim every each: Candidate { result.has(each) == occurs(written, glossary, sought, each) }
+  claim every each: Candidate { result.has(each) == occurs(text, glossary, sought, each) }
   claim is_in_order(result)
   claim never panics
 
-  text = words.with_joiners(written)
   spellings = Trie(glossary.forms)
   var found = List<Candidate>(), partials = List<Partial>(), advanced = List<Partial>(), at = 0
   while at < text.size {

@@ -28,7 +28,7 @@ pub spec fn Triggers.allow(self, text: [Char], form: Form, start: Size) -> Bool 
 
 pub spec fn Triggers.allow_mutation(self, text: [Char], name: Text, start: Size) -> Bool {
   not @named.has(name) or any trigger: Candidate {
-    @has_at(text, name, trigger) and words.is_straight_after(words.joined(text), trigger.end, start)
+    @has_at(text, name, trigger) and words.is_straight_after(text, trigger.end, start)
   }
 }
 
@@ -41,15 +41,14 @@ pub spec fn Triggers.has_at(self, text: [Char], name: Text, trigger: Candidate) 
 // Each place that's straight after any triggers, with those triggers.
 pub type Places = Map<Size, List<Candidate>>
 
-pub fn Triggers.places_in(self, written: [Char]) -> Places {
-  claim @are_places(result, written)
+pub fn Triggers.places_in(self, text: [Char]) -> Places {
+  claim @are_places(result, text)
   claim never panics
 
   var places: Places = Map()
   if @glossary.forms.is_empty() { return places }
 
-  text = words.with_joiners(written)
-  found = scanner.scan(written, @glossary, :triggers)
+  found = scanner.scan(text, @glossary, :triggers)
   for at, trigger in found {
     invariant every each: Candidate {
       every start: Size {
@@ -145,7 +144,7 @@ pub spec fn Triggers.are_places(self, places: Places, text: [Char]) -> Bool {
     every start: Size {
       triggers_before(places, start).has(trigger)
         == (scanner.occurs(text, @glossary, :triggers, trigger)
-          and words.is_straight_after(words.joined(text), trigger.end, start))
+          and words.is_straight_after(text, trigger.end, start))
     }
   }
 }
@@ -176,7 +175,7 @@ pub spec fn Triggers.is_cause(
 ) -> Bool {
   opaque
 
-  words.is_straight_after(words.joined(text), trigger.end, start)
+  words.is_straight_after(text, trigger.end, start)
     and any name in form.mutations { @has_at(text, name, trigger) }
 }
 
@@ -196,8 +195,7 @@ pub proof fn causes_are_found(
   // Just the endings begin inside a word.
   claim every each: Candidate {
     if triggers.is_cause(text, each, form, start) {
-      each.start < start
-        and words.may_begin(words.joined(text), each.start) != words.is_ending(text, each.start)
+      each.start < start and words.may_begin(text, each.start) != words.is_ending(text, each.start)
     }
   }
 }

@@ -40,49 +40,23 @@ fn is_line_end(char: Char) -> Bool { char is '\n' | '\r' | '\u{b}' | '\u{c}' | '
 fn is_white(char: Char) -> Bool { is_space(char) or is_line_end(char) }
 fn is_seen(char: Char) -> Bool { not is_white(char) and not is_invisible(char) }
 
-// Web pages put a zero-width space after a hyphen, to let a line break there. This puts a joiner
-// for each of those, so no position changes, and any that's left is a space. The rules below are
-// for the text that it returns.
-pub fn with_joiners(written: [Char]) -> List<Char> {
-  claim result == joined(written)
-  claim never panics
+// Web pages put one of these after a hyphen, to let a line break there. So in that place it's
+// invisible, as a joiner is, and anywhere else it's a space.
+const zero_width_space = '\u{200b}'
 
-  var text = copy written, is_after = false
-  for at, char in written {
-    invariant is_after == is_after_hyphen(written, at) and text.size == written.size
+spec fn is_invisible_at(text: [Char], at: Int) -> Bool {
+  require 0 <= at < text.size
 
-    if char != '\u{200b}' {
-      is_after = is_hyphen(char) or (is_after and is_invisible(char))
-    } else if is_after {
-      text[at] = '\u{2060}'
-    }
-  }
-
-  text
+  is_invisible(text[at]) or (text[at] == zero_width_space and is_after_hyphen(text, at))
 }
 
-pub spec fn joined(written: [Char]) -> [Char] {
-  opaque
-
-  claim result.size == written.size
-  claim every at in 0..written.size { result[at] == joined_at(written, at) }
-
-  range_list(0, written.size).map(at => joined_at(written, at))
-}
-
-spec fn joined_at(written: [Char], at: Int) -> Char {
-  require 0 <= at < written.size
-
-  if written[at] == '\u{200b}' and is_after_hyphen(written, at) { '\u{2060}' } else { written[at] }
-}
-
-spec fn is_after_hyphen(written: [Char], at: Int) -> Bool {
-  require 0 <= at <= written.size
+spec fn is_after_hyphen(text: [Char], at: Int) -> Bool {
+  require 0 <= at <= text.size
   decreases at
 
-  last = written.get(at - 1) else return false
+  last = text.get(at - 1) else return false
   is_hyphen(last)
-    or ((last == '\u{200b}' or is_invisible(last)) and is_after_hyphen(written, at - 1))
+    or ((last == zero_width_space or is_invisible(last)) and is_after_hyphen(text, at - 1))
 }
 
 // CR LF is one line break, and a form feed is part of any that it follows.
@@ -98,45 +72,61 @@ fn begins_break(text: [Char], at: Size) -> Bool {
 
 // All that's between one visible character and the next, which may be nothing.
 data Gap {
+  white_start: Size,  // where its white space begins, or else its end
   end: Size,
   breaks: Size,
-  has_white: Bool,
   is_soft: Bool,  // It has a soft hyphen before any white space.
 }
 
+fn Gap.has_white(self) -> Bool { @white_start < @end }
+
 fn gap_at(text: [Char], start: Size) -> Gap {
-  require start <= text.size
-  claim start <= result.end <= text.size
+  proved require start <= text.size and not splits_gap(text, start)
+  claim start <= result.white_start <= result.end <= text.size
   claim result.end == text.size or is_seen(text[result.end])
   claim every at in start..result.end { not is_seen(text[at]) }
+  claim result.white_start == text.size or not is_invisible_at(text, result.white_start)
+  claim every at in start..result.white_start { is_invisible_at(text, at) }
   claim result.breaks == breaks_from(text, start)
-  claim result.has_white == is_white_from(text, start)
+  claim result.has_white() == is_white_from(text, start)
   claim result.is_soft == is_soft_from(text, start)
   claim never panics
   claim terminates
 
-  var end = start, breaks = 0, has_white = false, is_soft = false
-  while end < text.size and not is_seen(text[end]) {
-    invariant breaks + breaks_from(text, end) == breaks_from(text, start)
-    invariant (has_white or is_white_from(text, end)) == is_white_from(text, start)
-    invariant (is_soft or (not has_white and is_soft_from(text, end))) == is_soft_from(text, start)
+  var end = start, is_soft = false
+  while text.get(end) is some(char)
+      and (is_invisible(char) or (char == zero_width_space and follows_hyphen(text, start))) {
+    invariant end == text.size
+      or is_seen(text[end])
+      or is_after_hyphen(text, end) == follows_hyphen(text, start)
+    invariant every at in start..end { is_invisible_at(text, at) }
+    invariant breaks_from(text, end) == breaks_from(text, start)
+    invariant is_white_from(text, end) == is_white_from(text, start)
+    invariant (is_soft or is_soft_from(text, end)) == is_soft_from(text, start)
 
-    if begins_break(text, end) { breaks += 1 }
-    if is_white(text[end]) { has_white = true }
-    if is_soft_hyphen(text[end]) and not has_white { is_soft = true }
+    if is_soft_hyphen(char) { is_soft = true }
     end += 1
   }
 
-  Gap { end, breaks, has_white, is_soft }
+  white_start = end
+  var breaks = 0
+  while end < text.size and not is_seen(text[end]) {
+    invariant breaks + breaks_from(text, end) == breaks_from(text, start)
+
+    if begins_break(text, end) { breaks += 1 }
+    end += 1
+  }
+
+  Gap { white_start, end, breaks, is_soft }
 }
 
 // A word goes on over a gap that has no white space, or that wraps a line after a hyphen of either
 // kind.
 fn is_bridged(text: [Char], start: Size) -> Bool {
-  require start <= text.size
+  proved require start <= text.size and not splits_gap(text, start)
 
   gap = gap_at(text, start)
-  not gap.has_white or (gap.breaks == 1 and (gap.is_soft or follows_hyphen(text, start)))
+  not gap.has_white() or (gap.breaks == 1 and (gap.is_soft or follows_hyphen(text, start)))
 }
 
 fn follows_hyphen(text: [Char], at: Size) -> Bool {
@@ -150,7 +140,7 @@ fn joined_before(text: [Char], at: Size) -> Size? {
 }
 
 fn joined_from(text: [Char], at: Size) -> Size? {
-  require at <= text.size
+  proved require at <= text.size and not splits_gap(text, at)
 
   next = gap_at(text, at).end
   if next < text.size and is_bridged(text, at) { next } else { none }
@@ -205,6 +195,7 @@ pub fn is_wrong_case(text: [Char], acronyms: [Span]) -> Bool {
   if acronyms.is_empty() { return false }
   var at = 0, place = 0, previous = ' '
   while at < text.size {
+    invariant not splits_gap(text, at)
     decreases text.size - at
 
     (char, next) = fold_at(text, at)
@@ -292,27 +283,25 @@ spec fn is_white_from(text: [Char], at: Int) -> Bool {
   decreases text.size - at
 
   if at == text.size or is_seen(text[at]) { return false }
-  is_white(text[at]) or is_white_from(text, at + 1)
+  not is_invisible_at(text, at) or is_white_from(text, at + 1)
 }
 
 spec fn is_soft_from(text: [Char], at: Int) -> Bool {
   require 0 <= at <= text.size
   decreases text.size - at
 
-  if at == text.size or not is_invisible(text[at]) { return false }
+  if at == text.size or not is_invisible_at(text, at) { return false }
   is_soft_hyphen(text[at]) or is_soft_from(text, at + 1)
 }
 
 // Returns the character, if any, that a spelling has to have to match the text here, and where the
 // next one begins.
 pub fn fold_at(text: [Char], at: Size) -> (Char?, Size) {
-  require at < text.size
+  proved require at < text.size and not splits_gap(text, at)
   claim at < result.1 <= text.size and not splits_gap(text, result.1)
   claim every inside in at + 1..result.1 { splits_gap(text, inside) }
-  claim if not splits_gap(text, at) {
-    every start in 0..=at {
-      folded(text, start, result.1) == folded(text, start, at) + listed(result.0)
-    }
+  claim every start in 0..=at {
+    folded(text, start, result.1) == folded(text, start, at) + listed(result.0)
   }
 
   if is_seen(text[at]) { return (fold_char(text[at]), at + 1) }
@@ -390,11 +379,17 @@ fn unpadded(cell: Str) -> List<Char> {
 
 fn is_padding(char: Char) -> Bool { char.is_space() or not is_seen(char) }
 
-pub fn has_blank_line_inside(cell: Str) -> Bool {
-  unpadded(cell).split_where(is_seen).any(gap => gap_at(gap, 0).breaks > 1)
+fn has_gap_inside(cell: Str, is_wanted: fn(Gap) -> Bool) -> Bool {
+  text = unpadded(cell)
+  for at, char in text {
+    if is_seen(char) and is_wanted(gap_at(text, at + 1)) { return true }
+  }
+
+  false
 }
 
-pub fn has_white_inside(cell: Str) -> Bool { with_joiners(unpadded(cell)).any(is_white) }
+pub fn has_blank_line_inside(cell: Str) -> Bool { has_gap_inside(cell, gap => gap.breaks > 1) }
+pub fn has_white_inside(cell: Str) -> Bool { has_gap_inside(cell, gap => gap.has_white()) }
 
 pub fn is_only_apostrophes(cell: Str) -> Bool {
   unpadded(cell).all(char => is_apostrophe(char) or is_invisible(char))
@@ -409,23 +404,24 @@ pub fn as_label(cell: Str) -> Text {
   claim never panics
   claim terminates
 
-  written = unpadded(cell)
-  text = with_joiners(written)
+  text = unpadded(cell)
   var label = List<Char>(), at = 0
   while at < text.size {
     invariant label.size <= at <= text.size and reading.line_ends(label).is_empty()
-    invariant reading.visible(label) == reading.visible(written[..at])
+    invariant reading.visible(label) == reading.visible(text[..at])
+    invariant not splits_gap(text, at)
     decreases text.size - at
 
     (counted, next) = fold_at(text, at)
     is_wrapped = text[at..next].any(is_line_end)
+    kept_to = if is_wrapped { gap_at(text, at).white_start } else { next }
     var needs_space = counted is not none
     for inside in at..next {
       invariant label.size <= inside and reading.line_ends(label).is_empty()
-      invariant reading.visible(label) == reading.visible(written[..inside])
+      invariant reading.visible(label) == reading.visible(text[..inside])
 
-      if not (is_wrapped and is_white(text[inside])) {
-        label.push(written[inside])
+      if inside < kept_to or not is_white(text[inside]) {
+        label.push(text[inside])
       } else if needs_space {
         label.push(' ')
         needs_space = false
@@ -441,7 +437,7 @@ pub fn as_label(cell: Str) -> Text {
 // Words as they're read, with no invisible characters, and with Word's hyphen as a plain one. A
 // gap's white space becomes one space, unless a soft hyphen ends a line there.
 pub fn as_read(written: Str) -> Text {
-  text = with_joiners(written.char_list())
+  text = written.char_list()
   var shown = "", at = 0
   while at < text.size {
     if is_seen(text[at]) {
@@ -449,7 +445,7 @@ pub fn as_read(written: Str) -> Text {
       at += 1
     } else {
       gap = gap_at(text, at)
-      if gap.has_white and not (gap.is_soft and gap.breaks == 1) { shown.push(' ') }
+      if gap.has_white() and not (gap.is_soft and gap.breaks == 1) { shown.push(' ') }
       at = gap.end
     }
   }

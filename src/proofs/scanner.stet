@@ -64,7 +64,7 @@ spec fn are_found(
   at: Int,
 ) -> Bool {
   is_by_end(found) and every each: Candidate {
-    found.has(each) == (each.end <= at and is_match(text, glossary, sought, each))
+    found.has(each) == (each.end <= at and occurs(text, glossary, sought, each))
   }
 }
 
@@ -154,7 +154,7 @@ proof fn found_advance(
 
   prove every each: Candidate {
     if each.end == end {
-      is_match(text, glossary, sought, each)
+      occurs(text, glossary, sought, each)
         == (is_end(text, end)
           and any partial in partials { completes(each, partial, spellings, text, glossary, end) })
     }

@@ -2,56 +2,32 @@
 // gap is only counted once, and why no word can stand between a trigger and its form.
 part of words
 
-pub proof fn never_begins_inside(written: [Char], at: Size) {
-  require may_begin(joined(written), at)
-  claim not reading.is_inside_word(written, at)
+pub proof fn never_begins_inside(text: [Char], at: Size) {
+  require may_begin(text, at)
+  claim not reading.is_inside_word(text, at)
 
   prove every last in 0..at {
-    not (reading.is_in_welsh_word(written[last]) and reading.carries_word_on(written, last + 1, at))
+    not (reading.is_in_welsh_word(text[last]) and reading.carries_word_on(text, last + 1, at))
   } by {
-    if reading.is_in_welsh_word(written[last]) { word_is_over(written, joined(written), last, at) }
+    if reading.is_in_welsh_word(text[last]) { word_is_over(text, last, at) }
   }
 }
 
 // If a reader saw the word at `last` go on to `at`, `may_begin` would look back to it and refuse.
-proof fn word_is_over(written: [Char], text: [Char], last: Size, at: Size) {
-  require text == joined(written)
+proof fn word_is_over(text: [Char], last: Size, at: Size) {
   require last < at < text.size and may_begin(text, at) and reading.is_in_welsh_word(text[last])
-  claim not reading.carries_word_on(written, last + 1, at)
+  claim not reading.carries_word_on(text, last + 1, at)
 
   is_joined(text, last, at)
   prove every joint in last + 1..at {
-    if is_hyphen(written[joint]) or is_apostrophe(written[joint]) {
-      not (reading.is_unread(written, last + 1, joint)
-        and (reading.is_unread(written, joint + 1, at)
-          or (is_hyphen(written[joint]) and reading.is_rest_of_hyphen(written, joint + 1, at))))
+    if is_hyphen(text[joint]) or is_apostrophe(text[joint]) {
+      not (reading.is_unread(text, last + 1, joint)
+        and (reading.is_unread(text, joint + 1, at)
+          or (is_hyphen(text[joint]) and reading.is_rest_of_hyphen(text, joint + 1, at))))
     }
   } by {
-    unread_is_kept(written, text, last + 1, joint)
-    unread_is_kept(written, text, joint + 1, at)
-    if is_hyphen(written[joint]) { rest_of_hyphen_is_layout(written, text, joint, at) }
     is_joined(text, last, joint)
     is_joined(text, joint, at)
-  }
-}
-
-// There's no zero-width space in it to be changed.
-proof fn unread_is_kept(written: [Char], text: [Char], start: Size, end: Size) {
-  require text == joined(written) and start <= end <= written.size
-  claim if reading.is_unread(written, start, end) { reading.is_unread(text, start, end) }
-}
-
-// Its zero-width spaces have all become joiners.
-proof fn rest_of_hyphen_is_layout(written: [Char], text: [Char], hyphen: Size, end: Size) {
-  require text == joined(written) and hyphen < end <= written.size and is_hyphen(written[hyphen])
-  claim if reading.is_rest_of_hyphen(written, hyphen + 1, end) {
-    reading.is_unread(text, hyphen + 1, end) or reading.is_wrap(text, hyphen + 1, end)
-  }
-
-  prove every rest in hyphen + 1..=end {
-    if every at in hyphen + 1..rest { written[at] == '\u{200b}' or is_invisible(written[at]) } {
-      is_after_hyphen(written, rest)
-    }
   }
 }
 
@@ -59,25 +35,54 @@ proof fn rest_of_hyphen_is_layout(written: [Char], text: [Char], hyphen: Size, e
 proof fn is_joined(text: [Char], last: Size, next: Size) {
   require last < next < text.size and is_seen(text[last]) and is_seen(text[next])
   claim if reading.is_unread(text, last + 1, next)
-      or (is_hyphen(text[last]) and reading.is_wrap(text, last + 1, next)) {
+      or (is_hyphen(text[last]) and reading.is_rest_of_hyphen(text, last + 1, next)) {
     joined_before(text, next) == last
   }
 
-  start = last + 1
-  if reading.is_wrap(text, start, next) {
-    prove every first in start..next {
-      if every at in start..next { begins_break(text, at) == (at == first) } {
-        breaks_from(text, start) == 1
-      }
-    } by {
-      breaks_once(text, start, first, next)
-    }
+  if reading.is_unread(text, last + 1, next) {
+    unread_is_bridged(text, last + 1, next)
+  } else if is_hyphen(text[last]) and reading.is_rest_of_hyphen(text, last + 1, next) {
+    rest_of_hyphen_is_bridged(text, last + 1, next)
+  }
+}
 
-    prove every soft in start..next {
-      if is_soft_hyphen(text[soft]) and every at in start..soft { is_invisible(text[at]) } {
-        is_soft_from(text, start)
-      }
+proof fn unread_is_bridged(text: [Char], start: Size, next: Size) {
+  require 0 < start <= next < text.size and is_seen(text[start - 1]) and is_seen(text[next])
+  require reading.is_unread(text, start, next)
+  claim gap_at(text, start).end == next and is_bridged(text, start)
+
+  if reading.is_wrap(text, start, next) { wrap_breaks_once(text, start, start, next) }
+}
+
+proof fn rest_of_hyphen_is_bridged(text: [Char], start: Size, next: Size) {
+  require 0 < start <= next < text.size and is_hyphen(text[start - 1]) and is_seen(text[next])
+  require reading.is_rest_of_hyphen(text, start, next)
+  claim gap_at(text, start).end == next and is_bridged(text, start)
+
+  prove gap_at(text, start).end == next
+  prove is_after_hyphen(text, gap_at(text, start).white_start)
+  prove every rest in start..=next {
+    if reading.is_wrap(text, rest, next) and every at in start..rest { not is_line_end(text[at]) } {
+      breaks_from(text, start) == 1
     }
+  } by {
+    wrap_breaks_once(text, start, rest, next)
+  }
+}
+
+// The gap runs from `start` to `next`, and a reader sees a line wrap in the `rest` of it.
+proof fn wrap_breaks_once(text: [Char], start: Size, rest: Size, next: Size) {
+  require 0 < start <= rest <= next < text.size and is_seen(text[start - 1]) and is_seen(text[next])
+  require every at in start..rest { not is_seen(text[at]) and not is_line_end(text[at]) }
+  require reading.is_wrap(text, rest, next)
+  claim breaks_from(text, start) == 1
+
+  prove every first in start..next {
+    if every at in start..next { begins_break(text, at) == (at == first) } {
+      breaks_from(text, start) == 1
+    }
+  } by {
+    breaks_once(text, start, first, next)
   }
 }
 
@@ -111,9 +116,9 @@ proof fn stays_cut_off(text: [Char], end: Size, cut: Size, start: Size) {
   if cut < start { stays_cut_off(text, end, cut, start - 1) }
 }
 
-pub proof fn nothing_comes_between(written: [Char], text: [Char], end: Size, start: Size) {
-  require text == joined(written) and is_straight_after(text, end, start)
-  claim reading.has_nothing_between(written, end, start)
+pub proof fn nothing_comes_between(text: [Char], end: Size, start: Size) {
+  require is_straight_after(text, end, start)
+  claim reading.has_nothing_between(text, end, start)
 
   // Any other character would have cut the trigger off.
   prove every at in end..start { not is_seen(text[at]) or is_opener(text[at]) } by {
