@@ -29,9 +29,9 @@ The characters of each kind are alike in every rule, in the tables and in the te
   line break is part of it. U+0085 and U+2029 are neither spaces nor line breaks.
 
 ### Words and layout
-- Punctuation, symbols and emoji separate words if they're listed in src/words.stet, and so do U+0085
-  and U+2029, even after a hyphen. Any character that isn't listed is part of a word. The old module
-  has the same list, and the two must change together.
+- Punctuation, symbols and emoji separate words if they're listed in src/characters.stet, and so do
+  U+0085 and U+2029, even after a hyphen. Any character that isn't listed is part of a word. The old
+  module has the same list, and the two must change together.
 - Invisible characters don't count in matching, and neither join words nor separate them.
 - A space in a term matches any run of spaces, with up to one line break. A blank line, which has only
   spaces and invisible characters, ends any word and any term.

@@ -5,9 +5,10 @@
 part proofs/scanner
 
 import ./candidates { Candidate, is_in_order }
+import ./gaps { splits_gap }
 import ./glossary { Glossary }
 import ./trie { Node, Trie, root }
-import ./words { folded, splits_gap }
+import ./words { folded }
 
 // They only differ in where they may begin.
 pub type Sought = terms | triggers

@@ -3,135 +3,15 @@
 part proofs/words
 
 import unicode
+import ./characters {
+  is_apostrophe, is_hyphen, is_invisible, is_latin, is_line_end, is_seen, is_separator, is_white,
+}
+import ./gaps {
+  Gap, begins_break, breaks_from, follows_hyphen, gap_at, is_after_hyphen, is_bridged, is_soft_from,
+  is_white_from, splits_gap,
+}
 import ./old_module { Span }
 import ./reading
-
-// Separators are listed, and not looked up by category, since Python and Stet have different
-// versions of Unicode. A character that isn't listed is part of a word.
-fn is_separator(char: Char) -> Bool {
-  match char {
-    'a'..='z' | 'A'..='Z' | '0'..='9' => false
-    'ª' | 'µ' | 'º' => false
-    '\u{0}'..='¿' | '×' | '÷' | '\u{2bc}' => true                    // The last is an apostrophe.
-    '\u{2000}'..='⁰' | '⁴'..='⁾' | '\u{3000}'..='\u{3003}' => true   // punctuation and footnotes
-    '\u{20a0}'..='\u{20cf}' | '™' | '\u{2190}'..='\u{2bff}' => true  // currencies and symbols
-    '\u{e000}'..='\u{f8ff}' => true                                  // Word's bullets
-    '\u{1f000}'..='\u{1faff}' | '\u{fe0e}' | '\u{fe0f}' => true      // emoji
-    else => false
-  }
-}
-
-// Soft hyphens, joiners, direction marks and the like, which neither join words nor separate them.
-fn is_invisible(char: Char) -> Bool {
-  char is '\u{61c}' | '\u{180e}' | '\u{200c}'..='\u{200f}' | '\u{202a}'..='\u{202e}'
-    or char is '\u{2060}'..='\u{206f}' | '\u{feff}'
-    or is_soft_hyphen(char)
-}
-
-fn is_soft_hyphen(char: Char) -> Bool { char is '\u{ad}' | '\u{1f}' }
-fn is_hyphen(char: Char) -> Bool { char is '-' | '\u{1e}' | '\u{2010}' | '\u{2011}' }
-fn is_apostrophe(char: Char) -> Bool { char is '\'' | '‘' | '’' | '\u{2bc}' }
-
-fn is_space(char: Char) -> Bool {
-  char is ' ' | '\t' | '\u{a0}' | '\u{2000}'..='\u{200b}' | '\u{202f}'
-}
-
-fn is_line_end(char: Char) -> Bool { char is '\n' | '\r' | '\u{b}' | '\u{c}' | '\u{2028}' }
-fn is_white(char: Char) -> Bool { is_space(char) or is_line_end(char) }
-fn is_seen(char: Char) -> Bool { not is_white(char) and not is_invisible(char) }
-
-// Web pages put one of these after a hyphen, to let a line break there. So in that place it's
-// invisible, as a joiner is, and anywhere else it's a space.
-const zero_width_space = '\u{200b}'
-
-spec fn is_invisible_at(text: [Char], at: Int) -> Bool {
-  require 0 <= at < text.size
-
-  is_invisible(text[at]) or (text[at] == zero_width_space and is_after_hyphen(text, at))
-}
-
-spec fn is_after_hyphen(text: [Char], at: Int) -> Bool {
-  require 0 <= at <= text.size
-  decreases at
-
-  last = text.get(at - 1) else return false
-  is_hyphen(last)
-    or ((last == zero_width_space or is_invisible(last)) and is_after_hyphen(text, at - 1))
-}
-
-// CR LF is one line break, and a form feed is part of any that it follows.
-fn begins_break(text: [Char], at: Size) -> Bool {
-  require at < text.size
-
-  match text[at] {
-    '\n' => text.get(at - 1) != '\r'
-    '\u{c}' => at == 0 or not is_line_end(text[at - 1])
-    else => is_line_end(text[at])
-  }
-}
-
-// All that's between one visible character and the next, which may be nothing.
-data Gap {
-  white_start: Size,  // where its white space begins, or else its end
-  end: Size,
-  breaks: Size,
-  is_soft: Bool,  // It has a soft hyphen before any white space.
-}
-
-fn Gap.has_white(self) -> Bool { @white_start < @end }
-
-fn gap_at(text: [Char], start: Size) -> Gap {
-  proved require start <= text.size and not splits_gap(text, start)
-  claim start <= result.white_start <= result.end <= text.size
-  claim result.end == text.size or is_seen(text[result.end])
-  claim every at in start..result.end { not is_seen(text[at]) }
-  claim result.white_start == text.size or not is_invisible_at(text, result.white_start)
-  claim every at in start..result.white_start { is_invisible_at(text, at) }
-  claim result.breaks == breaks_from(text, start)
-  claim result.has_white() == is_white_from(text, start)
-  claim result.is_soft == is_soft_from(text, start)
-  claim never panics
-  claim terminates
-
-  var end = start, is_soft = false
-  while text.get(end) is some(char)
-      and (is_invisible(char) or (char == zero_width_space and follows_hyphen(text, start))) {
-    invariant end == text.size
-      or is_seen(text[end])
-      or is_after_hyphen(text, end) == follows_hyphen(text, start)
-    invariant every at in start..end { is_invisible_at(text, at) }
-    invariant breaks_from(text, end) == breaks_from(text, start)
-    invariant is_white_from(text, end) == is_white_from(text, start)
-    invariant (is_soft or is_soft_from(text, end)) == is_soft_from(text, start)
-
-    if is_soft_hyphen(char) { is_soft = true }
-    end += 1
-  }
-
-  white_start = end
-  var breaks = 0
-  while end < text.size and not is_seen(text[end]) {
-    invariant breaks + breaks_from(text, end) == breaks_from(text, start)
-
-    if begins_break(text, end) { breaks += 1 }
-    end += 1
-  }
-
-  Gap { white_start, end, breaks, is_soft }
-}
-
-// A word goes on over a gap that has no white space, or that wraps a line after a hyphen of either
-// kind.
-fn is_bridged(text: [Char], start: Size) -> Bool {
-  proved require start <= text.size and not splits_gap(text, start)
-
-  gap = gap_at(text, start)
-  not gap.has_white() or (gap.breaks == 1 and (gap.is_soft or follows_hyphen(text, start)))
-}
-
-fn follows_hyphen(text: [Char], at: Size) -> Bool {
-  text.get(at - 1) is some(char) and is_hyphen(char)
-}
 
 // These find the visible character on each side of a place, unless the gap there ends a word.
 fn joined_before(text: [Char], at: Size) -> Size? {
@@ -174,17 +54,6 @@ pub fn is_ending(text: [Char], at: Size) -> Bool {
 pub fn trigger_may_begin(text: [Char], at: Size) -> Bool {
   if not is_ending(text, at) { return may_begin(text, at) }
   joined_before(text, at) is some(last) and not is_separator(text[last])
-}
-
-// These hold every Latin letter that has two cases in Unicode 14, which is Python 3.11's.
-fn is_latin(char: Char) -> Bool {
-  match char {
-    '\u{0}'..='\u{2af}' | '\u{1d79}'..='\u{1d8e}' | '\u{1e00}'..='\u{1eff}' => true
-    '\u{212a}' | '\u{212b}' | '\u{2132}' | '\u{214e}' | '\u{2183}' | '\u{2184}' => true
-    '\u{2c60}'..='\u{2c7f}' | '\u{a722}'..='\u{a7ca}' | '\u{a7d0}' | '\u{a7d1}' => true
-    '\u{a7d6}'..='\u{a7d9}' | '\u{a7f5}' | '\u{a7f6}' | '\u{ab53}' | '\u{ff21}'..='\u{ff5a}' => true
-    else => false
-  }
 }
 
 // Whether text that matches a spelling has a small letter where the spelling has an acronym.
@@ -252,10 +121,6 @@ pub spec fn listed(char: Char?) -> [Char] {
   if char is some(one) { [one] } else { [] }
 }
 
-pub spec fn splits_gap(text: [Char], at: Int) -> Bool {
-  0 < at < text.size and not is_seen(text[at - 1]) and not is_seen(text[at])
-}
-
 // A gap counts as a line break if it has a blank line, and otherwise as one space. It doesn't count
 // at all if it has no white space, if it follows a hyphen, or if a soft hyphen ends a line in it.
 spec fn counts_as(text: [Char], at: Int) -> Char? {
@@ -267,31 +132,6 @@ spec fn counts_as(text: [Char], at: Int) -> Char? {
   if breaks_from(text, at) > 1 { return '\n' }
   if not is_white_from(text, at) or (at > 0 and is_hyphen(text[at - 1])) { return none }
   if breaks_from(text, at) == 1 and is_soft_from(text, at) { none } else { ' ' }
-}
-
-// These describe the rest of a gap.
-spec fn breaks_from(text: [Char], at: Int) -> Int {
-  require 0 <= at <= text.size
-  decreases text.size - at
-
-  if at == text.size or is_seen(text[at]) { return 0 }
-  breaks_from(text, at + 1) + if begins_break(text, at) { 1 } else { 0 }
-}
-
-spec fn is_white_from(text: [Char], at: Int) -> Bool {
-  require 0 <= at <= text.size
-  decreases text.size - at
-
-  if at == text.size or is_seen(text[at]) { return false }
-  not is_invisible_at(text, at) or is_white_from(text, at + 1)
-}
-
-spec fn is_soft_from(text: [Char], at: Int) -> Bool {
-  require 0 <= at <= text.size
-  decreases text.size - at
-
-  if at == text.size or not is_invisible_at(text, at) { return false }
-  is_soft_hyphen(text[at]) or is_soft_from(text, at + 1)
 }
 
 // Returns the character, if any, that a spelling has to have to match the text here, and where the
