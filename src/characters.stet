@@ -1,5 +1,6 @@
 // The kinds of character that the rules tell apart. The old module has the same lists, and the two
 // must change together.
+import ./reading
 
 // Separators are listed, and not looked up by category, since Python and Stet have different
 // versions of Unicode. A character that isn't listed is part of a word.
@@ -45,3 +46,17 @@ pub fn is_latin(char: Char) -> Bool {
     else => false
   }
 }
+
+// A table's cell without what can't be seen at either end, which the expansion drops.
+pub fn unpadded(cell: Str) -> List<Char> {
+  claim reading.visible(result) == reading.visible(cell.char_list())
+
+  chars = cell.char_list()
+  first = chars.find_where(char => not is_padding(char)) else return []
+  last = chars.find_last_where(char => not is_padding(char)) else return []
+  copy chars[first..last + 1]
+}
+
+// Padding is all that isn't `is_seen`, and also the rest of Unicode's white space, such as U+0085.
+// Inside a cell or a text, those few have to match as any visible character does.
+pub fn is_padding(char: Char) -> Bool { char.is_space() or not is_seen(char) }

@@ -1,5 +1,6 @@
 // The approved terms, and the forms into which the old module expands them.
 import csv
+import ./labels
 import ./old_module { Filled, Form, Mutation, OldModule, Trigger }
 import ./reading { visible }
 import ./words
@@ -13,7 +14,7 @@ Term is csv.Csv
 pub fn Term.label(self) -> Text {
   claim visible(result.char_list()) == visible(@term.char_list())
 
-  words.as_label(@term)
+  labels.as_label(@term)
 }
 
 pub type Glossary { pub readonly terms: List<Term>, pub readonly forms: List<Form> }

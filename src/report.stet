@@ -3,10 +3,12 @@
 import printf
 import unicode
 import ./candidates { Candidate, is_leftmost_longest, precedes, weight_of }
+import ./characters { is_seen }
 import ./comparison { Disagreement }
+import ./gaps { gap_at }
 import ./marking { Marking }
 import ./positions { Lines }
-import ./words
+import ./words { listed }
 
 pub fn explain(marking: Marking, old_marks: [Candidate]) -> Text {
   proved require is_leftmost_longest(old_marks, marking.found)
@@ -77,7 +79,26 @@ fn total(marks: [Candidate]) -> i128 {
 
 // Puts words on one line, as they're read, and makes them safe to show in a terminal.
 fn one_line(text: Str) -> Text {
-  printf.replace_control_chars(unicode.words(words.as_read(text)).join(" "))
+  printf.replace_control_chars(unicode.words(as_read(text)).join(" "))
+}
+
+// Words as they're read, with no invisible characters, and with Word's hyphen as a plain one. A
+// gap's white space becomes one space, unless a soft hyphen ends a line there.
+fn as_read(written: Str) -> Text {
+  text = written.char_list()
+  var shown = "", at = 0
+  while at < text.size {
+    if is_seen(text[at]) {
+      shown.push_char(if text[at] == '\u{1e}' { '-' } else { text[at] })
+      at += 1
+    } else {
+      gap = gap_at(text, at)
+      if gap.has_white() and not (gap.is_soft and gap.breaks == 1) { shown.push(' ') }
+      at = gap.end
+    }
+  }
+
+  shown
 }
 
 fn excerpt(marking: Marking, start: Size, end: Size) -> Text {

@@ -4,7 +4,7 @@ part proofs/words
 
 import unicode
 import ./characters {
-  is_apostrophe, is_hyphen, is_invisible, is_latin, is_line_end, is_seen, is_separator, is_white,
+  is_apostrophe, is_hyphen, is_invisible, is_latin, is_line_end, is_seen, is_separator, unpadded,
 }
 import ./gaps {
   Gap, begins_break, breaks_from, follows_hyphen, gap_at, is_after_hyphen, is_bridged, is_soft_from,
@@ -207,18 +207,6 @@ pub fn starts_after(text: [Char], end: Size) -> List<Size> {
   starts
 }
 
-// A table's cell without what can't be seen at either end, which the expansion drops.
-fn unpadded(cell: Str) -> List<Char> {
-  claim reading.visible(result) == reading.visible(cell.char_list())
-
-  chars = cell.char_list()
-  first = chars.find_where(char => not is_padding(char)) else return []
-  last = chars.find_last_where(char => not is_padding(char)) else return []
-  copy chars[first..last + 1]
-}
-
-fn is_padding(char: Char) -> Bool { char.is_space() or not is_seen(char) }
-
 fn has_gap_inside(cell: Str, is_wanted: fn(Gap) -> Bool) -> Bool {
   text = unpadded(cell)
   for at, char in text {
@@ -233,62 +221,4 @@ pub fn has_white_inside(cell: Str) -> Bool { has_gap_inside(cell, gap => gap.has
 
 pub fn is_only_apostrophes(cell: Str) -> Bool {
   unpadded(cell).all(char => is_apostrophe(char) or is_invisible(char))
-}
-
-// A term's cell without its padding, and on one line. In a gap that has a line break, the white
-// space becomes one space, or nothing if it doesn't count in matching. All else stays as it's
-// listed.
-pub fn as_label(cell: Str) -> Text {
-  claim reading.line_ends(result.char_list()).is_empty()
-  claim reading.visible(result.char_list()) == reading.visible(cell.char_list())
-  claim never panics
-  claim terminates
-
-  text = unpadded(cell)
-  var label = List<Char>(), at = 0
-  while at < text.size {
-    invariant label.size <= at <= text.size and reading.line_ends(label).is_empty()
-    invariant reading.visible(label) == reading.visible(text[..at])
-    invariant not splits_gap(text, at)
-    decreases text.size - at
-
-    (counted, next) = fold_at(text, at)
-    is_wrapped = text[at..next].any(is_line_end)
-    kept_to = if is_wrapped { gap_at(text, at).white_start } else { next }
-    var needs_space = counted is not none
-    for inside in at..next {
-      invariant label.size <= inside and reading.line_ends(label).is_empty()
-      invariant reading.visible(label) == reading.visible(text[..inside])
-
-      if inside < kept_to or not is_white(text[inside]) {
-        label.push(text[inside])
-      } else if needs_space {
-        label.push(' ')
-        needs_space = false
-      }
-    }
-
-    at = next
-  }
-
-  Text.from_chars(label)
-}
-
-// Words as they're read, with no invisible characters, and with Word's hyphen as a plain one. A
-// gap's white space becomes one space, unless a soft hyphen ends a line there.
-pub fn as_read(written: Str) -> Text {
-  text = written.char_list()
-  var shown = "", at = 0
-  while at < text.size {
-    if is_seen(text[at]) {
-      shown.push_char(if text[at] == '\u{1e}' { '-' } else { text[at] })
-      at += 1
-    } else {
-      gap = gap_at(text, at)
-      if gap.has_white() and not (gap.is_soft and gap.breaks == 1) { shown.push(' ') }
-      at = gap.end
-    }
-  }
-
-  shown
 }
