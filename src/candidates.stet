@@ -1,5 +1,5 @@
 // The places where a term could be marked.
-import ./glossary { Weight }
+import ./tables { Weight }
 
 // Positions count characters, and `form` is a position in the glossary's forms.
 pub data Candidate { start: Size, end: Size, form: Size, weight: Weight, is_mutated: Bool }

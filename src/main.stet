@@ -7,9 +7,9 @@ import system
 import ./comparison
 import ./glossary { Glossary }
 import ./marking { Marking }
-import ./old_module { Trigger }
 import ./positions { Lines }
 import ./report
+import ./tables { Trigger }
 import ./triggers { Triggers }
 
 // So the claims on `mark` and `strip` cover all that's printed, apart from the help.
@@ -62,16 +62,16 @@ fn read_text(file: cli.File?) -> Text {
 
 fn read_tables(options: MarkOptions) -> (Glossary, Triggers) {
   terms_csv = read_text(options.terms)
-  terms = glossary.parse_terms(terms_csv) catch e { fail bad_input(options.terms, "{e}") }
+  terms = tables.parse_terms(terms_csv) catch e { fail bad_input(options.terms, "{e}") }
   mutations_csv = read_text(options.mutations)
-  mutations = glossary.parse_mutations(mutations_csv) catch e {
+  mutations = tables.parse_mutations(mutations_csv) catch e {
     fail bad_input(options.mutations, "{e}")
   }
 
   var rows = List<Trigger>()
   if options.triggers is some(file) {
     triggers_csv = read_text(file)
-    rows = glossary.parse_triggers(triggers_csv, mutations) catch e { fail bad_input(file, "{e}") }
+    rows = tables.parse_triggers(triggers_csv, mutations) catch e { fail bad_input(file, "{e}") }
   }
 
   (Glossary(terms, mutations), Triggers(rows))

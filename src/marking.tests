@@ -1,5 +1,6 @@
 import ./model
 import ./samples { Layout }
+import ./tables
 
 fn marked(text: Str, terms: [(Str, Int)]) -> Text {
   samples.marking_of(text, samples.weighted(terms)).annotated()
@@ -21,13 +22,13 @@ test "a term that's listed twice has the greater of its weights" {
 }
 
 test "a table may put an apostrophe for a dropped g" {
-  changes = glossary.parse_mutations("name,initial,becomes\nsoft,g,'\n")
+  changes = tables.parse_mutations("name,initial,becomes\nsoft,g,'\n")
   approved = samples.expanded_by(changes, ["gardd"])
   expect samples.marking_of("yr 'ardd", approved).annotated() == `yr {'ardd|gardd}`
 }
 
 fn expect_labeled(listed: Str) {
-  if glossary.Phrase.of(listed) is none { return }  // It has a blank line, and is refused.
+  if tables.Phrase.of(listed) is none { return }  // It has a blank line, and is refused.
   label = model.label(listed)
 
   // So the label is still a way to write its term.

@@ -2,7 +2,7 @@
 // starts from the terms as they're listed, and shares no code with the expansion or either scanner.
 // Keep it that way, or a mistake that they all make would pass.
 import unicode
-import ./old_module { Mutation, Trigger }
+import ./tables { Mutation, Trigger }
 
 // Returns each occurrence's start, its end and its term's position, in ascending order.
 pub fn occurrences(source: Str, terms: [Text], mutations: [Mutation]) -> List<(Int, Int, Int)> {

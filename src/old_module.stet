@@ -1,31 +1,5 @@
 // The old Python module, legacy/term_marker.py. old_module.py answers this port by calling it.
-import csv
-import unicode
-import ./words
-
-pub type Filled = Text where it.chars.any(is_visible), "can't be blank"
-
-fn is_visible(char: Char) -> Bool {
-  // U+001F is Word's soft hyphen.
-  not char.is_space() and not unicode.is_default_ignorable(char) and char != '\u{1f}'
-}
-
-pub type Unbroken = Text where not words.has_blank_line_inside(it), "can't have a blank line in it"
-
-// A change of initial letter, such as the soft one from c to g. `becomes` may be empty.
-pub data Mutation { name: Filled, initial: Filled, becomes: Unbroken }
-
-pub Mutation is csv.Csv
-
-// A word that causes a mutation in the next one, as "fy" causes the nasal.
-pub data Trigger { mutation: Filled, word: TriggerWord }
-
-pub Trigger is csv.Csv
-
-pub type OneWord = Filled
-  where not words.has_white_inside(it), "can't have a space or a line break in it"
-
-pub type TriggerWord = OneWord where not words.is_only_apostrophes(it), "can't be only apostrophes"
+import ./tables { Mutation, Trigger }
 
 pub type Spelling = Text where not it.is_empty()
 

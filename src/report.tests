@@ -1,7 +1,7 @@
-import ./glossary { Glossary, Term }
+import ./glossary { Glossary }
 import ./model
-import ./old_module { Mutation, Trigger }
 import ./samples { Entry, Gap, Layout, Word }
+import ./tables { Mutation, Term, Trigger }
 import ./triggers { Triggers }
 
 fn explained(marking: Marking) -> Text { explain(marking, comparison.old_marks(marking)) }
@@ -122,7 +122,7 @@ test "a byte-order mark isn't a column" {
 }
 
 fn triggered_report(text: Str, terms: [Text]) -> Text {
-  rows = glossary.parse_triggers(samples.triggers_csv, samples.usual_mutations())
+  rows = tables.parse_triggers(samples.triggers_csv, samples.usual_mutations())
   explained(samples.marking_of(text, samples.unweighted(terms), rows))
 }
 
@@ -148,7 +148,7 @@ test "what wouldn't have been an occurrence anyway isn't reported as left out" {
 // place where the report shows one.
 fn expect_shown_as_noted(inside: Str) {
   (form, term, name) = ("nha{inside}z", "ta{inside}z", "na{inside}sal{inside}")
-  if glossary.Phrase.of(term) is none { return }  // It has a blank line, and is refused.
+  if tables.Phrase.of(term) is none { return }  // It has a blank line, and is refused.
 
   terms = [Term { term: form, weight: 1 }, Term { term, weight: 2 }]
   approved = Glossary(terms, [Mutation { name, initial: "t", becomes: "nh" }])

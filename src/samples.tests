@@ -1,15 +1,15 @@
 // The glossaries, texts and small steps that the tests share.
 import unicode
 import ./candidates { Candidate }
-import ./glossary { Glossary, Term }
+import ./glossary { Glossary }
 import ./marking { Marking }
-import ./old_module { Mutation, Trigger }
+import ./tables { Mutation, Term, Trigger }
 import ./triggers { Triggers }
 
 pub const mutations_csv: Str = embed "../example/mutations.csv"
 pub const triggers_csv: Str = embed "../example/triggers.csv"
 
-pub fn usual_mutations() -> List<Mutation> { glossary.parse_mutations(mutations_csv) }
+pub fn usual_mutations() -> List<Mutation> { tables.parse_mutations(mutations_csv) }
 
 // Expands the terms, each with its weight, by the usual table.
 pub fn weighted(terms: [(Str, Int)]) -> Glossary {

@@ -2,6 +2,7 @@ import unicode
 import ./model
 import ./old_module { Occurrence, OldModule }
 import ./samples { Entry, Gap, Layout, Word }
+import ./tables
 
 fn found(text: Str, terms: [Text]) -> Text {
   chars = text.char_list()
@@ -46,7 +47,7 @@ test "both scanners agree on generated texts" (entries: List<Entry>, pieces: Lis
 }
 
 test "both scanners agree on terms of any characters" (terms: List<Text>, gap: Text) {
-  filled = terms.filter(term => glossary.Phrase.of(term) is not none)
+  filled = terms.filter(term => tables.Phrase.of(term) is not none)
   expect_agreement(filled.join(gap), samples.unweighted(filled))
 }
 
@@ -111,7 +112,7 @@ test "whatever a table changes a letter to is found, unless no first word is lef
   pieces = ["", "h", "Ŵ", "'", "’", "-", "("]
   (initial, becomes) = (each("g", "ll", "a"), "{each(pieces)}{each(pieces)}")
   rest = each("an", "an tal", "", " net", "-bost")
-  changes = [old_module.Mutation { name: "any", initial, becomes }]
+  changes = [tables.Mutation { name: "any", initial, becomes }]
   approved = samples.expanded_by(changes, [initial + rest])
   text = becomes + rest
   is_found =
@@ -364,7 +365,7 @@ fn expect_finds_itself(term: Str) {
 
 test "any term is found in a text that copies it" (term: Text) {
   trimmed = unicode.trim_where(term, samples.is_unseen)
-  if glossary.Phrase.of(trimmed) is not none { expect_finds_itself(trimmed) }
+  if tables.Phrase.of(trimmed) is not none { expect_finds_itself(trimmed) }
 }
 
 test "so is one that has an ohm sign, or accents of both kinds" {

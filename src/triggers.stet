@@ -1,9 +1,10 @@
 // The words that cause mutations, and where in a text they let a mutated form count.
 import ./candidates { Candidate, is_in_order }
 import ./glossary { Glossary }
-import ./old_module { Form, Trigger }
+import ./old_module { Form }
 import ./reading
 import ./scanner
+import ./tables { Trigger }
 import ./words
 
 pub type Triggers {

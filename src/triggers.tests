@@ -1,7 +1,6 @@
 import unicode
 import ./annotations { Annotation }
 import ./comparison
-import ./glossary { Term }
 import ./model
 import ./samples { Entry, Gap, Layout, Word }
 
@@ -10,7 +9,7 @@ const mutations_csv = "name,initial,becomes\nsoft,c,g\nsoft,t,d\nsoft,g,\nmixed,
 
 // Holds both scanners and --include-triggers to the model, and returns how many occurrences count.
 fn expect_as_noted(text: Str, terms: [Text], listed: [(Str, Str)]) -> Int {
-  mutations = glossary.parse_mutations(mutations_csv)
+  mutations = tables.parse_mutations(mutations_csv)
   rows = listed.map(((mutation, word)) => Trigger { mutation, word })
   approved = samples.expanded_by(mutations, terms)
   marked = samples.marking_of(text, approved, rows)
@@ -94,7 +93,7 @@ test "a trigger matches as a term does, but never mutates and is never an acrony
 }
 
 test "any word that's accepted triggers a form in a text that copies it" (
-  word: old_module.TriggerWord,
+  word: tables.TriggerWord,
 ) {
   seen = unicode.trim_where(word, samples.is_unseen)
   stem = if seen.chars.first() is some('\'' | '‘' | '’' | '\u{2bc}') { "a" } else { "" }

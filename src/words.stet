@@ -3,11 +3,9 @@
 part proofs/words
 
 import unicode
-import ./characters {
-  is_apostrophe, is_hyphen, is_invisible, is_latin, is_line_end, is_seen, is_separator, unpadded,
-}
+import ./characters { is_apostrophe, is_hyphen, is_latin, is_line_end, is_seen, is_separator }
 import ./gaps {
-  Gap, begins_break, breaks_from, follows_hyphen, gap_at, is_after_hyphen, is_bridged, is_soft_from,
+  begins_break, breaks_from, follows_hyphen, gap_at, is_after_hyphen, is_bridged, is_soft_from,
   is_white_from, splits_gap,
 }
 import ./old_module { Span }
@@ -205,20 +203,4 @@ pub fn starts_after(text: [Char], end: Size) -> List<Size> {
   }
 
   starts
-}
-
-fn has_gap_inside(cell: Str, is_wanted: fn(Gap) -> Bool) -> Bool {
-  text = unpadded(cell)
-  for at, char in text {
-    if is_seen(char) and is_wanted(gap_at(text, at + 1)) { return true }
-  }
-
-  false
-}
-
-pub fn has_blank_line_inside(cell: Str) -> Bool { has_gap_inside(cell, gap => gap.breaks > 1) }
-pub fn has_white_inside(cell: Str) -> Bool { has_gap_inside(cell, gap => gap.has_white()) }
-
-pub fn is_only_apostrophes(cell: Str) -> Bool {
-  unpadded(cell).all(char => is_apostrophe(char) or is_invisible(char))
 }
