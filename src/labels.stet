@@ -1,8 +1,8 @@
 // How an approved term is written in its marks.
 import ./characters { is_line_end, is_white, unpadded }
+import ./folding { fold_at }
 import ./gaps { gap_at, splits_gap }
 import ./reading
-import ./words { fold_at }
 
 // A term's cell without its padding, and on one line. In a gap that has a line break, the white
 // space becomes one space, or nothing if it doesn't count in matching. All else stays as it's

@@ -3,6 +3,7 @@ import unicode
 import ./annotations { Annotation }
 import ./candidates { Candidate, are_apart, is_in_order, is_marking, weight_of, wins_ties }
 import ./glossary { Glossary }
+import ./lead_ins
 import ./reading { has_nothing_between, is_inside_word, is_layout, line_ends }
 import ./scanner
 import ./selection
@@ -263,11 +264,11 @@ pub proof fn triggers_do_no_harm(marking: Marking) {
     }
   } by {
     prove every end: Size {
-      if words.is_straight_after(marking.text, end, mark.start) {
+      if lead_ins.is_straight_after(marking.text, end, mark.start) {
         has_nothing_between(marking.text, end, mark.start)
       }
     } by {
-      words.nothing_comes_between(marking.text, end, mark.start)
+      lead_ins.nothing_comes_between(marking.text, end, mark.start)
     }
   }
 

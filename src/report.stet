@@ -8,7 +8,6 @@ import ./comparison { Disagreement }
 import ./gaps { gap_at }
 import ./marking { Marking }
 import ./positions { Lines }
-import ./words { listed }
 
 pub fn explain(marking: Marking, old_marks: [Candidate]) -> Text {
   proved require is_leftmost_longest(old_marks, marking.found)

@@ -5,10 +5,11 @@
 part proofs/scanner
 
 import ./candidates { Candidate, is_in_order }
+import ./folding { folded }
 import ./gaps { splits_gap }
 import ./glossary { Glossary }
 import ./trie { Node, Trie, root }
-import ./words { folded }
+import ./words
 
 // They only differ in where they may begin.
 pub type Sought = terms | triggers
@@ -20,7 +21,7 @@ pub spec fn occurs(text: [Char], glossary: Glossary, sought: Sought, each: Candi
     and is_start(text, sought, each.start)
     and is_end(text, each.end)
     and glossary.forms[each.form].spelling.char_list() == folded(text, each.start, each.end)
-    and not words.is_wrong_case(text[each.start..each.end], glossary.forms[each.form].acronyms)
+    and not folding.is_wrong_case(text[each.start..each.end], glossary.forms[each.form].acronyms)
     and each.weight == glossary.term_of(each.form).weight
     and each.is_mutated == glossary.forms[each.form].is_mutated()
 }
@@ -58,7 +59,7 @@ pub fn scan(text: [Char], glossary: Glossary, sought: Sought = :terms) -> List<C
     invariant are_found(found, text, glossary, sought, at)
 
     if may_begin(text, sought, at) { partials.push(Partial { start: at, node: root }) }
-    (char, end) = words.fold_at(text, at)
+    (char, end) = folding.fold_at(text, at)
     advance(partials, spellings, char, edit advanced)
     proof partials_advance(partials, advanced, spellings, text, sought, at, end, char)
 
@@ -143,7 +144,7 @@ fn add_forms(
             or (each.start == start and at > 0 and each.form <= forms[at - 1])))
     }
 
-    if words.is_wrong_case(text[start..end], glossary.forms[form].acronyms) { continue }
+    if folding.is_wrong_case(text[start..end], glossary.forms[form].acronyms) { continue }
     is_mutated = glossary.forms[form].is_mutated()
     found.push(Candidate { start, end, form, weight: glossary.term_of(form).weight, is_mutated })
   }

@@ -1,6 +1,7 @@
 // The words that cause mutations, and where in a text they let a mutated form count.
 import ./candidates { Candidate, is_in_order }
 import ./glossary { Glossary }
+import ./lead_ins
 import ./old_module { Form }
 import ./reading
 import ./scanner
@@ -29,7 +30,7 @@ pub spec fn Triggers.allow(self, text: [Char], form: Form, start: Size) -> Bool 
 
 pub spec fn Triggers.allow_mutation(self, text: [Char], name: Text, start: Size) -> Bool {
   not @named.has(name) or any trigger: Candidate {
-    @has_at(text, name, trigger) and words.is_straight_after(text, trigger.end, start)
+    @has_at(text, name, trigger) and lead_ins.is_straight_after(text, trigger.end, start)
   }
 }
 
@@ -54,11 +55,11 @@ pub fn Triggers.places_in(self, text: [Char]) -> Places {
     invariant every each: Candidate {
       every start: Size {
         triggers_before(places, start).has(each)
-          == (found[..at].has(each) and words.is_straight_after(text, each.end, start))
+          == (found[..at].has(each) and lead_ins.is_straight_after(text, each.end, start))
       }
     }
 
-    add_trigger(edit places, words.starts_after(text, trigger.end), trigger)
+    add_trigger(edit places, lead_ins.starts_after(text, trigger.end), trigger)
   }
 
   places
@@ -145,7 +146,7 @@ pub spec fn Triggers.are_places(self, places: Places, text: [Char]) -> Bool {
     every start: Size {
       triggers_before(places, start).has(trigger)
         == (scanner.occurs(text, @glossary, :triggers, trigger)
-          and words.is_straight_after(text, trigger.end, start))
+          and lead_ins.is_straight_after(text, trigger.end, start))
     }
   }
 }
@@ -176,7 +177,7 @@ pub spec fn Triggers.is_cause(
 ) -> Bool {
   opaque
 
-  words.is_straight_after(text, trigger.end, start)
+  lead_ins.is_straight_after(text, trigger.end, start)
     and any name in form.mutations { @has_at(text, name, trigger) }
 }
 

@@ -1,3 +1,5 @@
+import unicode
+
 test "a term can't begin after any letter, accent or digit that Unicode has" {
   for code in u32(0)..=0x10ffff {
     char = Char.of(code) else continue

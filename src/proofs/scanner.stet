@@ -91,7 +91,7 @@ spec fn is_at(each: Candidate, text: [Char], glossary: Glossary, start: Size, en
     and each.end == end
     and end <= text.size
     and each.form < glossary.forms.size
-    and not words.is_wrong_case(text[start..end], glossary.forms[each.form].acronyms)
+    and not folding.is_wrong_case(text[start..end], glossary.forms[each.form].acronyms)
     and each.weight == glossary.term_of(each.form).weight
     and each.is_mutated == glossary.forms[each.form].is_mutated()
 }
@@ -120,7 +120,7 @@ proof fn partials_advance(
 ) {
   require at < end <= text.size and every inside in at + 1..end { splits_gap(text, inside) }
   require every start in 0..=at {
-    folded(text, start, end) == folded(text, start, at) + words.listed(char)
+    folded(text, start, end) == folded(text, start, at) + folding.listed(char)
   }
 
   require are_partials(partials, spellings, text, sought, at + 1, at)

@@ -1,5 +1,4 @@
-// Why the rules in words.stet never let a term begin where a reader sees the rest of a word, why a
-// gap is only counted once, and why no word can stand between a trigger and its form.
+// Why the rules in words.stet never let a term begin where a reader sees the rest of a word.
 part of words
 
 pub proof fn never_begins_inside(text: [Char], at: Size) {
@@ -96,42 +95,4 @@ proof fn breaks_once(text: [Char], start: Size, first: Size, next: Size) {
   claim breaks_from(text, start) == if start <= first { 1 } else { 0 }
 
   if start < next { breaks_once(text, start + 1, first, next) }
-}
-
-proof fn rest_of_gap_adds_nothing(text: [Char], start: Size, from: Size, end: Size) {
-  require start <= from <= end <= text.size and every at in from..end { splits_gap(text, at) }
-  decreases end - from
-  claim folded(text, start, end) == folded(text, start, from)
-
-  if from < end { rest_of_gap_adds_nothing(text, start, from, end - 1) }
-}
-
-// Once something has cut a trigger off, nothing that follows can mend that.
-proof fn stays_cut_off(text: [Char], end: Size, cut: Size, start: Size) {
-  require end <= cut <= start <= text.size
-  require not folded(text, end, cut).is_empty() and not is_lead_in(text, end, cut)
-  decreases start
-  claim not folded(text, end, start).is_empty() and not is_lead_in(text, end, start)
-
-  if cut < start { stays_cut_off(text, end, cut, start - 1) }
-}
-
-pub proof fn nothing_comes_between(text: [Char], end: Size, start: Size) {
-  require is_straight_after(text, end, start)
-  claim reading.has_nothing_between(text, end, start)
-
-  // Any other character would have cut the trigger off.
-  prove every at in end..start { not is_seen(text[at]) or is_opener(text[at]) } by {
-    if is_seen(text[at]) and not is_opener(text[at]) {
-      if is_latin(text[at]) { case_makes_no_opener(u16(Int(text[at]))) }
-      stays_cut_off(text, end, at + 1, start)  // Nothing after it can mend that.
-    }
-  }
-}
-
-// This takes a code, since there are few enough of those for the prover to try each.
-proof fn case_makes_no_opener(code: u16) {
-  claim if Char.of(code) is some(char) and is_seen(char) and not is_opener(char) {
-    fold_char(char) != ' ' and not is_opener(fold_char(char))
-  }
 }
