@@ -1,9 +1,56 @@
 // The places where a term could be marked.
+import ./folding { is_wrong_case }
+import ./glossary { Glossary }
+import ./scanner { Match }
 import ./tables { Weight }
 
 // Positions count characters, and `form` is a position in the glossary's forms.
 pub data Candidate { start: Size, end: Size, form: Size, weight: Weight, is_mutated: Bool }
   where start < end
+
+// The text has this form in this place, as whole words, and the weight is its term's.
+pub spec fn is_candidate(text: [Char], glossary: Glossary, each: Candidate) -> Bool {
+  scanner.is_match(text, glossary.forms, :terms, match_of(each)) and fits_form(text, glossary, each)
+}
+
+spec fn match_of(each: Candidate) -> Match {
+  Match { start: each.start, end: each.end, form: each.form }
+}
+
+// All that a candidate needs, apart from being a match.
+spec fn fits_form(text: [Char], glossary: Glossary, each: Candidate) -> Bool {
+  each.end <= text.size
+    and each.form < glossary.forms.size
+    and not is_wrong_case(text[each.start..each.end], glossary.forms[each.form].acronyms)
+    and each.weight == glossary.term_of(each.form).weight
+    and each.is_mutated == glossary.forms[each.form].is_mutated()
+}
+
+pub fn find(text: [Char], glossary: Glossary) -> List<Candidate> {
+  // **Every candidate is found, once, and nothing else is.**
+  claim every each: Candidate { result.has(each) == is_candidate(text, glossary, each) }
+  claim is_in_order(result)
+  claim never panics
+
+  matches = scanner.scan(text, glossary.forms, :terms)
+  var found = List<Candidate>()
+  for at, Match { start, end, form } in matches {
+    invariant every each: Candidate {
+      found.has(each) == (matches[..at].has(match_of(each)) and fits_form(text, glossary, each))
+    }
+
+    invariant every j in 0..found.size {
+      every i in 0..j { scanner.is_met_first(match_of(found[i]), match_of(found[j])) }
+    }
+
+    if is_wrong_case(text[start..end], glossary.forms[form].acronyms) { continue }
+    is_mutated = glossary.forms[form].is_mutated()
+    found.push(Candidate { start, end, form, weight: glossary.term_of(form).weight, is_mutated })
+  }
+
+  found.sort_by(each => (each.start, -each.end, each.is_mutated))
+  found
+}
 
 // Each mark is over before the next one begins.
 pub spec fn are_apart(marks: [Candidate]) -> Bool {

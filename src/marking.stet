@@ -1,11 +1,13 @@
 // A text with its terms chosen. The claims on Marking hold for all that the command prints.
 import unicode
 import ./annotations { Annotation }
-import ./candidates { Candidate, are_apart, is_in_order, is_marking, weight_of, wins_ties }
+import ./candidates {
+  Candidate, are_apart, is_candidate, is_in_order, is_marking, weight_of, wins_ties,
+}
 import ./glossary { Glossary }
 import ./lead_ins
 import ./reading { has_nothing_between, is_inside_word, is_layout, line_ends }
-import ./scanner
+import ./scanner { Match }
 import ./selection
 import ./triggers { Places, Triggers, causes_are_found, places_say_what_counts }
 import ./words
@@ -27,7 +29,7 @@ pub type Marking {
 
   // What was left out is just what lacked a trigger.
   claim every each: Candidate {
-    @left_out.has(each) == (scanner.occurs(@text, @glossary, :terms, each) and not @found.has(each))
+    @left_out.has(each) == (is_candidate(@text, @glossary, each) and not @found.has(each))
   }
 
   claim is_in_order(@left_out)
@@ -61,8 +63,7 @@ pub type Marking {
 
 // The text has this form in this place, with any trigger that it needs.
 spec fn counts(text: [Char], glossary: Glossary, triggers: Triggers, each: Candidate) -> Bool {
-  scanner.occurs(text, glossary, :terms, each)
-    and triggers.allow(text, glossary.forms[each.form], each.start)
+  is_candidate(text, glossary, each) and triggers.allow(text, glossary.forms[each.form], each.start)
 }
 
 pub fn Marking.new(source: Str, take glossary: Glossary, take triggers: Triggers) -> Marking {
@@ -71,7 +72,7 @@ pub fn Marking.new(source: Str, take glossary: Glossary, take triggers: Triggers
 
   text = source.char_list()
   triggered = triggers.places_in(text)
-  (found, left_out) = triggers.sift(triggered, glossary.forms, scanner.scan(text, glossary))
+  (found, left_out) = triggers.sift(triggered, glossary.forms, candidates.find(text, glossary))
   prove every each: Candidate { found.has(each) == counts(text, glossary, triggers, each) } by {
     if glossary.forms.get(each.form) is some(form) {
       places_say_what_counts(triggers, triggered, text, form, each.start)
@@ -123,7 +124,7 @@ fn Marking.start_with_trigger(self, at: Size) -> Size {
     trigger.start >= free_from and not words.is_ending(@text, trigger.start)
   })
 
-  prove every trigger: Candidate { free.has(trigger) == @may_take_in(at, trigger) }
+  prove every trigger: Match { free.has(trigger) == @may_take_in(at, trigger) }
   free.min_by(trigger => trigger.start)?.start else mark.start
 }
 
@@ -131,9 +132,9 @@ fn Marking.start_with_trigger(self, at: Size) -> Size {
 spec fn Marking.is_start_with_trigger(self, at: Int, start: Int) -> Bool {
   require 0 <= at < @marks.size
 
-  if any trigger: Candidate { @may_take_in(at, trigger) } {
-    (any trigger: Candidate { @may_take_in(at, trigger) and start == trigger.start })
-      and every trigger: Candidate {
+  if any trigger: Match { @may_take_in(at, trigger) } {
+    (any trigger: Match { @may_take_in(at, trigger) and start == trigger.start })
+      and every trigger: Match {
         if @may_take_in(at, trigger) { start <= trigger.start }
       }
   } else {
@@ -142,7 +143,7 @@ spec fn Marking.is_start_with_trigger(self, at: Int, start: Int) -> Bool {
 }
 
 // The mark's form needs a trigger and has this one, which begins a word after every earlier mark.
-spec fn Marking.may_take_in(self, at: Int, trigger: Candidate) -> Bool {
+spec fn Marking.may_take_in(self, at: Int, trigger: Match) -> Bool {
   require 0 <= at < @marks.size
 
   form = @glossary.forms[@marks[at].form]
@@ -240,7 +241,7 @@ pub proof fn own_spelling_is_kept(marking: Marking, include_triggers: Bool, own:
   spec forms = marking.glossary.forms
   spec shown = annotations.marks_in(marking.annotated(include_triggers).char_list())
 
-  require scanner.occurs(marking.text, marking.glossary, :terms, own)
+  require is_candidate(marking.text, marking.glossary, own)
   require forms[own.form].mutations.is_empty()
 
   claim every at, mark in marking.marks {
@@ -274,7 +275,7 @@ pub proof fn triggers_do_no_harm(marking: Marking) {
 
   // **Triggers take no other occurrence away.**
   claim every each: Candidate {
-    if scanner.occurs(marking.text, marking.glossary, :terms, each) {
+    if is_candidate(marking.text, marking.glossary, each) {
       marking.found.has(each) or marking.triggers.are_needed_by(forms[each.form])
     }
   }

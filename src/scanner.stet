@@ -1,29 +1,28 @@
-// Finds every occurrence of every form in one pass over the text.
+// Finds every place where a text spells any of a list of forms, in one pass.
 //
 // The spellings are in a trie. A match can only begin where a word does, so the scan carries along
 // one partial match for each recent word, and needs no failure links.
 part proofs/scanner
 
-import ./candidates { Candidate, is_in_order }
 import ./folding { folded }
 import ./gaps { splits_gap }
-import ./glossary { Glossary }
+import ./old_module { Form }
 import ./trie { Node, Trie, root }
 import ./words
 
 // They only differ in where they may begin.
 pub type Sought = terms | triggers
 
-// The text has this form in this place, as whole words, and the weight is its term's.
-pub spec fn occurs(text: [Char], glossary: Glossary, sought: Sought, each: Candidate) -> Bool {
+// Positions count characters, and `form` is a position in the list of forms.
+pub data Match { start: Size, end: Size, form: Size } where start < end
+
+// The text spells this form in this place, from where it may begin to the end of a word.
+pub spec fn is_match(text: [Char], forms: [Form], sought: Sought, each: Match) -> Bool {
   each.end <= text.size
-    and each.form < glossary.forms.size
+    and each.form < forms.size
     and is_start(text, sought, each.start)
     and is_end(text, each.end)
-    and glossary.forms[each.form].spelling.char_list() == folded(text, each.start, each.end)
-    and not folding.is_wrong_case(text[each.start..each.end], glossary.forms[each.form].acronyms)
-    and each.weight == glossary.term_of(each.form).weight
-    and each.is_mutated == glossary.forms[each.form].is_mutated()
+    and forms[each.form].spelling.char_list() == folded(text, each.start, each.end)
 }
 
 spec fn is_start(text: [Char], sought: Sought, at: Size) -> Bool {
@@ -43,20 +42,37 @@ fn may_begin(text: [Char], sought: Sought, at: Size) -> Bool {
   }
 }
 
+// The order in which the scan comes upon them.
+pub spec fn is_by_end(found: [Match]) -> Bool {
+  every j in 0..found.size {
+    every i in 0..j { is_met_first(found[i], found[j]) }
+  }
+}
+
+pub spec fn is_met_first(a: Match, b: Match) -> Bool {
+  if a.end != b.end {
+    a.end < b.end
+  } else if a.start != b.start {
+    a.start < b.start
+  } else {
+    a.form < b.form
+  }
+}
+
 type Partial { start: Size, node: Node }
 
-pub fn scan(text: [Char], glossary: Glossary, sought: Sought = :terms) -> List<Candidate> {
-  // **Every occurrence is found, once, and nothing else is.**
-  claim every each: Candidate { result.has(each) == occurs(text, glossary, sought, each) }
-  claim is_in_order(result)
+pub fn scan(text: [Char], forms: [Form], sought: Sought) -> List<Match> {
+  // **Every match is found, once, and nothing else is.**
+  claim every each: Match { result.has(each) == is_match(text, forms, sought, each) }
+  claim is_by_end(result)
   claim never panics
 
-  spellings = Trie(glossary.forms)
-  var found = List<Candidate>(), partials = List<Partial>(), advanced = List<Partial>(), at = 0
+  spellings = Trie(forms)
+  var found = List<Match>(), partials = List<Partial>(), advanced = List<Partial>(), at = 0
   while at < text.size {
     invariant not splits_gap(text, at) and advanced.is_empty()
     invariant are_partials(partials, spellings, text, sought, at, at)
-    invariant are_found(found, text, glossary, sought, at)
+    invariant are_found(found, text, forms, sought, at)
 
     if may_begin(text, sought, at) { partials.push(Partial { start: at, node: root }) }
     (char, end) = folding.fold_at(text, at)
@@ -65,16 +81,15 @@ pub fn scan(text: [Char], glossary: Glossary, sought: Sought = :terms) -> List<C
 
     spec had = found
     if not advanced.is_empty() and words.may_end(text, end) {
-      add_complete(edit found, advanced, spellings, text, glossary, end)
+      add_complete(edit found, advanced, spellings, end)
     }
 
-    proof found_advance(had, found, advanced, spellings, text, glossary, sought, at, end)
+    proof found_advance(had, found, advanced, spellings, text, forms, sought, at, end)
     swap(edit partials, edit advanced)
     advanced.clear()
     at = end
   }
 
-  found.sort_by(each => (each.start, -each.end, each.is_mutated))
   found
 }
 
@@ -89,23 +104,16 @@ fn advance(partials: [Partial], spellings: Trie, char: Char?, edit advanced: Lis
   }
 }
 
-// Adds a candidate for each form that a partial match has spelled in full.
-fn add_complete(
-  edit found: List<Candidate>,
-  partials: [Partial],
-  spellings: Trie,
-  text: [Char],
-  glossary: Glossary,
-  end: Size,
-) {
-  proved require end <= text.size and spellings.holds(glossary.forms)
+// Adds a match for each form that a partial match has spelled in full.
+fn add_complete(edit found: List<Match>, partials: [Partial], spellings: Trie, end: Size) {
+  proved require every node: Node { trie.is_rising(spellings.forms_of(node)) }
   proved require are_rising(partials) and every each in partials { each.start < end }
   proved require is_by_end(found) and every each in found { each.end < end }
   claim is_by_end(found)
-  claim every each: Candidate {
+  claim every each: Match {
     found.has(each)
       == ((old found).has(each)
-        or any partial in partials { completes(each, partial, spellings, text, glossary, end) })
+        or any partial in partials { completes(each, partial, spellings, end) })
   }
 
   for at, partial in partials {
@@ -113,27 +121,19 @@ fn add_complete(
       each.end < end or (each.end == end and at > 0 and each.start <= partials[at - 1].start)
     }
 
-    add_forms(edit found, spellings.forms_at(partial.node), text, glossary, partial.start, end)
+    add_forms(edit found, spellings.forms_at(partial.node), partial.start, end)
   }
 }
 
-fn add_forms(
-  edit found: List<Candidate>,
-  forms: [Size],
-  text: [Char],
-  glossary: Glossary,
-  start: Size,
-  end: Size,
-) {
-  proved require start < end <= text.size
-  proved require trie.is_rising(forms) and every form in forms { form < glossary.forms.size }
+fn add_forms(edit found: List<Match>, forms: [Size], start: Size, end: Size) {
+  proved require start < end and trie.is_rising(forms)
   proved require is_by_end(found)
     and every each in found { each.end < end or (each.end == end and each.start < start) }
   claim is_by_end(found)
-  claim every each: Candidate {
+  claim every each: Match {
     found.has(each)
       == ((old found).has(each)
-        or (forms.has(each.form) and is_at(each, text, glossary, start, end)))
+        or (forms.has(each.form) and each.start == start and each.end == end))
   }
 
   for at, form in forms {
@@ -144,8 +144,6 @@ fn add_forms(
             or (each.start == start and at > 0 and each.form <= forms[at - 1])))
     }
 
-    if folding.is_wrong_case(text[start..end], glossary.forms[form].acronyms) { continue }
-    is_mutated = glossary.forms[form].is_mutated()
-    found.push(Candidate { start, end, form, weight: glossary.term_of(form).weight, is_mutated })
+    found.push(Match { start, end, form })
   }
 }

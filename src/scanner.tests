@@ -1,4 +1,6 @@
 import unicode
+import ./candidates
+import ./glossary { Glossary }
 import ./model
 import ./old_module { Occurrence, OldModule }
 import ./samples { Entry, Gap, Layout, Word }
@@ -6,13 +8,13 @@ import ./tables
 
 fn found(text: Str, terms: [Text]) -> Text {
   chars = text.char_list()
-  scan(chars, samples.unweighted(terms))
+  candidates.find(chars, samples.unweighted(terms))
     .map(each => Text.from_chars(chars[each.start..each.end]))
     .join("|")
 }
 
 fn expect_agreement(text: Str, glossary: Glossary) {
-  expect scan(text.char_list(), glossary)
+  expect candidates.find(text.char_list(), glossary)
       .map(each => Occurrence { start: each.start, end: each.end, form: each.form })
     == OldModule.scan(text, glossary.forms, []).occurrences
 }
@@ -37,7 +39,7 @@ test "part of a word, an acronym in small letters and a phrase across paragraphs
 }
 
 test "a spelling that two terms share is a candidate for each, with its own weight" {
-  expect scan("bil".char_list(), samples.weighted([("pil", 2), ("bil", 7)]))
+  expect candidates.find("bil".char_list(), samples.weighted([("pil", 2), ("bil", 7)]))
       .map(each => each.weight)
     == [7, 2]
 }
@@ -76,7 +78,7 @@ test "both scanners agree on each Latin letter and each common symbol, in a term
 fn expect_as_noted(text: Str, terms: [Text]) {
   welsh = samples.unweighted(terms)
   chars = text.char_list()
-  actual = samples.triples(scan(chars, welsh), welsh)
+  actual = samples.triples(candidates.find(chars, welsh), welsh)
   expected = model.occurrences(text, terms, samples.usual_mutations())
   expect shown(Set.of(expected).difference(Set.of(actual)), chars, terms) == []
   expect shown(Set.of(actual).difference(Set.of(expected)), chars, terms) == []
@@ -115,8 +117,8 @@ test "whatever a table changes a letter to is found, unless no first word is lef
   changes = [tables.Mutation { name: "any", initial, becomes }]
   approved = samples.expanded_by(changes, [initial + rest])
   text = becomes + rest
-  is_found =
-    scan(text.char_list(), approved).any(each => each.start == 0 and each.end == text.char_count())
+  is_found = candidates.find(text.char_list(), approved)
+    .any(each => each.start == 0 and each.end == text.char_count())
   expect is_found == (becomes.chars.any(unicode.is_letter) or rest.starts_with("an"))
   expect_agreement(text, approved)
 }
@@ -259,7 +261,7 @@ test "each short run of white space is matched as noted" {
 fn places(text: Str, terms: [Text]) -> List<(Int, Int, Int)> {
   welsh = samples.unweighted(terms)
   expect_agreement(text, welsh)
-  samples.triples(scan(text.char_list(), welsh), welsh)
+  samples.triples(candidates.find(text.char_list(), welsh), welsh)
 }
 
 // Whatever is next to it, and whether it's in the text or a term, `other` does just as `usual`
@@ -359,7 +361,7 @@ fn splits(text: Str, split: Str) -> List<Text> {
 }
 
 fn expect_finds_itself(term: Str) {
-  expect scan(term.char_list(), samples.unweighted([term]))
+  expect candidates.find(term.char_list(), samples.unweighted([term]))
     .any(each => each.start == 0 and each.end == term.char_count())
 }
 

@@ -4,7 +4,7 @@ import ./glossary { Glossary }
 import ./lead_ins
 import ./old_module { Form }
 import ./reading
-import ./scanner
+import ./scanner { Match }
 import ./tables { Trigger }
 import ./words
 
@@ -29,19 +29,19 @@ pub spec fn Triggers.allow(self, text: [Char], form: Form, start: Size) -> Bool 
 }
 
 pub spec fn Triggers.allow_mutation(self, text: [Char], name: Text, start: Size) -> Bool {
-  not @named.has(name) or any trigger: Candidate {
+  not @named.has(name) or any trigger: Match {
     @has_at(text, name, trigger) and lead_ins.is_straight_after(text, trigger.end, start)
   }
 }
 
 // The text has this trigger here, and it causes the named mutation.
-pub spec fn Triggers.has_at(self, text: [Char], name: Text, trigger: Candidate) -> Bool {
-  scanner.occurs(text, @glossary, :triggers, trigger)
+pub spec fn Triggers.has_at(self, text: [Char], name: Text, trigger: Match) -> Bool {
+  scanner.is_match(text, @glossary.forms, :triggers, trigger)
     and @glossary.forms[trigger.form].mutations.has(name)
 }
 
 // Each place that's straight after any triggers, with those triggers.
-pub type Places = Map<Size, List<Candidate>>
+pub type Places = Map<Size, List<Match>>
 
 pub fn Triggers.places_in(self, text: [Char]) -> Places {
   claim @are_places(result, text)
@@ -50,9 +50,9 @@ pub fn Triggers.places_in(self, text: [Char]) -> Places {
   var places: Places = Map()
   if @glossary.forms.is_empty() { return places }
 
-  found = scanner.scan(text, @glossary, :triggers)
+  found = scanner.scan(text, @glossary.forms, :triggers)
   for at, trigger in found {
-    invariant every each: Candidate {
+    invariant every each: Match {
       every start: Size {
         triggers_before(places, start).has(each)
           == (found[..at].has(each) and lead_ins.is_straight_after(text, each.end, start))
@@ -65,8 +65,8 @@ pub fn Triggers.places_in(self, text: [Char]) -> Places {
   places
 }
 
-fn add_trigger(edit places: Places, starts: [Size], trigger: Candidate) {
-  claim every each: Candidate {
+fn add_trigger(edit places: Places, starts: [Size], trigger: Match) {
+  claim every each: Match {
     every start: Size {
       triggers_before(places, start).has(each)
         == (triggers_before(old places, start).has(each) or (starts.has(start) and each == trigger))
@@ -76,7 +76,7 @@ fn add_trigger(edit places: Places, starts: [Size], trigger: Candidate) {
   for start in starts { places.get_or_insert(start, []).push(trigger) }
 }
 
-fn triggers_before(places: Places, start: Size) -> [Candidate] { places.get(start) else [] }
+fn triggers_before(places: Places, start: Size) -> [Match] { places.get(start) else [] }
 
 // Returns the candidates that count, and then those that are left out.
 pub fn Triggers.sift(
@@ -122,7 +122,7 @@ pub fn Triggers.is_caused(self, places: Places, name: Text, start: Size) -> Bool
 }
 
 // The triggers straight before a place that cause one of a form's mutations.
-pub fn Triggers.causes_of(self, places: Places, form: Form, start: Size) -> List<Candidate> {
+pub fn Triggers.causes_of(self, places: Places, form: Form, start: Size) -> List<Match> {
   proved require @are_own(places)
   claim never panics
 
@@ -130,7 +130,7 @@ pub fn Triggers.causes_of(self, places: Places, form: Form, start: Size) -> List
     .filter(trigger => form.mutations.any(name => @causes(trigger, name)))
 }
 
-fn Triggers.causes(self, trigger: Candidate, name: Text) -> Bool {
+fn Triggers.causes(self, trigger: Match, name: Text) -> Bool {
   @glossary.forms[trigger.form].mutations.has(name)
 }
 
@@ -142,10 +142,10 @@ pub spec fn Triggers.are_own(self, places: Places) -> Bool {
 }
 
 pub spec fn Triggers.are_places(self, places: Places, text: [Char]) -> Bool {
-  @are_own(places) and every trigger: Candidate {
+  @are_own(places) and every trigger: Match {
     every start: Size {
       triggers_before(places, start).has(trigger)
-        == (scanner.occurs(text, @glossary, :triggers, trigger)
+        == (scanner.is_match(text, @glossary.forms, :triggers, trigger)
           and lead_ins.is_straight_after(text, trigger.end, start))
     }
   }
@@ -168,13 +168,7 @@ pub proof fn places_say_what_counts(
 }
 
 // The text has this trigger straight before this place, and it causes one of the form's mutations.
-pub spec fn Triggers.is_cause(
-  self,
-  text: [Char],
-  trigger: Candidate,
-  form: Form,
-  start: Size,
-) -> Bool {
+pub spec fn Triggers.is_cause(self, text: [Char], trigger: Match, form: Form, start: Size) -> Bool {
   opaque
 
   lead_ins.is_straight_after(text, trigger.end, start)
@@ -190,12 +184,12 @@ pub proof fn causes_are_found(
   start: Size,
 ) {
   require text.size <= Size.max_items() and triggers.are_places(places, text)
-  claim every each: Candidate {
+  claim every each: Match {
     triggers.causes_of(places, form, start).has(each) == triggers.is_cause(text, each, form, start)
   }
 
   // Just the endings begin inside a word.
-  claim every each: Candidate {
+  claim every each: Match {
     if triggers.is_cause(text, each, form, start) {
       each.start < start and words.may_begin(text, each.start) != words.is_ending(text, each.start)
     }
@@ -216,7 +210,7 @@ pub spec fn Triggers.are_needed_by(self, form: Form) -> Bool {
 // The last thing that a reader sees before this place is a trigger of one of the form's mutations.
 pub spec fn Triggers.lead_to(self, text: [Char], form: Form, start: Size) -> Bool {
   any name in form.mutations {
-    any trigger: Candidate {
+    any trigger: Match {
       @has_at(text, name, trigger) and reading.has_nothing_between(text, trigger.end, start)
     }
   }

@@ -55,57 +55,17 @@ spec fn node_after(spellings: Trie, node: Node, char: Char?) -> Node? {
   if char is some(one) { spellings.child_of(node, one) } else { node }
 }
 
-// These are the occurrences that are over by `at`.
-spec fn are_found(
-  found: [Candidate],
-  text: [Char],
-  glossary: Glossary,
-  sought: Sought,
-  at: Int,
-) -> Bool {
-  is_by_end(found) and every each: Candidate {
-    found.has(each) == (each.end <= at and occurs(text, glossary, sought, each))
+// These are the matches that are over by `at`.
+spec fn are_found(found: [Match], text: [Char], forms: [Form], sought: Sought, at: Int) -> Bool {
+  is_by_end(found) and every each: Match {
+    found.has(each) == (each.end <= at and is_match(text, forms, sought, each))
   }
 }
 
-// The order in which the scan comes upon them.
-spec fn is_by_end(found: [Candidate]) -> Bool {
-  every j in 0..found.size {
-    every i in 0..j { is_met_first(found[i], found[j]) }
-  }
-}
-
-spec fn is_met_first(a: Candidate, b: Candidate) -> Bool {
-  if a.end != b.end {
-    a.end < b.end
-  } else if a.start != b.start {
-    a.start < b.start
-  } else {
-    a.form < b.form
-  }
-}
-
-// All that makes a candidate an occurrence in this place, apart from its spelling.
-spec fn is_at(each: Candidate, text: [Char], glossary: Glossary, start: Size, end: Size) -> Bool {
-  each.start == start
-    and each.end == end
-    and end <= text.size
-    and each.form < glossary.forms.size
-    and not folding.is_wrong_case(text[start..end], glossary.forms[each.form].acronyms)
-    and each.weight == glossary.term_of(each.form).weight
-    and each.is_mutated == glossary.forms[each.form].is_mutated()
-}
-
-spec fn completes(
-  each: Candidate,
-  partial: Partial,
-  spellings: Trie,
-  text: [Char],
-  glossary: Glossary,
-  end: Size,
-) -> Bool {
+spec fn completes(each: Match, partial: Partial, spellings: Trie, end: Size) -> Bool {
   spellings.forms_of(partial.node).has(each.form)
-    and is_at(each, text, glossary, partial.start, end)
+    and each.start == partial.start
+    and each.end == end
 }
 
 proof fn partials_advance(
@@ -129,36 +89,35 @@ proof fn partials_advance(
 }
 
 proof fn found_advance(
-  had: [Candidate],
-  found: [Candidate],
+  had: [Match],
+  found: [Match],
   partials: [Partial],
   spellings: Trie,
   text: [Char],
-  glossary: Glossary,
+  forms: [Form],
   sought: Sought,
   at: Size,
   end: Size,
 ) {
   require at < end <= text.size and every inside in at + 1..end { splits_gap(text, inside) }
-  require spellings.holds(glossary.forms)
-    and are_partials(partials, spellings, text, sought, end, end)
-  require are_found(had, text, glossary, sought, at) and is_by_end(found)
-  require every each: Candidate {
+  require spellings.holds(forms) and are_partials(partials, spellings, text, sought, end, end)
+  require are_found(had, text, forms, sought, at) and is_by_end(found)
+  require every each: Match {
     found.has(each)
       == (had.has(each)
         or (is_end(text, end)
-          and any partial in partials { completes(each, partial, spellings, text, glossary, end) }))
+          and any partial in partials { completes(each, partial, spellings, end) }))
   }
 
-  claim are_found(found, text, glossary, sought, end)
+  claim are_found(found, text, forms, sought, end)
 
-  prove every each: Candidate {
+  prove every each: Match {
     if each.end == end {
-      occurs(text, glossary, sought, each)
+      is_match(text, forms, sought, each)
         == (is_end(text, end)
-          and any partial in partials { completes(each, partial, spellings, text, glossary, end) })
+          and any partial in partials { completes(each, partial, spellings, end) })
     }
   } by {
-    trie.lookup_is_exact(spellings, glossary.forms, folded(text, each.start, end))
+    trie.lookup_is_exact(spellings, forms, folded(text, each.start, end))
   }
 }
