@@ -18,6 +18,9 @@ Trigger = namedtuple("Trigger", "mutation word")
 Form = namedtuple("Form", "spelling term mutations acronyms")
 Span = namedtuple("Span", "start end")
 
+# `causes` names each mutation that a trigger with this spelling causes in the next word.
+TriggerForm = namedtuple("TriggerForm", "spelling causes")
+
 # `form` is a position in the list of forms.
 Occurrence = namedtuple("Occurrence", "start end form")
 
@@ -215,13 +218,13 @@ def expand(terms, mutations):
 
 
 def expand_triggers(triggers):
-    """Returns a form for each spelling of a trigger, with its first row and the mutations that it causes."""
+    """Returns a TriggerForm for each spelling of a trigger."""
     by_spelling = {}
-    for index, (name, word) in enumerate(triggers):
+    for name, word in triggers:
         for spelling in own_spellings(tidied(word)):
-            form = by_spelling.setdefault(spelling, Form(spelling, index, [], []))
-            if name not in form.mutations:
-                form.mutations.append(name)
+            form = by_spelling.setdefault(spelling, TriggerForm(spelling, []))
+            if name not in form.causes:
+                form.causes.append(name)
     return list(by_spelling.values())
 
 
@@ -279,7 +282,7 @@ def trigger_may_begin(text, at):
 
 def triggered_places(text, folded, origins, triggers):
     """Returns, for each mutation that has triggers, the places in `folded` that are straight after one."""
-    places = {name: set() for trigger in triggers for name in trigger.mutations}
+    places = {name: set() for trigger in triggers for name in trigger.causes}
     for trigger in triggers:
         spaced = as_compared(trigger.spelling + " ")
         at = folded.find(spaced)
@@ -289,7 +292,7 @@ def triggered_places(text, folded, origins, triggers):
                 first = last = at + len(spaced)
                 while is_one_of(folded, last, OPENERS):
                     last += 1
-                for name in trigger.mutations:
+                for name in trigger.causes:
                     places[name].update(range(first, last + 1))
             at = folded.find(spaced, at + 1)
     return places

@@ -10,7 +10,7 @@ pub data Candidate { start: Size, end: Size, form: Size, weight: Weight, is_muta
 
 // The text has this form in this place, as whole words, and the weight is its term's.
 pub spec fn is_candidate(text: [Char], glossary: Glossary, each: Candidate) -> Bool {
-  scanner.is_match(text, glossary.forms, :terms, match_of(each)) and fits_form(text, glossary, each)
+  scanner.is_match(text, glossary.forms, match_of(each)) and fits_form(text, glossary, each)
 }
 
 spec fn match_of(each: Candidate) -> Match {
@@ -32,7 +32,7 @@ pub fn find(text: [Char], glossary: Glossary) -> List<Candidate> {
   claim is_in_order(result)
   claim never panics
 
-  matches = scanner.scan(text, glossary.forms, :terms)
+  matches = scanner.scan(text, glossary.forms)
   var found = List<Candidate>()
   for at, Match { start, end, form } in matches {
     invariant every each: Candidate {

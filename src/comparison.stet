@@ -25,14 +25,14 @@ pub fn old_marks(marking: Marking) -> List<Candidate> {
     any OldModule.scan(text, forms, triggers) returned scan {
       text.char_list() == marking.text
         and forms == marking.glossary.forms
-        and triggers == marking.triggers.glossary.forms
+        and triggers == marking.triggers.forms
         and scan.occurrences == marking.found.map(occurrence_of)
         and result == scan.marked.map(position => marking.found[position])
     }
   }
 
   source = Text.from_chars(marking.text)
-  answer = OldModule.scan(source, marking.glossary.forms, marking.triggers.glossary.forms)
+  answer = OldModule.scan(source, marking.glossary.forms, marking.triggers.forms)
   checked(marking.found, answer)
 }
 

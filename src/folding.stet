@@ -2,10 +2,10 @@
 // match, such as case and layout. Only an acronym's case counts, which is tested afterward.
 import unicode
 import ./characters { is_apostrophe, is_hyphen, is_latin, is_seen }
+import ./forms { Span }
 import ./gaps {
   breaks_from, follows_hyphen, gap_at, is_bridged, is_soft_from, is_white_from, splits_gap,
 }
-import ./old_module { Span }
 
 // Returns the character, if any, that a spelling has to have to match the text here, and where the
 // next one begins.

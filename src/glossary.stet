@@ -1,6 +1,7 @@
 // The approved terms, and the forms into which the old module expands them.
-import ./old_module { Form, OldModule }
-import ./tables { Mutation, Term, Trigger }
+import ./forms { Form }
+import ./old_module { OldModule }
+import ./tables { Mutation, Term }
 
 pub type Glossary { pub readonly terms: List<Term>, pub readonly forms: List<Form> }
   where every form in forms { form.term < terms.size }
@@ -15,12 +16,6 @@ pub fn Glossary.new(take terms: List<Term>, mutations: [Mutation]) -> Glossary {
 
   forms = OldModule.expand(terms.map(each => each.term), mutations)
   Glossary { terms, forms }
-}
-
-// Triggers are scanned for as terms are. They're never chosen among, so their weight isn't used.
-pub fn Glossary.of_triggers(rows: [Trigger]) -> Glossary {
-  terms = rows.map(row => Term { term: row.word, weight: 1 })
-  Glossary { terms, forms: OldModule.expand_triggers(rows) }
 }
 
 // Takes a position in `forms`.

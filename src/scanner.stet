@@ -5,41 +5,31 @@
 part proofs/scanner
 
 import ./folding { folded }
+import ./forms { Findable }
 import ./gaps { splits_gap }
-import ./old_module { Form }
 import ./trie { Node, Trie, root }
 import ./words
-
-// They only differ in where they may begin.
-pub type Sought = terms | triggers
 
 // Positions count characters, and `form` is a position in the list of forms.
 pub data Match { start: Size, end: Size, form: Size } where start < end
 
 // The text spells this form in this place, from where it may begin to the end of a word.
-pub spec fn is_match(text: [Char], forms: [Form], sought: Sought, each: Match) -> Bool {
+pub spec fn is_match<F: Findable>(text: [Char], forms: [F], each: Match) -> Bool {
   each.end <= text.size
     and each.form < forms.size
-    and is_start(text, sought, each.start)
+    and is_start<F>(text, each.start)
     and is_end(text, each.end)
-    and forms[each.form].spelling.char_list() == folded(text, each.start, each.end)
+    and forms[each.form].spelled().char_list() == folded(text, each.start, each.end)
 }
 
-spec fn is_start(text: [Char], sought: Sought, at: Size) -> Bool {
+spec fn is_start<F: Findable>(text: [Char], at: Size) -> Bool {
   opaque
-  may_begin(text, sought, at)
+  F.may_begin(text, at)
 }
 
 spec fn is_end(text: [Char], at: Size) -> Bool {
   opaque
   words.may_end(text, at)
-}
-
-fn may_begin(text: [Char], sought: Sought, at: Size) -> Bool {
-  match sought {
-    :terms => words.may_begin(text, at)
-    :triggers => words.trigger_may_begin(text, at)
-  }
 }
 
 // The order in which the scan comes upon them.
@@ -61,9 +51,9 @@ pub spec fn is_met_first(a: Match, b: Match) -> Bool {
 
 type Partial { start: Size, node: Node }
 
-pub fn scan(text: [Char], forms: [Form], sought: Sought) -> List<Match> {
+pub fn scan<F: Findable>(text: [Char], forms: [F]) -> List<Match> {
   // **Every match is found, once, and nothing else is.**
-  claim every each: Match { result.has(each) == is_match(text, forms, sought, each) }
+  claim every each: Match { result.has(each) == is_match(text, forms, each) }
   claim is_by_end(result)
   claim never panics
 
@@ -71,20 +61,20 @@ pub fn scan(text: [Char], forms: [Form], sought: Sought) -> List<Match> {
   var found = List<Match>(), partials = List<Partial>(), advanced = List<Partial>(), at = 0
   while at < text.size {
     invariant not splits_gap(text, at) and advanced.is_empty()
-    invariant are_partials(partials, spellings, text, sought, at, at)
-    invariant are_found(found, text, forms, sought, at)
+    invariant are_partials<F>(partials, spellings, text, at, at)
+    invariant are_found(found, text, forms, at)
 
-    if may_begin(text, sought, at) { partials.push(Partial { start: at, node: root }) }
+    if F.may_begin(text, at) { partials.push(Partial { start: at, node: root }) }
     (char, end) = folding.fold_at(text, at)
     advance(partials, spellings, char, edit advanced)
-    proof partials_advance(partials, advanced, spellings, text, sought, at, end, char)
+    proof partials_advance<F>(partials, advanced, spellings, text, at, end, char)
 
     spec had = found
     if not advanced.is_empty() and words.may_end(text, end) {
       add_complete(edit found, advanced, spellings, end)
     }
 
-    proof found_advance(had, found, advanced, spellings, text, forms, sought, at, end)
+    proof found_advance(had, found, advanced, spellings, text, forms, at, end)
     swap(edit partials, edit advanced)
     advanced.clear()
     at = end

@@ -1,5 +1,5 @@
 // The forms' spellings, arranged to be looked up a character at a time.
-import ./old_module { Form }
+import ./forms { Findable }
 
 pub type Node = Size
 
@@ -19,11 +19,11 @@ pub spec fn Trie.child_of(self, node: Node, char: Char) -> Node? { @edges.get((n
 pub spec fn Trie.forms_of(self, node: Node) -> [Size] { listed(@ends, node) }
 
 // Each spelling leads somewhere, and what's listed there is just the forms that are spelled so.
-pub spec fn Trie.holds(self, forms: [Form]) -> Bool {
+pub spec fn Trie.holds(self, forms: [any Findable]) -> Bool {
   is_tree(@edges) and lists(@edges, @ends, forms, forms.size)
 }
 
-pub fn Trie.new(forms: [Form]) -> Trie {
+pub fn Trie.new(forms: [any Findable]) -> Trie {
   claim result.holds(forms)
 
   var edges: Edges = Map(), ends = Map<Node, List<Size>>()
@@ -31,12 +31,12 @@ pub fn Trie.new(forms: [Form]) -> Trie {
     invariant is_tree(edges) and lists(edges, ends, forms, index)
 
     spec before = edges
-    node = add_path(edit edges, form.spelling.char_list())
+    node = add_path(edit edges, form.spelled().char_list())
     prove every each in 0..index {
-      walk(edges, forms[each].spelling.char_list())
-        == walk(before, forms[each].spelling.char_list())
+      walk(edges, forms[each].spelled().char_list())
+        == walk(before, forms[each].spelled().char_list())
     } by {
-      paths_are_kept(before, edges, forms[each].spelling.char_list())
+      paths_are_kept(before, edges, forms[each].spelled().char_list())
     }
 
     prove lists(edges, ends, forms, index)
@@ -99,15 +99,20 @@ spec fn extends(edges: Edges, more: Edges) -> Bool {
 }
 
 // The first `count` forms are listed in order, each where its spelling leads, and nothing else is.
-spec fn lists(edges: Edges, ends: Map<Node, List<Size>>, forms: [Form], count: Int) -> Bool {
+spec fn lists(
+  edges: Edges,
+  ends: Map<Node, List<Size>>,
+  forms: [any Findable],
+  count: Int,
+) -> Bool {
   require count <= forms.size
 
   (every form in 0..count {
-    walk(edges, forms[form].spelling.char_list()) is some(node) and listed(ends, node).has(form)
+    walk(edges, forms[form].spelled().char_list()) is some(node) and listed(ends, node).has(form)
   })
     and every node: Node {
       is_rising(listed(ends, node)) and every form in listed(ends, node) {
-        form < count and walk(edges, forms[form].spelling.char_list()) == node
+        form < count and walk(edges, forms[form].spelled().char_list()) == node
       }
     }
 }
@@ -135,13 +140,13 @@ proof fn one_path_to_each_node(edges: Edges, a: [Char], b: [Char]) {
 }
 
 // A lookup gives the forms that have that spelling, and no others.
-pub proof fn lookup_is_exact(trie: Trie, forms: [Form], chars: [Char]) {
+pub proof fn lookup_is_exact(trie: Trie, forms: [any Findable], chars: [Char]) {
   require trie.holds(forms)
   claim every form in 0..forms.size {
-    (forms[form].spelling.char_list() == chars)
+    (forms[form].spelled().char_list() == chars)
       == (trie.node_of(chars) is some(node) and trie.forms_of(node).has(form))
   } by {
-    one_path_to_each_node(trie.edges, chars, forms[form].spelling.char_list())
+    one_path_to_each_node(trie.edges, chars, forms[form].spelled().char_list())
   }
 
   claim if trie.node_of(chars) is some(node) {

@@ -1,8 +1,8 @@
 // The words that cause mutations, and where in a text they let a mutated form count.
 import ./candidates { Candidate, is_in_order }
-import ./glossary { Glossary }
+import ./forms { Form, TriggerForm }
 import ./lead_ins
-import ./old_module { Form }
+import ./old_module { OldModule }
 import ./reading
 import ./scanner { Match }
 import ./tables { Trigger }
@@ -10,7 +10,7 @@ import ./words
 
 pub type Triggers {
   pub readonly named: Set<Text>,  // the mutations that need a trigger
-  pub readonly glossary: Glossary,
+  pub readonly forms: List<TriggerForm>,
 }
 
 pub fn Triggers.new(rows: [Trigger]) -> Triggers {
@@ -18,7 +18,7 @@ pub fn Triggers.new(rows: [Trigger]) -> Triggers {
     result.named.has(name) == any row in rows { row.mutation == name }
   }
 
-  Triggers { named: Set.of(rows.map(row => row.mutation)), glossary: Glossary.of_triggers(rows) }
+  Triggers { named: Set.of(rows.map(row => row.mutation)), forms: OldModule.expand_triggers(rows) }
 }
 
 // The form is the term itself, or one of the mutations that give it counts here.
@@ -36,8 +36,7 @@ pub spec fn Triggers.allow_mutation(self, text: [Char], name: Text, start: Size)
 
 // The text has this trigger here, and it causes the named mutation.
 pub spec fn Triggers.has_at(self, text: [Char], name: Text, trigger: Match) -> Bool {
-  scanner.is_match(text, @glossary.forms, :triggers, trigger)
-    and @glossary.forms[trigger.form].mutations.has(name)
+  scanner.is_match(text, @forms, trigger) and @forms[trigger.form].causes.has(name)
 }
 
 // Each place that's straight after any triggers, with those triggers.
@@ -48,9 +47,9 @@ pub fn Triggers.places_in(self, text: [Char]) -> Places {
   claim never panics
 
   var places: Places = Map()
-  if @glossary.forms.is_empty() { return places }
+  if @forms.is_empty() { return places }
 
-  found = scanner.scan(text, @glossary.forms, :triggers)
+  found = scanner.scan(text, @forms)
   for at, trigger in found {
     invariant every each: Match {
       every start: Size {
@@ -131,13 +130,13 @@ pub fn Triggers.causes_of(self, places: Places, form: Form, start: Size) -> List
 }
 
 fn Triggers.causes(self, trigger: Match, name: Text) -> Bool {
-  @glossary.forms[trigger.form].mutations.has(name)
+  @forms[trigger.form].causes.has(name)
 }
 
 // Each trigger is a form in this glossary.
 pub spec fn Triggers.are_own(self, places: Places) -> Bool {
   every start: Size {
-    every trigger in triggers_before(places, start) { trigger.form < @glossary.forms.size }
+    every trigger in triggers_before(places, start) { trigger.form < @forms.size }
   }
 }
 
@@ -145,7 +144,7 @@ pub spec fn Triggers.are_places(self, places: Places, text: [Char]) -> Bool {
   @are_own(places) and every trigger: Match {
     every start: Size {
       triggers_before(places, start).has(trigger)
-        == (scanner.is_match(text, @glossary.forms, :triggers, trigger)
+        == (scanner.is_match(text, @forms, trigger)
           and lead_ins.is_straight_after(text, trigger.end, start))
     }
   }

@@ -2,11 +2,10 @@
 part of scanner
 
 // There's one for each start below `limit` from which the text up to `at` is in the trie.
-spec fn are_partials(
+spec fn are_partials<F: Findable>(
   partials: [Partial],
   spellings: Trie,
   text: [Char],
-  sought: Sought,
   limit: Size,
   at: Size,
 ) -> Bool {
@@ -15,12 +14,11 @@ spec fn are_partials(
     and are_rising(partials)
     and (every each in partials {
       each.start < limit
-        and is_start(text, sought, each.start)
+        and is_start<F>(text, each.start)
         and spellings.node_of(folded(text, each.start, at)) == each.node
     })
     and every start in 0..limit {
-      if is_start(text, sought, start)
-          and spellings.node_of(folded(text, start, at)) is some(node) {
+      if is_start<F>(text, start) and spellings.node_of(folded(text, start, at)) is some(node) {
         partials.has(Partial { start, node })
       }
     }
@@ -56,9 +54,9 @@ spec fn node_after(spellings: Trie, node: Node, char: Char?) -> Node? {
 }
 
 // These are the matches that are over by `at`.
-spec fn are_found(found: [Match], text: [Char], forms: [Form], sought: Sought, at: Int) -> Bool {
+spec fn are_found<F: Findable>(found: [Match], text: [Char], forms: [F], at: Int) -> Bool {
   is_by_end(found) and every each: Match {
-    found.has(each) == (each.end <= at and is_match(text, forms, sought, each))
+    found.has(each) == (each.end <= at and is_match(text, forms, each))
   }
 }
 
@@ -68,12 +66,11 @@ spec fn completes(each: Match, partial: Partial, spellings: Trie, end: Size) -> 
     and each.end == end
 }
 
-proof fn partials_advance(
+proof fn partials_advance<F: Findable>(
   partials: [Partial],
   advanced: [Partial],
   spellings: Trie,
   text: [Char],
-  sought: Sought,
   at: Size,
   end: Size,
   char: Char?,
@@ -83,25 +80,24 @@ proof fn partials_advance(
     folded(text, start, end) == folded(text, start, at) + folding.listed(char)
   }
 
-  require are_partials(partials, spellings, text, sought, at + 1, at)
+  require are_partials<F>(partials, spellings, text, at + 1, at)
   require are_advanced(advanced, partials, spellings, char)
-  claim are_partials(advanced, spellings, text, sought, end, end)
+  claim are_partials<F>(advanced, spellings, text, end, end)
 }
 
-proof fn found_advance(
+proof fn found_advance<F: Findable>(
   had: [Match],
   found: [Match],
   partials: [Partial],
   spellings: Trie,
   text: [Char],
-  forms: [Form],
-  sought: Sought,
+  forms: [F],
   at: Size,
   end: Size,
 ) {
   require at < end <= text.size and every inside in at + 1..end { splits_gap(text, inside) }
-  require spellings.holds(forms) and are_partials(partials, spellings, text, sought, end, end)
-  require are_found(had, text, forms, sought, at) and is_by_end(found)
+  require spellings.holds(forms) and are_partials<F>(partials, spellings, text, end, end)
+  require are_found(had, text, forms, at) and is_by_end(found)
   require every each: Match {
     found.has(each)
       == (had.has(each)
@@ -109,11 +105,11 @@ proof fn found_advance(
           and any partial in partials { completes(each, partial, spellings, end) }))
   }
 
-  claim are_found(found, text, forms, sought, end)
+  claim are_found(found, text, forms, end)
 
   prove every each: Match {
     if each.end == end {
-      is_match(text, forms, sought, each)
+      is_match(text, forms, each)
         == (is_end(text, end)
           and any partial in partials { completes(each, partial, spellings, end) })
     }
