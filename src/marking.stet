@@ -9,21 +9,21 @@ import ./lead_ins
 import ./reading { has_nothing_between, is_inside_word, is_layout, line_ends }
 import ./scanner { Match }
 import ./selection
-import ./triggers { Places, Triggers, causes_are_found, places_say_what_counts }
+import ./triggers { Places, Triggers, is_form_allowed_meets_spec, triggers_of_form_are_found }
 import ./words
 
 pub type Marking {
   pub readonly glossary: Glossary,
   pub readonly triggers: Triggers,
   pub readonly text: List<Char>,
-  triggered: Places,
+  places: Places,
   pub readonly found: List<Candidate>,
   pub readonly left_out: List<Candidate>,
   pub readonly marks: List<Candidate>,
 }
   // **What was found is every occurrence of every form,** and nothing else.
   claim every each: Candidate {
-    @found.has(each) == counts(@text, @glossary, @triggers, each)
+    @found.has(each) == is_occurrence(@text, @glossary, @triggers, each)
   }
   claim is_in_order(@found)
 
@@ -33,7 +33,7 @@ pub type Marking {
   }
 
   claim is_in_order(@left_out)
-  claim @triggers.are_places(@triggered, @text)
+  claim @triggers.are_places_in(@places, @text)
 
   // **No two marks overlap,** and each is an occurrence.
   claim is_marking(@marks, @found)
@@ -53,7 +53,8 @@ pub type Marking {
 
   // **No other choice weighs more.**
   claim every other: List<Candidate> {
-    if are_apart(other) and every mark in other { counts(@text, @glossary, @triggers, mark) } {
+    if are_apart(other)
+        and every mark in other { is_occurrence(@text, @glossary, @triggers, mark) } {
       weight_of(other) <= weight_of(@marks)
     }
   }
@@ -62,8 +63,14 @@ pub type Marking {
   claim wins_ties(@marks, @found)
 
 // The text has this form in this place, with any trigger that it needs.
-spec fn counts(text: [Char], glossary: Glossary, triggers: Triggers, each: Candidate) -> Bool {
-  is_candidate(text, glossary, each) and triggers.allow(text, glossary.forms[each.form], each.start)
+spec fn is_occurrence(
+  text: [Char],
+  glossary: Glossary,
+  triggers: Triggers,
+  each: Candidate,
+) -> Bool {
+  is_candidate(text, glossary, each)
+    and triggers.is_form_allowed_spec(text, glossary.forms[each.form], each.start)
 }
 
 pub fn Marking.new(source: Str, take glossary: Glossary, take triggers: Triggers) -> Marking {
@@ -71,11 +78,13 @@ pub fn Marking.new(source: Str, take glossary: Glossary, take triggers: Triggers
   claim result.glossary == glossary and result.triggers == triggers
 
   text = source.char_list()
-  triggered = triggers.places_in(text)
-  (found, left_out) = triggers.sift(triggered, glossary.forms, candidates.find(text, glossary))
-  prove every each: Candidate { found.has(each) == counts(text, glossary, triggers, each) } by {
+  places = triggers.places_in(text)
+  (found, left_out) = triggers.sift(places, glossary.forms, candidates.find(text, glossary))
+  prove every each: Candidate {
+    found.has(each) == is_occurrence(text, glossary, triggers, each)
+  } by {
     if glossary.forms.get(each.form) is some(form) {
-      places_say_what_counts(triggers, triggered, text, form, each.start)
+      is_form_allowed_meets_spec(triggers, places, text, form, each.start)
     }
   }
 
@@ -84,7 +93,7 @@ pub fn Marking.new(source: Str, take glossary: Glossary, take triggers: Triggers
     words.never_begins_inside(text, mark.start)
   }
 
-  Marking { glossary, triggers, text, triggered, found, left_out, marks }
+  Marking { glossary, triggers, text, places, found, left_out, marks }
 }
 
 // The first of the mutations that give a form to count in its place, if any does.
@@ -94,17 +103,19 @@ pub fn Marking.mutation_of(self, each: Candidate) -> Text? {
   claim if result is some(name) {
     any at in 0..given.size {
       given[at] == name and every i in 0..=at {
-        @triggers.allow_mutation(@text, given[i], each.start) == (i == at)
+        @triggers.is_mutation_allowed_spec(@text, given[i], each.start) == (i == at)
       }
     }
   } else {
-    every name in given { not @triggers.allow_mutation(@text, name, each.start) }
+    every name in given {
+      not @triggers.is_mutation_allowed_spec(@text, name, each.start)
+    }
   }
 
   claim never panics
 
   names = @glossary.forms[each.form].mutations
-  names.first_where(name => @triggers.is_caused(@triggered, name, each.start))
+  names.first_where(name => @triggers.is_mutation_allowed(@places, name, each.start))
 }
 
 // Where the mark at this position in `marks` is printed from, if it takes in its trigger.
@@ -115,12 +126,12 @@ fn Marking.start_with_trigger(self, at: Size) -> Size {
 
   mark = @marks[at]
   form = @glossary.forms[mark.form]
-  if not @triggers.is_one_needed(form) { return mark.start }
-  proof causes_are_found(@triggers, @triggered, @text, form, mark.start)
+  if not @triggers.is_trigger_needed(form) { return mark.start }
+  proof triggers_of_form_are_found(@triggers, @places, @text, form, mark.start)
 
   // Even for its trigger, a mark can't overlap another or begin inside a word.
   free_from = if at == 0 { 0 } else { @marks[at - 1].end }
-  free = @triggers.causes_of(@triggered, form, mark.start).filter(trigger => {
+  free = @triggers.triggers_of_form(@places, form, mark.start).filter(trigger => {
     trigger.start >= free_from and not words.is_ending(@text, trigger.start)
   })
 
@@ -147,8 +158,8 @@ spec fn Marking.may_take_in(self, at: Int, trigger: Match) -> Bool {
   require 0 <= at < @marks.size
 
   form = @glossary.forms[@marks[at].form]
-  @triggers.are_needed_by(form)
-    and @triggers.is_cause(@text, trigger, form, @marks[at].start)
+  @triggers.is_trigger_needed_spec(form)
+    and @triggers.is_trigger_of_form(@text, trigger, form, @marks[at].start)
     and words.may_begin(@text, trigger.start)
     and every i in 0..at { @marks[i].end <= trigger.start }
 }
@@ -260,8 +271,8 @@ pub proof fn triggers_do_no_harm(marking: Marking) {
 
   // **A form that needs a trigger is never marked without one.**
   claim every mark in marking.marks {
-    if marking.triggers.are_needed_by(forms[mark.form]) {
-      marking.triggers.lead_to(marking.text, forms[mark.form], mark.start)
+    if marking.triggers.is_trigger_needed_spec(forms[mark.form]) {
+      marking.triggers.reader_sees_trigger(marking.text, forms[mark.form], mark.start)
     }
   } by {
     prove every end: Size {
@@ -276,7 +287,7 @@ pub proof fn triggers_do_no_harm(marking: Marking) {
   // **Triggers take no other occurrence away.**
   claim every each: Candidate {
     if is_candidate(marking.text, marking.glossary, each) {
-      marking.found.has(each) or marking.triggers.are_needed_by(forms[each.form])
+      marking.found.has(each) or marking.triggers.is_trigger_needed_spec(forms[each.form])
     }
   }
 }
@@ -294,6 +305,7 @@ pub proof fn including_triggers_does_no_harm(marking: Marking) {
 
   // **The mark of a form that needs no trigger doesn't change.**
   claim every at, mark in marking.marks {
-    marking.triggers.are_needed_by(marking.glossary.forms[mark.form]) or widened[at] == plain[at]
+    marking.triggers.is_trigger_needed_spec(marking.glossary.forms[mark.form])
+      or widened[at] == plain[at]
   }
 }
