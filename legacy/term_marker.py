@@ -68,8 +68,16 @@ SOFT_START = re.compile(f"[{INVISIBLES}]*[{SOFT_HYPHENS}]")
 
 AFTER_HYPHEN = re.compile(f"[{HYPHENS}][{INVISIBLES}\u200b]+")
 
-# A word of a tidied term, and what `fold_gap` has left after it.
+# A word of a term whose gaps are folded, and what's left of the gap after it.
 WORD = re.compile("([^ \n]+)([ \n]?)")
+
+
+# Folding takes away what makes no difference to a match, in three parts:
+# - each gap becomes a space, a line break or nothing (`fold_gap`)
+# - each letter becomes small, and each hyphen or apostrophe a plain one (`fold_character`)
+# - a space after a hyphen is dropped (`drop_spaces_after_hyphens`).
+# `fold_text` does all three at once. A term gets them one at a time, since its acronyms have to be found
+# while it still has its capitals, and placed while it still has all its spaces.
 
 
 def with_joiners(text):
@@ -92,6 +100,11 @@ def fold_gap(gap):
     return "" if not gap.strip(INVISIBLES) or (line_breaks and SOFT_START.match(gap)) else " "
 
 
+def trim_and_fold_gaps(words):
+    """Returns a cell or a piece of text with no padding, and with single spaces between its words."""
+    return GAP.sub(lambda match: fold_gap(match[0]), with_joiners(words).strip(PADDING))
+
+
 def fold_character(character):
     if character in HYPHENS:
         return "-"
@@ -103,8 +116,16 @@ def fold_character(character):
     return character.lower() if has_case else character
 
 
-def fold(text):
-    """Returns the text as it's compared, and where in `text` each of its characters began."""
+def fold_characters(text):
+    return "".join(map(fold_character, text))
+
+
+def drop_spaces_after_hyphens(spelling):
+    return spelling.replace("- ", "-")
+
+
+def fold_text(text):
+    """Returns a text from `with_joiners` fully folded, and where in it each folded character began."""
     folded, origins = [], []
     for match in GAP_OR_CHARACTER.finditer(text):
         character = fold_gap(match[0]) if match[1] else fold_character(match[0])
@@ -114,22 +135,13 @@ def fold(text):
     return "".join(folded), origins
 
 
-def tidied(cell):
-    """Returns a term or a letter as a reader sees it, with single spaces between its words."""
-    return GAP.sub(lambda match: fold_gap(match[0]), with_joiners(cell).strip(PADDING))
+def split_accents(text):
+    """Puts accents apart from their letters, so that a change for a applies to â."""
+    return unicodedata.normalize("NFD", text)
 
 
-def fold_characters(text):
-    return "".join(map(fold_character, text))
-
-
-def decomposed(text):
-    """Folds a term or a letter, with its accents apart, so that a change for a applies to â."""
-    return fold_characters(unicodedata.normalize("NFD", text))
-
-
-def composed(spelling):
-    """Joins a spelling's accents to their letters, as `fold` leaves them in a text."""
+def join_accents(spelling):
+    """Joins a spelling's accents to their letters. İ is left as `fold_character` leaves it."""
     return unicodedata.normalize("NFC", spelling).replace("i\u0307", "İ")
 
 
@@ -166,19 +178,14 @@ def acronym_flags(term):
     return [sum(map(str.isupper, word)) > 1 and is_in_capitals(word) for word in words]
 
 
-def as_compared(spelling):
-    """A space after a hyphen doesn't count, as in `fold`."""
-    return spelling.replace("- ", "-")
-
-
 def acronym_spans(spelling, flags):
-    """Returns where the flagged words are in `as_compared(spelling)`."""
+    """Returns where the flagged words are, once the spaces after hyphens are dropped."""
     if not any(flags):
         return []
     spans, start = [], 0
     for word, space in WORD.findall(spelling):
         spans.append(Span(start, start + len(word)))
-        start += len(as_compared(word + space))
+        start += len(drop_spaces_after_hyphens(word + space))
 
     # These are paired from the last, since a change could put a word in front.
     return [span for span, flag in zip(reversed(spans), reversed(flags)) if flag]
@@ -186,34 +193,52 @@ def acronym_spans(spelling, flags):
 
 def own_spellings(term):
     """A text may write an accented letter as one character or as two, or just as the term is listed."""
-    plain = decomposed(term)
-    return [plain] if term.isascii() else [composed(plain), plain, fold_characters(term)]
+    split = fold_characters(split_accents(term))
+    return [split] if term.isascii() else [join_accents(split), split, fold_characters(term)]
+
+
+def mutated_spellings(term, changes):
+    """Yields each spelling that a change gives the term, with that change's name."""
+    split = fold_characters(split_accents(term))
+    for name, initial, becomes in changes:
+        if changed := mutated(split, initial, becomes):
+            if not changed.isascii():
+                yield join_accents(changed), name
+            yield changed, name
+
+
+def merged_forms(index, own, changed, flags):
+    """Makes one form of each of a term's spellings. One that's the term's own stays unmutated."""
+    forms = {}
+    for spaced in own:
+        spelling = drop_spaces_after_hyphens(spaced)
+        if spelling not in forms:
+            forms[spelling] = Form(spelling, index, [], acronym_spans(spaced, flags))
+
+    unmutated = set(forms)
+    for spaced, name in changed:
+        spelling = drop_spaces_after_hyphens(spaced)
+        if spelling not in forms:
+            forms[spelling] = Form(spelling, index, [name], acronym_spans(spaced, flags))
+        elif spelling not in unmutated and name not in forms[spelling].mutations:
+            forms[spelling].mutations.append(name)
+    return forms.values()
+
+
+def folded_change(name, initial, becomes):
+    """Writes a change's letters as `mutated_spellings` writes a term's."""
+    return name, *(fold_characters(split_accents(trim_and_fold_gaps(cell))) for cell in (initial, becomes))
 
 
 def expand(terms, mutations):
     """Returns every form of every term, in the order of the terms and then of the mutations."""
-    changes = [
-        (name, decomposed(tidied(initial)), decomposed(tidied(becomes))) for name, initial, becomes in mutations
-    ]
+    changes = [folded_change(*mutation) for mutation in mutations]
     forms = []
-    for index, term in enumerate(map(tidied, terms)):
-        plain = decomposed(term)
+    for index, term in enumerate(map(trim_and_fold_gaps, terms)):
         flags = acronym_flags(term)
-        variants = [(spelling, None) for spelling in own_spellings(term)]
-        if not any(flags[:1]):
-            for name, initial, becomes in changes:
-                if changed := mutated(plain, initial, becomes):
-                    variants += [(composed(changed), name), (changed, name)]
-
-        by_spelling = {}
-        for written, name in variants:
-            spelling = as_compared(written)
-            form = by_spelling.get(spelling)
-            if not form:
-                by_spelling[spelling] = Form(spelling, index, [name] if name else [], acronym_spans(written, flags))
-            elif form.mutations and name not in form.mutations:
-                form.mutations.append(name)
-        forms += by_spelling.values()
+        begins_with_acronym = flags and flags[0]
+        changed = [] if begins_with_acronym else mutated_spellings(term, changes)
+        forms += merged_forms(index, own_spellings(term), changed, flags)
     return forms
 
 
@@ -221,7 +246,7 @@ def expand_triggers(triggers):
     """Returns a TriggerForm for each spelling of a trigger."""
     by_spelling = {}
     for name, word in triggers:
-        for spelling in own_spellings(tidied(word)):
+        for spelling in own_spellings(trim_and_fold_gaps(word)):
             form = by_spelling.setdefault(spelling, TriggerForm(spelling, []))
             if name not in form.causes:
                 form.causes.append(name)
@@ -284,7 +309,7 @@ def triggered_places(text, folded, origins, triggers):
     """Returns, for each mutation that has triggers, the places in `folded` that are straight after one."""
     places = {name: set() for trigger in triggers for name in trigger.causes}
     for trigger in triggers:
-        spaced = as_compared(trigger.spelling + " ")
+        spaced = drop_spaces_after_hyphens(trigger.spelling + " ")
         at = folded.find(spaced)
         while at >= 0:
             start, end = origins[at], origins[at + len(trigger.spelling) - 1] + 1
@@ -304,7 +329,7 @@ def find_occurrences(text, forms, triggers=()):
     `triggers` are the forms that `expand_triggers` returned.
     """
     text = with_joiners(text)
-    folded, origins = fold(text)
+    folded, origins = fold_text(text)
     places = triggered_places(text, folded, origins, triggers)
 
     def counts(form, at):
@@ -314,7 +339,7 @@ def find_occurrences(text, forms, triggers=()):
 
     def is_wrong_case(form, at):
         written = (text[origins[at + word.start] : origins[at + word.end - 1] + 1] for word in form.acronyms)
-        return any(has_small_letter(tidied(word)) for word in written)
+        return any(has_small_letter(trim_and_fold_gaps(word)) for word in written)
 
     found = []
     for index, form in enumerate(forms):
