@@ -1,6 +1,6 @@
-// What counts as an occurrence, and how it's labeled and shown, written from NOTES.md alone. It
-// starts from the terms as they're listed, and shares no code with the expansion or either scanner.
-// Keep it that way, or a mistake that they all make would pass.
+// What counts as an occurrence, and how it's labeled and shown, written from README.md and NOTES.md
+// alone. It starts from the terms as they're listed, and shares no code with the expansion or
+// either scanner. Keep it that way, or a mistake that they all make would pass.
 import unicode
 import ./tables { Mutation, Trigger }
 
