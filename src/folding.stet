@@ -78,7 +78,6 @@ pub fn is_wrong_case(text: [Char], acronyms: [Span]) -> Bool {
   if acronyms.is_empty() { return false }
   var at = 0, place = 0, previous = ' '
   while at < text.size {
-    invariant not splits_gap(text, at)
     decreases text.size - at
 
     (char, next) = fold_at(text, at)

@@ -37,9 +37,7 @@ pub fn gap_at(text: [Char], start: Size) -> Gap {
     invariant end == text.size
       or is_seen(text[end])
       or is_after_hyphen(text, end) == follows_hyphen(text, start)
-    invariant every at in start..end { is_invisible_at(text, at) }
     invariant breaks_from(text, end) == breaks_from(text, start)
-    invariant is_white_from(text, end) == is_white_from(text, start)
     invariant (is_soft or is_soft_from(text, end)) == is_soft_from(text, start)
 
     if is_soft_hyphen(char) { is_soft = true }

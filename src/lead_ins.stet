@@ -30,7 +30,6 @@ pub fn starts_after(text: [Char], end: Size) -> List<Size> {
 
   var starts = List<Size>(), at = end, is_spaced = follows_hyphen(text, end)
   while at < text.size {
-    invariant end <= at <= text.size and not splits_gap(text, at)
     invariant is_spaced == is_lead_in(text, end, at)
     invariant is_spaced or folded(text, end, at).is_empty()
     invariant every start: Size {

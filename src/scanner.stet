@@ -60,6 +60,7 @@ pub fn scan<F: Findable>(text: [Char], forms: [F]) -> List<Match> {
   spellings = Trie(forms)
   var found = List<Match>(), partials = List<Partial>(), advanced = List<Partial>(), at = 0
   while at < text.size {
+    // Each step crosses one visible character or one whole gap.
     invariant not splits_gap(text, at) and advanced.is_empty()
     invariant are_partials<F>(partials, spellings, text, at, at)
     invariant are_found(found, text, forms, at)
@@ -126,14 +127,5 @@ fn add_forms(edit found: List<Match>, forms: [Size], start: Size, end: Size) {
         or (forms.has(each.form) and each.start == start and each.end == end))
   }
 
-  for at, form in forms {
-    invariant every each in found {
-      each.end < end
-        or (each.end == end
-          and (each.start < start
-            or (each.start == start and at > 0 and each.form <= forms[at - 1])))
-    }
-
-    found.push(Match { start, end, form })
-  }
+  for form in forms { found.push(Match { start, end, form }) }
 }

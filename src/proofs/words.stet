@@ -58,8 +58,6 @@ proof fn rest_of_hyphen_is_bridged(text: [Char], start: Size, next: Size) {
   require reading.is_rest_of_hyphen(text, start, next)
   claim gap_at(text, start).end == next and is_bridged(text, start)
 
-  prove gap_at(text, start).end == next
-  prove is_after_hyphen(text, gap_at(text, start).white_start)
   prove every rest in start..=next {
     if reading.is_wrap(text, rest, next) and every at in start..rest { not is_line_end(text[at]) } {
       breaks_from(text, start) == 1
