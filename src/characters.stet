@@ -28,6 +28,7 @@ pub fn is_soft_hyphen(char: Char) -> Bool { char is '\u{ad}' | '\u{1f}' }
 pub fn is_hyphen(char: Char) -> Bool { char is '-' | '\u{1e}' | '\u{2010}' | '\u{2011}' }
 pub fn is_apostrophe(char: Char) -> Bool { char is '\'' | '‘' | '’' | '\u{2bc}' }
 
+// The zero-width one only counts as a space in some places, which `gaps.gap_at` knows.
 fn is_space(char: Char) -> Bool {
   char is ' ' | '\t' | '\u{a0}' | '\u{2000}'..='\u{200b}' | '\u{202f}'
 }

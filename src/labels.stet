@@ -23,6 +23,8 @@ pub fn as_label(cell: Str) -> Text {
 
     (counted, next) = fold_at(text, at)
     is_wrapped = text[at..next].any(is_line_end)
+
+    // A zero-width space that comes before the gap's white space is a joiner, and stays.
     kept_to = if is_wrapped { gap_at(text, at).white_start } else { next }
     var needs_space = counted is not none
     for inside in at..next {

@@ -202,7 +202,7 @@ pub spec fn Triggers.is_trigger_of_form(
     and any name in form.mutations { @is_trigger_of_mutation(text, name, trigger) }
 }
 
-// The triggers straight before a place that cause one of a form's mutations.
+// Lists those that meet `is_trigger_of_form`.
 pub fn Triggers.triggers_of_form(self, places: Places, form: Form, start: Size) -> List<Match> {
   proved require @are_own_matches(places)
   claim never panics
