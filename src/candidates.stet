@@ -34,6 +34,7 @@ pub fn find(text: [Char], glossary: Glossary) -> List<Candidate> {
 
   matches = scanner.scan(text, glossary.forms)
   var found = List<Candidate>()
+  found.reserve(matches.size)
   for at, Match { start, end, form } in matches {
     invariant every each: Candidate {
       found.has(each) == (matches[..at].has(match_of(each)) and fits_form(text, glossary, each))

@@ -3,9 +3,7 @@
 import unicode
 import ./characters { is_apostrophe, is_hyphen, is_latin, is_seen }
 import ./forms { Span }
-import ./gaps {
-  breaks_from, follows_hyphen, gap_at, is_bridged, is_soft_from, is_white_from, splits_gap,
-}
+import ./gaps { breaks_from, follows_hyphen, gap_at, is_soft_from, is_white_from, splits_gap }
 
 // Returns the character, if any, that a spelling has to have to match the text here, and where the
 // next one begins.
@@ -24,7 +22,7 @@ pub fn fold_at(text: [Char], at: Size) -> (Char?, Size) {
   }
 
   if gap.breaks > 1 { return ('\n', gap.end) }
-  (if is_bridged(text, at) or follows_hyphen(text, at) { none } else { ' ' }, gap.end)
+  (if gap.reads_as_nothing() or follows_hyphen(text, at) { none } else { ' ' }, gap.end)
 }
 
 pub fn fold_char(char: Char) -> Char {

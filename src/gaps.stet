@@ -1,5 +1,5 @@
 // A gap is all that's between one visible character and the next, which may be nothing.
-import ./characters { is_hyphen, is_invisible, is_line_end, is_seen, is_soft_hyphen }
+import ./characters { is_hyphen, is_invisible, is_line_end, is_seen, is_soft_hyphen, is_white }
 
 pub data Gap {
   white_start: Size,  // where its white space begins, or else its end
@@ -9,6 +9,9 @@ pub data Gap {
 }
 
 pub fn Gap.has_white(self) -> Bool { @white_start < @end }
+
+// A reader sees nothing here if there's no white space, or if a soft hyphen ends a line.
+pub fn Gap.reads_as_nothing(self) -> Bool { not @has_white() or (@is_soft and @breaks == 1) }
 
 // Web pages put one of these after a hyphen, to let a line break there. So in that place it's
 // invisible, as a joiner is, and anywhere else it's a space.
@@ -31,25 +34,25 @@ pub fn gap_at(text: [Char], start: Size) -> Gap {
   claim never panics
   claim terminates
 
-  var end = start, is_soft = false
-  while text.get(end) is some(char)
-      and (is_invisible(char) or (char == zero_width_space and follows_hyphen(text, start))) {
-    invariant end == text.size
-      or is_seen(text[end])
-      or is_after_hyphen(text, end) == follows_hyphen(text, start)
-    invariant breaks_from(text, end) == breaks_from(text, start)
-    invariant (is_soft or is_soft_from(text, end)) == is_soft_from(text, start)
-
-    if is_soft_hyphen(char) { is_soft = true }
-    end += 1
-  }
-
-  white_start = end
-  var breaks = 0
+  var white_start = start, end = start, breaks = 0, is_soft = false
   while end < text.size and not is_seen(text[end]) {
+    invariant start <= white_start <= end
+    invariant white_start == text.size
+      or is_seen(text[white_start])
+      or is_after_hyphen(text, white_start) == follows_hyphen(text, start)
+    invariant white_start == end or not is_invisible_at(text, white_start)
+    invariant every at in start..white_start { is_invisible_at(text, at) }
     invariant breaks + breaks_from(text, end) == breaks_from(text, start)
+    invariant is_white_from(text, white_start) == is_white_from(text, start)
+    invariant (is_soft or is_soft_from(text, white_start)) == is_soft_from(text, start)
 
     if begins_break(text, end) { breaks += 1 }
+    may_join = text[end] == zero_width_space and follows_hyphen(text, start)
+    if white_start == end and (may_join or not is_white(text[end])) {
+      if is_soft_hyphen(text[end]) { is_soft = true }
+      white_start += 1
+    }
+
     end += 1
   }
 
@@ -73,7 +76,7 @@ pub fn is_bridged(text: [Char], start: Size) -> Bool {
   proved require start <= text.size and not splits_gap(text, start)
 
   gap = gap_at(text, start)
-  not gap.has_white() or (gap.breaks == 1 and (gap.is_soft or follows_hyphen(text, start)))
+  gap.reads_as_nothing() or (gap.breaks == 1 and follows_hyphen(text, start))
 }
 
 pub fn follows_hyphen(text: [Char], at: Size) -> Bool {

@@ -92,7 +92,7 @@ fn as_read(written: Str) -> Text {
       at += 1
     } else {
       gap = gap_at(text, at)
-      if gap.has_white() and not (gap.is_soft and gap.breaks == 1) { shown.push(' ') }
+      if not gap.reads_as_nothing() { shown.push(' ') }
       at = gap.end
     }
   }
