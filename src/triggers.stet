@@ -154,7 +154,7 @@ pub fn Triggers.sift(
   self,
   places: Places,
   forms: [Form],
-  all: [Candidate],
+  take all: List<Candidate>,
 ) -> (List<Candidate>, List<Candidate>) {
   proved require @are_own_matches(places)
   proved require is_in_order(all) and every each in all { each.form < forms.size }
@@ -163,6 +163,8 @@ pub fn Triggers.sift(
     result.0.has(each) == (all.has(each) and @is_form_allowed(places, forms[each.form], each.start))
       and result.1.has(each) == (all.has(each) and not result.0.has(each))
   }
+
+  if @named.is_empty() { return (all, []) }
 
   var kept = List<Candidate>(), left_out = List<Candidate>()
   for each in all {
