@@ -36,14 +36,10 @@ pub fn gap_at(text: [Char], start: Size) -> Gap {
 
   var white_start = start, end = start, breaks = 0, is_soft = false
   while end < text.size and not is_seen(text[end]) {
-    invariant start <= white_start <= end
     invariant white_start == text.size
       or is_seen(text[white_start])
       or is_after_hyphen(text, white_start) == follows_hyphen(text, start)
-    invariant white_start == end or not is_invisible_at(text, white_start)
-    invariant every at in start..white_start { is_invisible_at(text, at) }
     invariant breaks + breaks_from(text, end) == breaks_from(text, start)
-    invariant is_white_from(text, white_start) == is_white_from(text, start)
     invariant (is_soft or is_soft_from(text, white_start)) == is_soft_from(text, start)
 
     if begins_break(text, end) { breaks += 1 }
